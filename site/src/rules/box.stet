@@ -1,0 +1,73 @@
+// The shape of a box. Its squares are numbered in reading order, from 0 at the top left.
+
+pub type Length = Int where 2 <= it <= 8
+pub type Square = Int where 0 <= it < 64
+pub type Side = top | right | bottom | left
+
+// The cell edge that two squares share.
+pub data Seam { first: Square, second: Square }
+
+pub type Box {
+  pub readonly width: Length,
+  pub readonly height: Length,
+  pub readonly size: Int,
+  pub readonly seams: List<Seam>,
+}
+  claim @size == @width * @height and 4 <= @size <= 64
+  claim every seam in @seams { seam.first < seam.second < @size }
+  // Corners never count, and nor does the wrap from the end of one row to the start of the next.
+  claim every seam in @seams { share_an_edge(@width, seam.first, seam.second) }
+
+// Whether two squares are one step apart, along a row or a column.
+pub fn share_an_edge(width: Length, a: Square, b: Square) -> Bool {
+  (a % width - b % width).abs() + (a / width - b / width).abs() == 1
+}
+
+pub fn Box.new(width: Length, height: Length) -> Box {
+  claim result.width == width and result.height == height
+
+  size = width * height
+  var seams = List<Seam>()
+  for first in 0..size {
+    for second in first + 1..size {
+      if share_an_edge(width, first, second) { seams.push(Seam { first, second }) }
+    }
+  }
+
+  Box { width, height, size, seams }
+}
+
+pub fn Box.column(self, square: Square) -> Int { square % @width }
+pub fn Box.row(self, square: Square) -> Int { square / @width }
+
+// The square at a column and a row, or none if that's outside the box.
+pub fn Box.square_at(self, column: Int, row: Int) -> Square? {
+  if 0 <= column < @width and 0 <= row < @height { row * @width + column } else { none }
+}
+
+// The next square toward a side, or none if the cardboard comes first.
+pub fn Box.beside(self, square: Square, side: Side) -> Square? {
+  (column, row) = (@column(square), @row(square))
+  match side {
+    :top => @square_at(column, row - 1)
+    :right => @square_at(column + 1, row)
+    :bottom => @square_at(column, row + 1)
+    :left => @square_at(column - 1, row)
+  }
+}
+
+pub fn Box.neighbors(self, square: Square) -> List<Square> {
+  Side.all.filter_map(side => @beside(square, side))
+}
+
+// The squares that lie along a side.
+pub fn Box.rim(self, side: Side) -> List<Square> {
+  claim every square in result { square < @size }
+
+  match side {
+    :top => List.filled_by(@width, column => column)
+    :right => List.filled_by(@height, row => row * @width + @width - 1)
+    :bottom => List.filled_by(@width, column => @size - @width + column)
+    :left => List.filled_by(@height, row => row * @width)
+  }
+}
