@@ -12,6 +12,8 @@ pub type Box {
   pub readonly height: Length,
   pub readonly size: Int,
   pub readonly seams: List<Seam>,
+  // For each square, those that it shares a seam with.
+  pub readonly neighbors: List<List<Square>>,
 }
   claim @size == @width * @height and 4 <= @size <= 64
   claim every seam in @seams { seam.first < seam.second < @size }
@@ -34,7 +36,13 @@ pub fn Box.new(width: Length, height: Length) -> Box {
     }
   }
 
-  Box { width, height, size, seams }
+  var neighbors = List.filled(size, List<Square>())
+  for seam in seams {
+    neighbors[seam.first].push(seam.second)
+    neighbors[seam.second].push(seam.first)
+  }
+
+  Box { width, height, size, seams, neighbors }
 }
 
 pub fn Box.column(self, square: Square) -> Int { square % @width }
@@ -56,8 +64,14 @@ pub fn Box.beside(self, square: Square, side: Side) -> Square? {
   }
 }
 
-pub fn Box.neighbors(self, square: Square) -> List<Square> {
-  Side.all.filter_map(side => @beside(square, side))
+// The squares that pass a test, in reading order.
+pub fn Box.squares_where(self, is_wanted: fn(Square) -> Bool) -> List<Square> {
+  var squares = List<Square>()
+  for square in 0..@size {
+    if is_wanted(square) { squares.push(square) }
+  }
+
+  squares
 }
 
 // The squares that lie along a side.

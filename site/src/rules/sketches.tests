@@ -27,3 +27,14 @@ pub fn riddle_of(sketch: Str) -> Riddle {
   clues = all_borders().map(border => Clue { border, length: contact(box, painting, border) })
   Riddle { box, faces, clues }
 }
+
+pub fn sketch_of(riddle: Riddle, painting: [Cat?]) -> Text {
+  var sketch = ""
+  for square, owner in painting {
+    if square > 0 and riddle.box.column(square) == 0 { sketch.add(" / ") }
+    name = if riddle.face_at(square) is none { owner?.name } else { owner?.label }
+    sketch.add((name else ".")[..1])
+  }
+
+  sketch
+}

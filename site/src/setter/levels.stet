@@ -1,0 +1,16 @@
+// The sizes of box, and the name of each puzzle.
+import ../rules/box { Length }
+import ./solver { Effort }
+
+// The setter leaves at least `fewest_clues` of the table's thirty entries on show.
+pub table Level | label: Str   | width: Length | height: Length | effort: Effort | fewest_clues: Int {
+  tissues       | "Tissue box" | 4             | 4              | :glances       | 22
+  shoebox       | "Shoebox"    | 5             | 5              | :glances       | 19
+  parcel        | "Parcel"     | 6             | 5              | :glances       | 0
+  crate         | "Crate"      | 6             | 6              | :what_ifs      | 0
+}
+
+pub type BoxNumber = Int where 1 <= it <= 99_999
+
+// The same label gives everyone the same puzzle, so a link to one can be shared.
+pub data Label { level: Level, number: BoxNumber }
