@@ -1,0 +1,68 @@
+// Short ways to make the marks that all the drawings share.
+import browser
+import math { tau }
+import ./point { Point }
+
+pub type Pen = CanvasRenderingContext2D
+
+pub fn path_through(points: [Point]) -> Path2D {
+  path = Path2D()
+  for place in points { path.line_to(place.x, place.y) }
+  path
+}
+
+pub fn oval(x: F64, y: F64, width: F64, height: F64, tilt: F64 = 0.0) -> Path2D {
+  path = Path2D()
+  path.ellipse(x, y, width, height, tilt, 0, tau)
+  path
+}
+
+pub fn fill(pen: Pen, path: Path2D, color: Str) {
+  pen.fill_style = color
+  pen.fill(path, :nonzero)
+}
+
+pub fn stroke(pen: Pen, path: Path2D, color: Str, width: F64) {
+  pen.stroke_style = color
+  pen.line_width = width
+  pen.stroke(path)
+}
+
+// Draws with the origin moved, turned and scaled, and then puts the pen back as it was.
+pub fn placed(pen: Pen, origin: Point, draw: fn(), angle: F64 = 0.0, scale: F64 = 1.0) {
+  pen.save()
+  pen.translate(origin.x, origin.y)
+  pen.rotate(angle)
+  pen.scale(scale, scale)
+  draw()
+  pen.restore()
+}
+
+// Browsers mishandle fonts of less than a pixel, so this scales a large one down.
+pub fn write(pen: Pen, words: Str, center: Point, size: F64, color: Str, angle: F64 = 0.0) {
+  placed(pen, center, angle: angle, scale: size / 100.0, () => {
+    pen.font = "700 100px ui-rounded, system-ui, sans-serif"
+    pen.text_align = :center
+    pen.text_baseline = :middle
+    pen.fill_style = color
+    pen.fill_text(words, 0, 0)
+  })
+}
+
+// Wipes a square canvas, and matches its pixels to the screen's. The pen then measures in units of
+// which `span` fit across.
+pub fn clean_pen(canvas: HTMLCanvasElement, span: F64) -> Pen? {
+  pixels = (F64(canvas.client_width) * window.device_pixel_ratio).to_int_clamped(1, 2048)
+  if canvas.width != pixels {
+    canvas.width = pixels
+    canvas.height = pixels
+  }
+
+  pen = try canvas.get_context("2d")
+  pen.reset_transform()
+  pen.clear_rect(0, 0, pixels, pixels)
+  pen.scale(F64(pixels) / span, F64(pixels) / span)
+  pen.line_cap = :round
+  pen.line_join = :round
+  pen
+}

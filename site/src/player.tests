@@ -1,0 +1,60 @@
+// What a player does and sees, for the page tests.
+import test_tabs { BrowserTab, css, open_tab, wait }
+import ./art/coats { coat_of }
+import ./rules/cats { Cat }
+
+// The first tissue box, which the page opens with, has this answer:
+//
+//     s E e M
+//     S e e m
+//     s T t m
+//     C c t m
+pub fn open_first_box() -> BrowserTab {
+  tab = open_tab("/")
+  tab.set_frame_rate(10)
+  wait(200ms)
+  tab
+}
+
+pub fn board() -> Text { css("#board") }
+
+// The pixel for a place in a 4 by 4 box, whose floor is the middle 78% of the canvas.
+pub fn pixel(tab: BrowserTab, x: F64, y: F64) -> (F64, F64) {
+  width = tab.bounding_box(board()).width
+  (width * (0.11 + 0.195 * x), width * (0.11 + 0.195 * y))
+}
+
+pub fn middle(tab: BrowserTab, square: Int) -> (F64, F64) {
+  pixel(tab, F64(square % 4) + 0.5, F64(square / 4) + 0.5)
+}
+
+pub fn point_to(tab: BrowserTab, square: Int) {
+  (x, y) = middle(tab, square)
+  tab.point_at(board(), x, y)
+}
+
+pub fn sweep(tab: BrowserTab, squares: [Int]) {
+  point_to(tab, squares[0])
+  tab.pointer_down()
+  for square in squares[1..] { point_to(tab, square) }
+  tab.pointer_up()
+}
+
+pub fn color_at(tab: BrowserTab, x: F64, y: F64) -> Text {
+  (across, down) = pixel(tab, x, y)
+  color = tab.color_at(board(), across, down)
+  "#{color.r.hex(2)}{color.g.hex(2)}{color.b.hex(2)}"
+}
+
+// Reads a 4 by 4 box off the canvas, by the color at each square's left, beside any face.
+pub fn drawn(tab: BrowserTab) -> Text {
+  wait(200ms)
+  var sketch = ""
+  for square in 0..16 {
+    if square > 0 and square % 4 == 0 { sketch.add(" / ") }
+    color = color_at(tab, F64(square % 4) + 0.26, F64(square / 4) + 0.36)
+    sketch.add((Cat.all.first_where(cat => coat_of(cat).fur == color)?.name else ".")[..1])
+  }
+
+  sketch
+}
