@@ -2,6 +2,97 @@
 
 @palette { color: #1f6f68; gray: warm }
 
-body { background: #1d4a4a; color: #fdf6e9 }
+:root {
+  --font-sans: ui-rounded, system-ui, sans-serif;
+  --font-heading: var(--font-sans);
+  --rug: #1c4b4b;
+  --paper: #fffaf0;
+  --ink: #2e2622;
+  --faint-ink: #74675b;
+  --rule: #e4d8c2;
+  --ginger: #ffb35c;
+  color-scheme: light;
+  background: var(--rug);
+}
 
-#board { display: block; width: min(100%, 80vh); aspect-ratio: 1; touch-action: none }
+/* The box stands on a woven rug. */
+body {
+  min-height: 100dvh;
+  color: var(--paper);
+  background:
+    repeating-linear-gradient(45deg, #fff1 0 1px, transparent 1px 9px),
+    repeating-linear-gradient(-45deg, #0002 0 1px, transparent 1px 9px),
+    radial-gradient(circle at 35% 50%, #27625f, #163c3e 85%);
+}
+
+.page {
+  display: flex;
+  flex-direction: column;
+  gap: 0.5rem;
+  max-width: 88rem;
+  min-height: 100dvh;
+  margin-inline: auto;
+  padding: 1rem 1.5rem;
+  outline: none;
+}
+
+.masthead { display: flex; flex-wrap: wrap; align-items: center; gap: 0.5rem 1rem }
+.masthead h1 { margin-inline-end: auto; font-size: clamp(1.15rem, 2.6vw, 2rem); font-weight: 800 }
+.masthead em { color: var(--ginger); font-style: normal }
+
+main {
+  display: grid;
+  flex: 1;
+  grid-template-columns: minmax(0, max(20rem, 100dvh - 6rem)) minmax(30rem, 36rem);
+  gap: 1.5rem;
+  place-content: center;
+  align-items: center;
+}
+
+#board {
+  display: block;
+  width: 100%;
+  aspect-ratio: 1;
+  cursor: pointer;
+  touch-action: none;
+  user-select: none;
+  -webkit-tap-highlight-color: transparent;
+}
+
+.slip {
+  position: relative;
+  display: grid;
+  grid-template-columns: minmax(0, 1fr);
+  gap: 0.75rem;
+  padding: 1.25rem 1rem 1rem;
+  border-radius: 4px;
+  color: var(--ink);
+  background: var(--paper);
+  box-shadow: 0 10px 30px #0005;
+}
+
+/* A strip of tape holds the slip down. */
+.slip::before {
+  content: "";
+  position: absolute;
+  inset: -0.8rem 38% auto;
+  height: 1.6rem;
+  background: #e6c283cc;
+  rotate: -2deg;
+}
+
+.toolbar { display: flex; align-items: center; gap: 0.25rem }
+.toolbar .segmented { margin-inline-end: auto }
+
+.note { min-height: 7.5rem; padding-top: 0.75rem; border-top: 2px dashed var(--rule) }
+
+@media (max-width: 56rem) {
+  .page { padding: 0.5rem }
+  main { grid-template-columns: minmax(0, 36rem); gap: 0.5rem; align-content: start }
+  #board { max-width: max(20rem, 52dvh); margin-inline: auto }
+  .slip { gap: 0.5rem; padding: 0.5rem 0.375rem }
+  .slip::before { display: none }
+  .toolbar { gap: 0 }
+  .toolbar .segmented button { gap: 0.2rem; padding-inline: 0.4rem; font-size: 0.8rem }
+  .note { min-height: 4rem; padding: 0.5rem 0.25rem 0 }
+}

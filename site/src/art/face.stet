@@ -1,11 +1,18 @@
 // A cat's head. It's drawn about the origin, in hundredths of a square, as a right half and its
 // mirror image.
 import browser
+import ../play/tally { Mood }
 import ./coats { Coat }
 import ./pen { Pen, fill, oval, placed, stroke }
 import ./point { Point, point }
 
 pub type Expression = watchful | blissful | cross
+
+pub table expression_for(mood: Mood) -> Expression {
+  :restless => :watchful
+  :cross    => :cross
+  :finished => :blissful
+}
 
 pub data Pose {
   expression: Expression = :watchful,

@@ -49,10 +49,9 @@ pub fn write(pen: Pen, words: Str, center: Point, size: F64, color: Str, angle: 
   })
 }
 
-// Wipes a square canvas, and matches its pixels to the screen's. The pen then measures in units of
-// which `span` fit across.
-pub fn clean_pen(canvas: HTMLCanvasElement, span: F64) -> Pen? {
-  pixels = (F64(canvas.client_width) * window.device_pixel_ratio).to_int_clamped(1, 2048)
+// Wipes a canvas, and makes it `pixels` square. The pen measures in units of which `span` fit
+// across.
+pub fn clean_pen(canvas: HTMLCanvasElement, pixels: Int, span: F64) -> Pen? {
   if canvas.width != pixels {
     canvas.width = pixels
     canvas.height = pixels

@@ -13,7 +13,8 @@ import ./point { center_of }
 pub fn draw_scene(canvas: HTMLCanvasElement, game: Game) {
   riddle = game.puzzle.riddle
   box = riddle.box
-  pen = clean_pen(canvas, span_of(box)) else return
+  pixels = (F64(canvas.client_width) * window.device_pixel_ratio).to_int_clamped(1, 2048)
+  pen = clean_pen(canvas, pixels, span_of(box)) else return
   pen.translate(margin_of(box).x, margin_of(box).y)
   draw_carton(pen, box)
 

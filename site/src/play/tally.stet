@@ -1,0 +1,67 @@
+// How a painting stands against the table.
+import ../rules/cats { Cat }
+import ../rules/contact { Border, contact }
+import ../rules/puzzle { Puzzle }
+import ../rules/riddle { Riddle }
+
+// One cell of the table. `wanted` is none if the entry is hidden.
+pub data Entry { made: Int, wanted: Int? }
+
+pub type Standing = hidden | owing(Int) | met | over(Int)
+
+pub fn entry_for(riddle: Riddle, painting: [Cat?], border: Border) -> Entry {
+  require painting.size == riddle.box.size
+
+  Entry { made: contact(riddle.box, painting, border), wanted: riddle.length_of(border) }
+}
+
+pub fn Entry.standing(self) -> Standing {
+  claim match result {
+    :hidden => @wanted is none
+    :owing(edges) => edges > 0 and @wanted == @made + edges
+    :met => @wanted == @made
+    :over(edges) => edges > 0 and @wanted == @made - edges
+  }
+
+  wanted = @wanted else return :hidden
+  if @made < wanted { return :owing(wanted - @made) }
+  if @made > wanted { :over(@made - wanted) } else { :met }
+}
+
+// A player whose paint is all right so far is never told that a border is too long.
+pub proof fn right_paint_is_never_over(puzzle: Puzzle, painting: [Cat?], border: Border) {
+  require painting.size == puzzle.answer.size
+  require every square, owner in painting { owner is none or owner == puzzle.answer[square] }
+  claim entry_for(puzzle.riddle, painting, border).standing() is not :over(_)
+}
+
+pub type Mood = restless | cross | finished
+
+// A cat is cross while one of its borders is too long. It's finished once it's in one piece, owes
+// nothing and has no bare square beside it. That goes by what the player can see, so it gives
+// nothing away, and a finished cat may yet have to move.
+pub fn mood_of(riddle: Riddle, painting: [Cat?], cat: Cat) -> Mood {
+  require painting.size == riddle.box.size
+  claim if riddle.is_solution(painting) { result == :finished }
+  claim if result == :finished { riddle.is_one_region(painting, cat) }
+  claim if result == :finished {
+    every clue in riddle.clues {
+      if clue.border.involves(cat) { riddle.is_met(painting, clue) }
+    }
+  }
+
+  clues = riddle.clues.filter(clue => clue.border.involves(cat))
+  if clues.any(clue => contact(riddle.box, painting, clue.border) > clue.length) { return :cross }
+
+  is_finished = riddle.is_in_one_piece(painting, cat)
+    and clues.all(clue => riddle.is_met(painting, clue))
+    and not has_room(riddle, painting, cat)
+  if is_finished { :finished } else { :restless }
+}
+
+fn has_room(riddle: Riddle, painting: [Cat?], cat: Cat) -> Bool {
+  riddle.box.seams.any(seam => {
+    (first, second) = (painting[seam.first], painting[seam.second])
+    (first == cat and second is none) or (second == cat and first is none)
+  })
+}

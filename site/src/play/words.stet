@@ -1,0 +1,50 @@
+// The sentences that the page says about the table and the box.
+import ../rules/cats { Cat }
+import ../rules/contact { Border }
+import ../rules/riddle { Riddle }
+import ./tally { Entry }
+
+pub fn edges(count: Int) -> Text { count.with_noun("edge", "edges") }
+
+// "Mango and Soot", or "Mango and the top".
+pub fn parties(border: Border) -> Text {
+  match border {
+    :between(a, b) => "{a.label} and {b.label}"
+    :along(cat, :top) => "{cat.label} and the top"
+    :along(cat, :bottom) => "{cat.label} and the bottom"
+    :along(cat, side) => "{cat.label} and the {side.name} side"
+  }
+}
+
+// What the table demands, as in "Mango and Soot share 3 edges".
+pub fn demand(border: Border, length: Int) -> Text {
+  match (border, length) {
+    (:between(_, _), 0) => "{parties(border)} refuse to touch"
+    (:along(_, _), 0) => "{parties(border)} never touch"
+    else => "{parties(border)} share {edges(length)}"
+  }
+}
+
+pub fn describe_entry(border: Border, entry: Entry) -> Text {
+  wanted = entry.wanted else return "{parties(border)} may share any length: {entry.made} made."
+  progress = match entry.standing() {
+    :owing(count) => ": {entry.made} made, {count} owed"
+    :over(count) => ": {entry.made} made, {count} too many"
+    else => if wanted == 0 { "" } else { ": all made" }
+  }
+
+  "{demand(border, wanted)}{progress}."
+}
+
+// What there is left to do in a box that isn't solved.
+pub fn describe_progress(riddle: Riddle, painting: [Cat?]) -> Text {
+  bare = painting.count(owner => owner is none)
+  if bare > 0 { return "{bare.with_noun("square", "squares")} left to fill." }
+
+  if Cat.all.first_where(cat => not riddle.is_in_one_piece(painting, cat)) is some(cat) {
+    return "The box is full, but {cat.label} is in pieces."
+  }
+
+  wrong = riddle.clues.count(clue => not riddle.is_met(painting, clue))
+  "The box is full, but {wrong.with_noun("entry is", "entries are")} off."
+}

@@ -1,0 +1,76 @@
+import test_tabs { css }
+import ../player { drawn, note, open_first_box, row_of, solve_first_box, sweep }
+
+with test_tabs
+
+test "the table shows contact made and contact still owed" {
+  tab = open_first_box()
+  expect row_of(tab, :mango) == " | 0 | ? | ? | 0 | 1/1 ✓ | 1/4 3 owed | ? | 0"
+  expect row_of(tab, :soot)
+    == "0 |  | 0/1 1 owed | 0/2 2 owed | 0/1 1 owed | 0/1 1 owed | 0 | ? | 1/3 2 owed"
+
+  // Soot goes along the second row, and brushes Mango's face only by a corner.
+  sweep(tab, [4, 6])
+  expect row_of(tab, :soot)
+    == "0 |  | 1/1 ✓ | 1/2 1 owed | 0/1 1 owed | 0/1 1 owed | 0 | ? | 1/3 2 owed"
+
+  sweep(tab, [3, 15, 14])
+  expect row_of(tab, :mango) == " | 0 1 over | ? | ? | 0 | 1/1 ✓ | 4/4 ✓ | ? 2 made | 0"
+  expect row_of(tab, :soot).starts_with("0 1 over | ")
+  expect note(tab) == "5 squares left to fill."
+}
+
+test "pointing at an entry says it in words" {
+  tab = open_first_box()
+  for (cell, words) in [
+    (3, "Mango and Soot refuse to touch."),
+    (4, "Mango and Tofu may share any length: 0 made."),
+    (7, "Mango and the top share 1 edge: all made."),
+    (8, "Mango and the right side share 4 edges: 1 made, 3 owed."),
+  ] {
+    tab.hover(css(".row-mango > :nth-child({cell})"))
+    expect note(tab) == words
+  }
+}
+
+test "a row's button chooses the cat that a tap paints" {
+  tab = open_first_box()
+  tab.click("Cocoa")
+  sweep(tab, [13])
+  expect drawn(tab) == ".e.m / s... / .t.. / cc.."
+  sweep(tab, [9])
+  expect tab.texts(css(".contacts [aria-pressed=true]")) == ["Tofu"]
+}
+
+test "a full box that's wrong says why" {
+  tab = open_first_box()
+  sweep(tab, [3, 0, 12, 15, 7, 5, 6, 10])
+  expect note(tab) == "The box is full, but Mango is in pieces."
+  sweep(tab, [4, 0, 8])
+  sweep(tab, [1, 2, 6, 5])
+  sweep(tab, [9, 10, 14, 13])
+  expect note(tab) == "The box is full, but 2 entries are off."
+}
+
+test "filling the box by the table wins" {
+  tab = open_first_box()
+  solve_first_box(tab)
+  expect note(tab).starts_with("They fit!")
+  expect tab.count(css(".owing")) == 0 and tab.count(css(".over")) == 0
+}
+
+test "Erase, Undo, Redo and Start over do what they say" {
+  tab = open_first_box()
+  expect tab.is_disabled("Undo") and tab.is_disabled("Start over")
+  sweep(tab, [3, 15])
+  tab.click("Erase")
+  sweep(tab, [3, 7])
+  expect drawn(tab) == ".e.m / s... / .t.m / c..m"
+  tab.click("Start over")
+  expect drawn(tab) == ".e.m / s... / .t.. / c..."
+  tab.click("Undo")
+  tab.click("Undo")
+  expect drawn(tab) == ".e.m / s..m / .t.m / c..m"
+  tab.click("Redo")
+  expect drawn(tab) == ".e.m / s... / .t.m / c..m"
+}

@@ -1,0 +1,47 @@
+import icons { Icon }
+import ../play/game { Game, Tool }
+import ../session
+
+pub view Toolbar(game: Game) {
+  <div class="toolbar">
+    <div class="segmented" role="group" aria-label="Tool">
+      for tool in Tool.all {
+        <button aria-pressed={session.tool == tool} on.click={session.pick_up(tool)}>
+          match tool {
+            :paint => <Icon name={icons.paintbrush}/>
+            :cross => <Icon name={icons.x}/>
+            :erase => <Icon name={icons.eraser}/>
+          }
+          <span>{tool.label}</span>
+        </button>
+      }
+    </div>
+    <button
+      class="icon ghost"
+      aria-label="Undo"
+      title="Undo"
+      disabled={not game.can_undo()}
+      on.click={session.undo()}
+    >
+      <Icon name={icons.undo_2}/>
+    </button>
+    <button
+      class="icon ghost"
+      aria-label="Redo"
+      title="Redo"
+      disabled={not game.can_redo()}
+      on.click={session.redo()}
+    >
+      <Icon name={icons.redo_2}/>
+    </button>
+    <button
+      class="icon ghost"
+      aria-label="Start over"
+      title="Start over"
+      disabled={game.is_blank()}
+      on.click={session.start_over()}
+    >
+      <Icon name={icons.trash_2}/>
+    </button>
+  </div>
+}
