@@ -1,5 +1,5 @@
-import test_tabs { open_blank_tab, wait }
-import ./player { board, drawn, middle, open_first_box, point_to, sweep }
+import test_tabs { BrowserTab, TestColor, open_blank_tab, wait }
+import ./player { board, color_at, drawn, solve_first_box, middle, open_first_box, point_to, sweep }
 
 with test_tabs
 
@@ -35,4 +35,26 @@ test "a second finger is ignored, and a touch that's interrupted is taken back" 
   expect drawn(tab) == ".e.m / s..m / .t.. / c..."
   tab.cancel_touch()
   expect drawn(tab) == ".e.m / s... / .t.. / c..."
+}
+
+// The colors along the edge of Mango's flank, in the third row.
+fn flank(tab: BrowserTab) -> List<TestColor> {
+  List.filled_by(6, i => color_at(tab, 3.0 + 0.03 * F64(i), 2.5))
+}
+
+fn is_flank_moving(tab: BrowserTab) -> Bool {
+  wait(1s)
+  before = flank(tab)
+  wait(900ms)
+  flank(tab) != before
+}
+
+test "paint lies still, and a finished cat breathes, unless motion is unwanted" {
+  tab = open_first_box()
+  sweep(tab, [3, 15])
+  expect not is_flank_moving(tab)
+  solve_first_box(tab)
+  expect is_flank_moving(tab)
+  tab.set_reduced_motion(true)
+  expect not is_flank_moving(tab)
 }

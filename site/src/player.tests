@@ -1,6 +1,5 @@
 // What a player does and sees, for the page tests.
-import test_tabs { BrowserTab, css, open_tab, wait }
-import ./art/coats { coat_of }
+import test_tabs { BrowserTab, TestColor, css, open_tab, wait }
 import ./rules/cats { Cat }
 
 // The first tissue box, which the page opens with, has this answer:
@@ -40,20 +39,29 @@ pub fn sweep(tab: BrowserTab, squares: [Int]) {
   tab.pointer_up()
 }
 
-pub fn color_at(tab: BrowserTab, x: F64, y: F64) -> Text {
+pub fn color_at(tab: BrowserTab, x: F64, y: F64) -> TestColor {
   (across, down) = pixel(tab, x, y)
-  color = tab.color_at(board(), across, down)
-  "#{color.r.hex(2)}{color.g.hex(2)}{color.b.hex(2)}"
+  tab.color_at(board(), across, down)
 }
 
-// Reads a 4 by 4 box off the canvas, by the color at each square's left, beside any face.
+// How far a color is from one such as "#cba36d".
+pub fn distance(color: TestColor, hex: Str) -> Int {
+  wanted = [1, 3, 5].map(at => hex[at..at + 2].parse_digits(16) else panic("{hex} isn't a color"))
+  (color.r - wanted[0]).abs() + (color.g - wanted[1]).abs() + (color.b - wanted[2]).abs()
+}
+
+// Reads a 4 by 4 box off the canvas, by the color high in each square, where a face has its brow.
 pub fn drawn(tab: BrowserTab) -> Text {
   wait(200ms)
+  shades = [
+    (".", "#c59c65"), ("m", "#f5953a"), ("s", "#35323d"), ("t", "#fbf5ea"), ("e", "#8fa3bd"),
+    ("c", "#85503a"),
+  ]
   var sketch = ""
   for square in 0..16 {
     if square > 0 and square % 4 == 0 { sketch.add(" / ") }
-    color = color_at(tab, F64(square % 4) + 0.26, F64(square / 4) + 0.36)
-    sketch.add((Cat.all.first_where(cat => coat_of(cat).fur == color)?.name else ".")[..1])
+    color = color_at(tab, F64(square % 4) + 0.65, F64(square / 4) + 0.3)
+    sketch.add(shades.min_by(shade => distance(color, shade.1))?.0 else "?")
   }
 
   sketch

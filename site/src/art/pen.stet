@@ -38,6 +38,16 @@ pub fn placed(pen: Pen, origin: Point, draw: fn(), angle: F64 = 0.0, scale: F64 
   pen.restore()
 }
 
+// Draws with an opacity from 0 to 1.
+pub fn faded(pen: Pen, opacity: F64, draw: fn()) {
+  if opacity <= 0.0 { return }
+
+  before = pen.global_alpha
+  pen.global_alpha = before * min(opacity, 1.0)
+  draw()
+  pen.global_alpha = before
+}
+
 // Browsers mishandle fonts of less than a pixel, so this scales a large one down.
 pub fn write(pen: Pen, words: Str, center: Point, size: F64, color: Str, angle: F64 = 0.0) {
   placed(pen, center, angle: angle, scale: size / 100.0, () => {

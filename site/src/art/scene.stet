@@ -1,33 +1,71 @@
 // Puts the whole picture together.
 import browser
-import ../rules/cats { Cat }
 import ../play/game { Game }
-import ./carton { draw_carton, grid_lines }
+import ./body { draw_body, draw_strays }
+import ./carton { draw_carton }
 import ./coats { coat_of }
-import ./face { Pose, draw_head }
+import ./face { Pose, draw_head, expression_for }
+import ./figure { Figure }
 import ./frame { margin_of, span_of }
-import ./outline { boundaries, inward, points_along, rounded }
-import ./pen { clean_pen, fill, path_through, placed, stroke }
-import ./point { center_of }
+import ./pen { Pen, clean_pen, faded, placed, write }
+import ./point { Point, point }
+import ./stage { Stage }
 
-pub fn draw_scene(canvas: HTMLCanvasElement, game: Game) {
-  riddle = game.puzzle.riddle
-  box = riddle.box
+// What the player is attending to.
+pub data Attention { pointer: Point? }
+
+pub fn draw_scene(canvas: HTMLCanvasElement, game: Game, stage: Stage, attention: Attention) {
+  box = game.puzzle.riddle.box
   pixels = (F64(canvas.client_width) * window.device_pixel_ratio).to_int_clamped(1, 2048)
   pen = clean_pen(canvas, pixels, span_of(box)) else return
   pen.translate(margin_of(box).x, margin_of(box).y)
+
   draw_carton(pen, box)
+  for figure in stage.figures {
+    draw_strays(pen, figure)
+    draw_body(pen, box, figure, stage.time)
+  }
 
-  for cat in Cat.all {
-    shape = Path2D()
-    for boundary in boundaries(box, game.painting().map(owner => owner == cat)) {
-      curve = rounded(points_along(box, boundary), 2)
-      shape.add_path(
-        path_through(List.filled_by(curve.size, i => curve[i] + inward(curve, i) * 0.04))
-      )
-    }
+  for figure in stage.figures { draw_face(pen, figure, stage.time, attention.pointer) }
+  if game.is_solved() {
+    for figure in stage.figures { draw_snore(pen, figure, stage.time) }
+  }
+}
 
-    fill(pen, shape, coat_of(cat).fur)
-    placed(pen, center_of(box, riddle.face(cat)), () => draw_head(pen, coat_of(cat), Pose {}))
+fn draw_face(pen: Pen, figure: Figure, time: F64, pointer: Point?) {
+  coat = coat_of(figure.cat)
+  furriness = figure.furriness()
+  nod = point(0.0, -0.015 * figure.breath(time) - 0.04 * (1.0 - furriness))
+  tilt = furriness * (0.09 * F64(Int(figure.cat)) - 0.18)
+  placed(pen, figure.head + nod, angle: tilt, scale: 0.92 + 0.12 * furriness, () => {
+    draw_head(pen, coat, pose_of(figure, time, pointer))
+  })
+
+  faded(pen, 1.0 - furriness, () => {
+    write(pen, figure.cat.label, figure.head + point(0.0, 0.345), 0.15, coat.ink)
+  })
+}
+
+// A cat watches the pointer, and now and then blinks or flicks an ear.
+fn pose_of(figure: Figure, time: F64, pointer: Point?) -> Pose {
+  own_time = time + 1.0 + 1.9 * F64(Int(figure.cat))
+  is_blinking = figure.mood == :restless and own_time % 5.3 < 0.13
+  away = (pointer else figure.head) - figure.head
+  Pose {
+    expression: if is_blinking { :blissful } else { expression_for(figure.mood) },
+    gaze: away / max(away.length(), 1.0),
+    twitch: if own_time % 7.9 < 0.3 { 0.25 * (own_time * 40.0).sin() } else { 0.0 },
+  }
+}
+
+fn draw_snore(pen: Pen, figure: Figure, time: F64) {
+  for offset in [0.0, 0.2] {
+    age = (time * 0.22 + 0.37 * F64(Int(figure.cat)) + offset) % 1.0 * 2.0
+    if age > 1.0 { continue }
+    place = figure.head + point(0.36 + 0.2 * age, -0.25 - 0.45 * age)
+    faded(pen, min(4.0 * age, 1.5 * (1.0 - age)), () => {
+      write(pen, "z", place + point(0.01, 0.012), 0.14 + 0.14 * age, "#3a2a1c")
+      write(pen, "z", place, 0.14 + 0.14 * age, "white")
+    })
   }
 }

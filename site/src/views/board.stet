@@ -2,12 +2,16 @@
 import browser
 import ../art/frame { floor_point, nearest_square, square_under }
 import ../art/point { Point, point }
-import ../art/scene { draw_scene }
+import ../art/scene { Attention, draw_scene }
+import ../art/stage { Stage }
 import ../rules/box { Box }
 import ../session
 
 // The pointer that's making a stroke. Any other is ignored meanwhile.
 var held_pointer: Int? = none
+
+// Where the pointer is on the floor, for the cats to watch.
+var pointer: Point? = none
 
 pub view Board(box: Box) {
   <canvas
@@ -17,15 +21,26 @@ pub view Board(box: Box) {
     on.mount={await animate(element)}
     on.pointerdown={press(box, event)}
     on.pointermove={move(box, event)}
+    on.pointerleave={@pointer = none}
     on.pointerup={if let_go(event) { session.release() }}
     on.pointercancel={if let_go(event) { session.cancel() }}
   ></canvas>
 }
 
 fn animate(canvas: HTMLCanvasElement) {
+  first = session.current else return
+  var stage = Stage(first.puzzle.riddle, first.painting())
+  var last_frame = await Window.next_frame()
   loop {
-    _ = await Window.next_frame()
-    if session.current is some(game) { draw_scene(canvas, game) }
+    now = await Window.next_frame()
+    game = session.current else return
+
+    // A hidden tab gets no frames, so a long gap counts as a short one.
+    seconds = min(now - last_frame, 200.0) / 1000.0
+    last_frame = now
+    is_still = Window.matches_media("(prefers-reduced-motion: reduce)")
+    stage.advance(game.puzzle.riddle, game.painting(), seconds, is_still)
+    draw_scene(canvas, game, stage, Attention { pointer: @pointer })
   }
 }
 
@@ -41,6 +56,7 @@ fn press(box: Box, event: PointerEvent) {
 }
 
 fn move(box: Box, event: PointerEvent) {
+  @pointer = place_of(box, event)
   if @held_pointer == event.id { session.drag_to(nearest_square(box, place_of(box, event))) }
 }
 
