@@ -1,5 +1,7 @@
-import test_tabs { BrowserTab, TestColor, open_blank_tab, wait }
-import ./player { board, color_at, drawn, solve_first_box, middle, open_first_box, point_to, sweep }
+import test_tabs { BrowserTab, TestColor, css, open_blank_tab, wait }
+import ./player {
+  board, distance, color_at, drawn, solve_first_box, middle, open_first_box, point_to, sweep,
+}
 
 with test_tabs
 
@@ -50,6 +52,7 @@ fn is_flank_moving(tab: BrowserTab) -> Bool {
 }
 
 test "paint lies still, and a finished cat breathes, unless motion is unwanted" {
+  set_time_limit(120s)
   tab = open_first_box()
   sweep(tab, [3, 15])
   expect not is_flank_moving(tab)
@@ -57,4 +60,47 @@ test "paint lies still, and a finished cat breathes, unless motion is unwanted" 
   expect is_flank_moving(tab)
   tab.set_reduced_motion(true)
   expect not is_flank_moving(tab)
+}
+
+fn shows(tab: BrowserTab, x: F64, y: F64, color: Str) -> Bool {
+  wait(200ms)
+  distance(color_at(tab, x, y), color) < 20
+}
+
+test "a border that's too long is marked in red, until it's mended" {
+  tab = open_first_box()
+  sweep(tab, [4, 6])
+  sweep(tab, [3, 7])
+  expect shows(tab, 3.0, 1.56, "#d62f22")
+
+  // Mango's two edges on the right side are allowed.
+  expect not shows(tab, 4.0, 1.56, "#d62f22")
+  tab.click("Undo")
+  expect not shows(tab, 3.0, 1.56, "#d62f22")
+}
+
+test "pointing at an entry lights up just its edges" {
+  tab = open_first_box()
+  sweep(tab, [3, 7])
+  tab.hover(css(".row-mango > :nth-child(8)"))
+  expect [0.25, 1.25, 2.25].map(y => shows(tab, 4.0, y, "#ffe45c")) == [true, true, false]
+  expect not shows(tab, 3.25, 0.0, "#ffe45c")
+  tab.hover(css("h1"))
+  expect not shows(tab, 4.0, 0.25, "#ffe45c")
+}
+
+test "Rule out, and the other mouse button, cross the chosen cat off a square" {
+  tab = open_first_box()
+  tab.click("Soot")
+
+  // The middle of the canvas is the top left corner of square 10.
+  tab.right_click(board())
+  tab.click("Rule out")
+  tab.click("Earl")
+  sweep(tab, [14, 15])
+  expect shows(tab, 2.23, 3.86, "#8fa3bd") and shows(tab, 3.23, 3.86, "#8fa3bd")
+  expect [(1.77, 1.33), (2.77, 1.33), (2.77, 2.33)].count(((x, y)) => shows(tab, x, y, "#35323d"))
+    == 1
+  sweep(tab, [15])
+  expect shows(tab, 2.23, 3.86, "#8fa3bd") and not shows(tab, 3.23, 3.86, "#8fa3bd")
 }

@@ -10,7 +10,7 @@ import ./rules/cats { Cat }
 //     C c t m
 pub fn open_first_box() -> BrowserTab {
   tab = open_tab("/")
-  tab.set_frame_rate(10)
+  tab.set_frame_rate(5)
   wait(200ms)
   tab
 }

@@ -19,7 +19,7 @@ pub fn choose(cat: Cat) { play(it => it.choose(cat)) }
 pub fn undo() { play(it => it.undo()) }
 pub fn redo() { play(it => it.redo()) }
 pub fn start_over() { play(it => it.start_over()) }
-pub fn press(square: Square) { play(it => it.press(square, @tool)) }
+pub fn press(square: Square, with_tool: Tool) { play(it => it.press(square, with_tool)) }
 pub fn drag_to(square: Square) { play(it => it.drag_to(square)) }
 pub fn release() { play(it => it.release()) }
 pub fn cancel() { play(it => it.cancel()) }

@@ -48,16 +48,16 @@ pub fn draw_strays(pen: Pen, figure: Figure) {
   pen.restore()
 }
 
-// A curve with a tuft between each point and the next. With no furriness, it's smooth.
+// A curve with a tuft at each point. With no furriness, it's smooth.
 fn tufted(curve: [Point], furriness: F64, time: F64) -> Path2D {
   path = Path2D()
   for i, here in curve {
-    next = around(curve, i + 1)
+    (start, end) = (here.toward(around(curve, i - 1), 0.5), here.toward(around(curve, i + 1), 0.5))
     outward = inward(curve, i) * -furriness
-    lean = 0.9 + 0.25 * (time * 1.3 + F64(i)).sin()
-    tip = here.toward(next, lean) + outward * (0.02 + 0.055 * scatter(i, 1))
-    bend = here.toward(next, 0.3) + outward * 0.035
-    path.line_to(here.x, here.y)
+    sway = outward.turned() * 0.025 * (time * 1.3 + F64(i)).sin()
+    tip = end + sway + outward * (0.02 + 0.055 * scatter(i, 1))
+    bend = here + outward * 0.045
+    path.line_to(start.x, start.y)
     path.quadratic_curve_to(bend.x, bend.y, tip.x, tip.y)
   }
 

@@ -1,6 +1,9 @@
 // Puts the whole picture together.
 import browser
 import ../play/game { Game }
+import ../rules/contact { Border }
+import ./borders { draw_quarrels, draw_spotlight }
+import ./pencil { draw_crosses }
 import ./body { draw_body, draw_strays }
 import ./carton { draw_carton }
 import ./coats { coat_of }
@@ -12,7 +15,7 @@ import ./point { Point, point }
 import ./stage { Stage }
 
 // What the player is attending to.
-pub data Attention { pointer: Point? }
+pub data Attention { pointer: Point?, spotlight: Border? }
 
 pub fn draw_scene(canvas: HTMLCanvasElement, game: Game, stage: Stage, attention: Attention) {
   box = game.puzzle.riddle.box
@@ -21,6 +24,7 @@ pub fn draw_scene(canvas: HTMLCanvasElement, game: Game, stage: Stage, attention
   pen.translate(margin_of(box).x, margin_of(box).y)
 
   draw_carton(pen, box)
+  draw_crosses(pen, game)
   for figure in stage.figures {
     draw_strays(pen, figure)
     draw_body(pen, box, figure, stage.time)
@@ -30,6 +34,9 @@ pub fn draw_scene(canvas: HTMLCanvasElement, game: Game, stage: Stage, attention
   if game.is_solved() {
     for figure in stage.figures { draw_snore(pen, figure, stage.time) }
   }
+
+  draw_quarrels(pen, game.puzzle.riddle, game.painting())
+  if attention.spotlight is some(border) { draw_spotlight(pen, box, game.painting(), border) }
 }
 
 fn draw_face(pen: Pen, figure: Figure, time: F64, pointer: Point?) {

@@ -22,6 +22,7 @@ pub view Board(box: Box) {
     on.pointerdown={press(box, event)}
     on.pointermove={move(box, event)}
     on.pointerleave={@pointer = none}
+    on.contextmenu.prevent={}
     on.pointerup={if let_go(event) { session.release() }}
     on.pointercancel={if let_go(event) { session.cancel() }}
   ></canvas>
@@ -40,7 +41,7 @@ fn animate(canvas: HTMLCanvasElement) {
     last_frame = now
     is_still = Window.matches_media("(prefers-reduced-motion: reduce)")
     stage.advance(game.puzzle.riddle, game.painting(), seconds, is_still)
-    draw_scene(canvas, game, stage, Attention { pointer: @pointer })
+    draw_scene(canvas, game, stage, Attention { pointer: @pointer, spotlight: session.spotlight })
   }
 }
 
@@ -52,7 +53,9 @@ fn press(box: Box, event: PointerEvent) {
   if @held_pointer is some(id) and id != event.id { return }
   square = square_under(box, place_of(box, event)) else return
   @held_pointer = event.id
-  session.press(square)
+
+  // The other mouse button, or Shift, rules a cat out without a trip to the toolbar.
+  session.press(square, if event.button == 2 or event.shift { :cross } else { session.tool })
 }
 
 fn move(box: Box, event: PointerEvent) {
