@@ -49,6 +49,20 @@ main {
   align-items: center;
 }
 
+/* Most boxes are set too quickly to notice, so the signs of waiting come after a moment. */
+main[inert] { opacity: 0.25; transition: opacity 0.3s 0.2s }
+
+.loading {
+  position: fixed;
+  inset: 45% 0 auto;
+  font-size: 1.5rem;
+  font-weight: 700;
+  text-align: center;
+  animation: appear 0.3s 0.2s backwards;
+}
+
+@keyframes appear { from { opacity: 0 } }
+
 #board {
   display: block;
   width: 100%;
@@ -84,7 +98,7 @@ main {
 .toolbar { display: flex; align-items: center; gap: 0.25rem }
 .toolbar .segmented { margin-inline-end: auto }
 
-.note { min-height: 7.5rem; padding-top: 0.75rem; border-top: 2px dashed var(--rule) }
+.note { display: grid; align-content: start; gap: 0.5rem; min-height: 8rem; padding-top: 0.75rem; border-top: 2px dashed var(--rule) }
 
 @media (max-width: 56rem) {
   .page { padding: 0.5rem }

@@ -1,17 +1,23 @@
+import site
+import widgets/toasts { ToastList }
 import ./session
 import ./views/board { Board }
 import ./views/note { Note }
+import ./views/picker { Picker }
 import ./views/slip { Slip }
 import ./views/toolbar { Toolbar }
+
+const config = site.Config { base: "./" }
 
 view Page() {
   <div class="page">
     <header class="masthead">
       <h1>"Too Many Cats, " <em>"One Box"</em></h1>
+      <Picker/>
     </header>
     if session.current is some(game) {
-      <main>
-        <Board box={game.puzzle.riddle.box}/>
+      <main inert={session.is_loading}>
+        <Board key={session.current_label} box={game.puzzle.riddle.box}/>
         <section class="slip light" aria-label="Packing slip">
           <Slip game={game}/>
           <Toolbar game={game}/>
@@ -19,5 +25,7 @@ view Page() {
         </section>
       </main>
     }
+    if session.is_loading { <p class="loading" role="status">"Pouring in the cats…"</p> }
+    <ToastList/>
   </div>
 }

@@ -8,8 +8,10 @@ import ./rules/cats { Cat }
 //     S e e m
 //     s T t m
 //     C c t m
-pub fn open_first_box() -> BrowserTab {
-  tab = open_tab("/")
+pub fn open_first_box() -> BrowserTab { open_box("/") }
+
+pub fn open_box(address: Str) -> BrowserTab {
+  tab = open_tab(address)
   tab.set_frame_rate(5)
   wait(200ms)
   tab

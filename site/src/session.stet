@@ -1,16 +1,56 @@
-// The page's state, and all that changes it.
+// The game that's on screen, and all that changes it.
+import worker
 import ./play/game { Game, Tool }
 import ./rules/box { Square }
 import ./rules/cats { Cat }
 import ./rules/contact { Border }
+import ./rules/puzzle { Puzzle }
 import ./setter/levels { Label }
 import ./setter/setter { set_puzzle }
+import ./shelf
 
-pub var current: Game? = Game(set_puzzle(Label { level: :tissues, number: 1 }))
+// The last game stays on screen, untouchable, until the next has been set.
+pub var current: Game? = none
+pub var current_label: Label? = none
+pub live is_loading = @current_label != shelf.wanted
+
 pub var tool = Tool.paint
 
 // The entry of the table that the pointer is on.
 pub var spotlight: Border? = none
+
+// A crate takes a second or two to set, so the next box is set while this one is played.
+var upcoming: (Label, Puzzle)? = none
+
+task load {
+  restart on shelf.wanted
+
+  label = shelf.wanted
+  puzzle = await puzzle_for(label)
+  @current = Game(puzzle, shelf.progress.marks_for(label, puzzle))
+  @current_label = label
+  @spotlight = none
+
+  next = shelf.progress.first_unsolved(label.moved(1) else return)
+  next_puzzle = await puzzle_for(next)
+  @upcoming = (next, next_puzzle)
+}
+
+fn puzzle_for(label: Label) -> Puzzle {
+  if @upcoming is some((ready, puzzle)) and ready == label { return puzzle }
+  (await worker.run(() => set_puzzle(label))) else set_puzzle(label)
+}
+
+// If another tab has played this box, its marks replace these. The steps to undo go too, since
+// they'd erase that tab's work.
+task follow_other_tabs {
+  restart on shelf.outside_changes
+
+  (some(label), some(shown)) = (@current_label, @current) else return
+  theirs = Game(shown.puzzle, shelf.progress.marks_for(label, shown.puzzle))
+  is_same = theirs.marks == shown.kept_marks() or (theirs.is_solved() and shown.is_solved())
+  if not is_same { @current = theirs }
+}
 
 pub fn pick_up(new_tool: Tool) { @tool = new_tool }
 pub fn point_out(border: Border?) { @spotlight = border }
@@ -24,6 +64,15 @@ pub fn drag_to(square: Square) { play(it => it.drag_to(square)) }
 pub fn release() { play(it => it.release()) }
 pub fn cancel() { play(it => it.cancel()) }
 
+// Every move goes through here, and is saved once its stroke has ended.
 fn play(move: fn(edit Game)) {
-  if edit @current is some(playing) { move(edit playing) }
+  label = @current_label else return
+  if @is_loading { return }
+  if edit @current is some(playing) {
+    before = playing.kept_marks()
+    move(edit playing)
+    if playing.kept_marks() != before {
+      shelf.save(label, playing.kept_marks(), playing.is_solved())
+    }
+  }
 }

@@ -50,15 +50,17 @@ pub fn Game.is_solved(self) -> Bool {
   @puzzle.riddle.is_solved_by(@painting())
 }
 
-pub fn Game.is_stroking(self) -> Bool { @stroke is not none }
+// The marks without the stroke that's under way, which may yet be taken back.
+pub fn Game.kept_marks(self) -> List<Mark> { @stroke?.before else @marks }
+
 pub fn Game.is_blank(self) -> Bool { @marks.all(mark => mark == Mark {}) }
 pub fn Game.can_undo(self) -> Bool { @history.can_undo() }
 pub fn Game.can_redo(self) -> Bool { @history.can_redo() }
 
 pub fn Game.choose(edit self, cat: Cat) { @chosen = cat }
 
-// Begins a stroke. Pressing a face chooses its cat, and a stroke that's dragged out of any part of
-// a cat spreads that cat.
+// Begins a stroke, which ends by itself if it solves the box. Pressing a face chooses its cat, and
+// a stroke that's dragged out of any part of a cat spreads that cat.
 pub fn Game.press(edit self, square: Square, tool: Tool) {
   @release()
   if @is_solved() { return }
@@ -75,6 +77,7 @@ pub fn Game.press(edit self, square: Square, tool: Tool) {
 
   @stroke = Stroke { change, tap, square, before: @marks }
   @mark(square, change)
+  if @is_solved() { @release() }
 }
 
 // Carries the stroke on to a square, through those on the way, since a fast pointer skips some.
@@ -88,6 +91,7 @@ pub fn Game.drag_to(edit self, goal: Square) {
   }
 
   @stroke = stroke
+  if @is_solved() { @release() }
 }
 
 // Ends the stroke, which becomes one step to undo.

@@ -1,10 +1,11 @@
 // What the player has put on the squares.
+import json { Json }
 import ../rules/cats { Cat, CatSet, Painting, every_cat, only }
 import ../rules/notes { Notes }
 import ../rules/riddle { Riddle }
 
 // A square keeps its crosses under the paint, so that lifting a cat brings them back.
-pub data Mark { cat: Cat? = none, crossed: CatSet = 0 }
+pub data Mark is Json { cat: Cat? = none, crossed: CatSet = 0 }
 
 pub type Edit = paint(Cat) | lift | cross(Cat) | uncross(Cat) | erase
 

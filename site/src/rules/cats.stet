@@ -1,4 +1,5 @@
 // The five cats, and sets of them.
+import json { Json }
 
 pub table Cat | label: Str {
   mango       | "Mango"
@@ -7,6 +8,8 @@ pub table Cat | label: Str {
   earl        | "Earl"
   cocoa       | "Cocoa"
 }
+
+Cat is Json
 
 // Which cat has each square of a box, in reading order. A square that's still bare has none.
 pub type Painting = List<Cat?>

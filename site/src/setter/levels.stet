@@ -1,4 +1,5 @@
 // The sizes of box, and the name of each puzzle.
+import json { Json }
 import ../rules/box { Length }
 import ./solver { Effort }
 
@@ -10,7 +11,18 @@ pub table Level | label: Str   | width: Length | height: Length | effort: Effort
   crate         | "Crate"      | 6             | 6              | :what_ifs      | 0
 }
 
+Level is Json
+
 pub type BoxNumber = Int where 1 <= it <= 99_999
 
 // The same label gives everyone the same puzzle, so a link to one can be shared.
-pub data Label { level: Level, number: BoxNumber }
+pub data Label is Json { level: Level, number: BoxNumber }
+
+pub fn Label.read(level: Str, number: Str) -> Label? {
+  Label { level: try Level.from_name(level), number: try BoxNumber.of(try number.to_int()) }
+}
+
+// A box of the same level that's some places on, or none if the numbers don't go that far.
+pub fn Label.moved(self, places: Int) -> Label? {
+  Label { ..self, number: try BoxNumber.of(@number + places) }
+}

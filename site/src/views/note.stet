@@ -1,4 +1,8 @@
 // The note under the table, which says whatever matters most just now.
+import browser
+import icons { Icon }
+import widgets/toasts
+import ../shelf
 import ../play/game { Game }
 import ../play/tally { entry_for }
 import ../play/words { describe_entry, describe_progress }
@@ -9,7 +13,7 @@ pub view Note(game: Game) {
 
   <div class="note" role="status">
     if game.is_solved() {
-      <h2>"They fit!"</h2>
+      <Congratulations/>
     } else if session.spotlight is some(border) {
       <p>{describe_entry(border, entry_for(riddle, game.painting(), border))}</p>
     } else if game.is_blank() {
@@ -21,4 +25,28 @@ pub view Note(game: Game) {
       <p>{describe_progress(riddle, game.painting())}</p>
     }
   </div>
+}
+
+view Congratulations() {
+  label = shelf.wanted
+
+  <h2>"They fit!"</h2>
+  <p>"{label.level.label} No. {label.number} is full of cats, and not one of them is moving."</p>
+  <div class="row">
+    if label.moved(1) is some(next) {
+      <button class="primary" on.click={shelf.open(shelf.progress.first_unsolved(next))}>
+        "Next box"
+        <Icon name={icons.arrow_right}/>
+      </button>
+    }
+    <button on.click={await copy_link()}><Icon name={icons.link}/>"Copy a link to this box"</button>
+  </div>
+}
+
+fn copy_link() {
+  if await Clipboard.write(window.location.href) {
+    toasts.show("Copied. Whoever opens it gets the same box, unsolved.")
+  } else {
+    toasts.show("This browser wouldn't copy it. The link is in the address bar.", kind: :error)
+  }
 }

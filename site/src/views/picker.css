@@ -1,0 +1,25 @@
+.picker, .levels, .stepper { display: flex; align-items: center }
+.picker { gap: 0.5rem }
+.levels, .stepper { padding: 3px; border-radius: 12px; background: #0d2c2dcc }
+
+button { justify-content: center; min-height: 2.5rem; border-radius: 9px; color: var(--paper); cursor: pointer }
+button:hover:enabled { background: #fff2 }
+button:disabled { opacity: 0.35; cursor: default }
+button:focus-visible { outline: 2px solid var(--paper) }
+
+.levels button { display: grid; gap: 0; padding: 0.15rem 0.8rem; line-height: 1.15; text-align: center; white-space: nowrap }
+.levels button[aria-pressed="true"] { color: var(--ink); background: var(--ginger) }
+.levels b { font-size: 0.85rem }
+.levels small { color: inherit; font-size: 0.7rem }
+
+.stepper button { width: 2rem }
+.box-number { min-width: 3.8rem; font-size: 0.9rem; font-weight: 700; text-align: center; white-space: nowrap }
+
+@media (max-width: 56rem) {
+  .picker { flex: 1 0 100%; order: 1; gap: 0.25rem }
+  .levels, .levels button { flex: auto }
+  .levels button { min-height: 2.2rem; padding-inline: 0.2rem }
+  .levels b, .box-number { min-width: 0; font-size: 0.7rem }
+  .levels small { font-size: 0.6rem }
+  .stepper button { width: 1.6rem; min-height: 2.2rem }
+}
