@@ -98,15 +98,20 @@ main[inert] { opacity: 0.25; transition: opacity 0.3s 0.2s }
 .toolbar { display: flex; align-items: center; gap: 0.25rem }
 .toolbar .segmented { margin-inline-end: auto }
 
-.note { display: grid; align-content: start; gap: 0.5rem; min-height: 8rem; padding-top: 0.75rem; border-top: 2px dashed var(--rule) }
+.note:focus { outline: none }
+.note { display: grid; align-content: start; gap: 0.5rem; min-height: 10rem; padding-top: 0.75rem; border-top: 2px dashed var(--rule) }
 
 @media (max-width: 56rem) {
   .page { padding: 0.5rem }
   main { grid-template-columns: minmax(0, 36rem); gap: 0.5rem; align-content: start }
-  #board { max-width: max(20rem, 52dvh); margin-inline: auto }
+  #board { max-width: max(18rem, 100dvh - 26rem); margin-inline: auto }
   .slip { gap: 0.5rem; padding: 0.5rem 0.375rem }
   .slip::before { display: none }
   .toolbar { gap: 0 }
   .toolbar .segmented button { gap: 0.2rem; padding-inline: 0.4rem; font-size: 0.8rem }
-  .note { min-height: 4rem; padding: 0.5rem 0.25rem 0 }
+  .toolbar > button { width: 2.1rem; min-width: 0; padding: 0 }
+  .note { min-height: 4rem; padding: 0.5rem 0.25rem; font-size: 0.85rem; background: var(--paper) }
+
+  /* On a phone the note is below the fold, so one that needs reading comes up into view. */
+  .note.urgent { position: sticky; bottom: 0; z-index: 1; border-top: 2px solid var(--ink) }
 }

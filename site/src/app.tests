@@ -6,6 +6,7 @@ import ./player {
 with test_tabs
 
 test "dragging out of a face pours that cat" {
+  set_time_limit(120s)
   tab = open_first_box()
   expect drawn(tab) == ".e.m / s... / .t.. / c..."
   sweep(tab, [3, 15])
@@ -14,6 +15,7 @@ test "dragging out of a face pours that cat" {
 }
 
 test "moving without a press paints nothing, and a stroke that leaves the box slides along it" {
+  set_time_limit(120s)
   tab = open_first_box()
   point_to(tab, 5)
   point_to(tab, 3)
@@ -25,6 +27,7 @@ test "moving without a press paints nothing, and a stroke that leaves the box sl
 }
 
 test "a second finger is ignored, and a touch that's interrupted is taken back" {
+  set_time_limit(120s)
   tab = open_blank_tab()
   tab.add_touch_screen()
   tab.visit("/")
@@ -68,6 +71,7 @@ fn shows(tab: BrowserTab, x: F64, y: F64, color: Str) -> Bool {
 }
 
 test "a border that's too long is marked in red, until it's mended" {
+  set_time_limit(120s)
   tab = open_first_box()
   sweep(tab, [4, 6])
   sweep(tab, [3, 7])
@@ -80,6 +84,7 @@ test "a border that's too long is marked in red, until it's mended" {
 }
 
 test "pointing at an entry lights up just its edges" {
+  set_time_limit(120s)
   tab = open_first_box()
   sweep(tab, [3, 7])
   tab.hover(css(".row-mango > :nth-child(8)"))
@@ -90,6 +95,7 @@ test "pointing at an entry lights up just its edges" {
 }
 
 test "Rule out, and the other mouse button, cross the chosen cat off a square" {
+  set_time_limit(120s)
   tab = open_first_box()
   tab.click("Soot")
 

@@ -1,5 +1,6 @@
 // The game that's on screen, and all that changes it.
 import worker
+import ./hints/hint { Hint, hint_for }
 import ./play/game { Game, Tool }
 import ./rules/box { Square }
 import ./rules/cats { Cat }
@@ -19,6 +20,9 @@ pub var tool = Tool.paint
 // The entry of the table that the pointer is on.
 pub var spotlight: Border? = none
 
+// The hint on show. It's put away whenever the marks change, since it was made for the old ones.
+pub var hint: Hint? = none
+
 // A crate takes a second or two to set, so the next box is set while this one is played.
 var upcoming: (Label, Puzzle)? = none
 
@@ -30,6 +34,7 @@ task load {
   @current = Game(puzzle, shelf.progress.marks_for(label, puzzle))
   @current_label = label
   @spotlight = none
+  @hint = none
 
   next = shelf.progress.first_unsolved(label.moved(1) else return)
   next_puzzle = await puzzle_for(next)
@@ -49,7 +54,7 @@ task follow_other_tabs {
   (some(label), some(shown)) = (@current_label, @current) else return
   theirs = Game(shown.puzzle, shelf.progress.marks_for(label, shown.puzzle))
   is_same = theirs.marks == shown.kept_marks() or (theirs.is_solved() and shown.is_solved())
-  if not is_same { @current = theirs }
+  if not is_same { (@current, @hint) = (theirs, none) }
 }
 
 pub fn pick_up(new_tool: Tool) { @tool = new_tool }
@@ -64,13 +69,29 @@ pub fn drag_to(square: Square) { play(it => it.drag_to(square)) }
 pub fn release() { play(it => it.release()) }
 pub fn cancel() { play(it => it.cancel()) }
 
+pub fn ask_for_hint() {
+  cancel()
+  if @current is some(shown) { @hint = hint_for(shown.puzzle, shown.marks) }
+}
+
+pub fn dismiss_hint() { @hint = none }
+
+// A hint that only crosses cats out is a step toward a square, so the next step follows it.
+pub fn take_hint() {
+  (some(taken), some(shown)) = (@hint, @current) else return
+  before = shown.painting()
+  play(it => it.replace_marks(taken.marks))
+  if taken.reason is :deduced(_) and @current?.painting() == before { ask_for_hint() }
+}
+
 // Every move goes through here, and is saved once its stroke has ended.
 fn play(move: fn(edit Game)) {
   label = @current_label else return
   if @is_loading { return }
   if edit @current is some(playing) {
-    before = playing.kept_marks()
+    (marks, before) = (playing.marks, playing.kept_marks())
     move(edit playing)
+    if playing.marks != marks { @hint = none }
     if playing.kept_marks() != before {
       shelf.save(label, playing.kept_marks(), playing.is_solved())
     }

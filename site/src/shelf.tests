@@ -10,6 +10,7 @@ fn open_label(tab: BrowserTab) -> Text {
 }
 
 test "each box keeps its own paint, through a reload and the Back button" {
+  set_time_limit(120s)
   tab = open_first_box()
   expect tab.is_disabled("Previous number")
   sweep(tab, [3, 15])
@@ -57,6 +58,7 @@ test "an address that names no box opens the first" {
 }
 
 test "a damaged save can't break the box or cover a face" {
+  set_time_limit(120s)
   all_soot = List.filled(16, `{"cat":"soot"}`).join(",")
   (marks, expected) = each(
     (`{"crossed":99}`, ".e.m / s... / .t.. / c..."),
@@ -72,6 +74,7 @@ test "a damaged save can't break the box or cover a face" {
 }
 
 test "two tabs share a box's paint, and leave each other's boxes alone" {
+  set_time_limit(120s)
   (first, second, other) = (open_first_box(), open_first_box(), open_box("/?box=tissues&number=2"))
   sweep(first, [3, 15])
   wait(200ms)

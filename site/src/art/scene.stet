@@ -1,5 +1,7 @@
 // Puts the whole picture together.
 import browser
+import ../hints/hint { Hint }
+import ./pointing { draw_hint }
 import ../play/game { Game }
 import ../rules/contact { Border }
 import ./borders { draw_quarrels, draw_spotlight }
@@ -15,7 +17,7 @@ import ./point { Point, point }
 import ./stage { Stage }
 
 // What the player is attending to.
-pub data Attention { pointer: Point?, spotlight: Border? }
+pub data Attention { pointer: Point?, spotlight: Border?, hint: Hint? }
 
 pub fn draw_scene(canvas: HTMLCanvasElement, game: Game, stage: Stage, attention: Attention) {
   box = game.puzzle.riddle.box
@@ -36,6 +38,7 @@ pub fn draw_scene(canvas: HTMLCanvasElement, game: Game, stage: Stage, attention
   }
 
   draw_quarrels(pen, game.puzzle.riddle, game.painting())
+  if attention.hint is some(hint) { draw_hint(pen, game, hint, stage.time) }
   if attention.spotlight is some(border) { draw_spotlight(pen, box, game.painting(), border) }
 }
 

@@ -24,10 +24,15 @@ pub fn painting_from(riddle: Riddle, marks: [Mark]) -> Painting {
 
 // What the marks say about which cats each square might have.
 pub fn notes_from(riddle: Riddle, marks: [Mark]) -> Notes {
-  painting = painting_from(riddle, marks)
+  require marks.size == riddle.box.size
+
   List.filled_by(marks.size, square => {
-    if painting[square] is some(cat) { only(cat) } else { every_cat.without(marks[square].crossed) }
+    if riddle.face_at(square) is some(cat) { only(cat) } else { marks[square].options() }
   })
+}
+
+pub fn Mark.options(self) -> CatSet {
+  if @cat is some(cat) { only(cat) } else { every_cat.without(@crossed) }
 }
 
 pub fn Mark.edited(self, change: Edit) -> Mark {

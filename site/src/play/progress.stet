@@ -42,8 +42,11 @@ pub fn Progress.solved_count(self, level: Level) -> Int {
 
 // Where to pick a level up: its latest unsolved game, or else its first box that isn't solved.
 pub fn Progress.resume(self, level: Level) -> Label {
-  unfinished = @games.last_where(game => game.label.level == level and not @solved.has(game.label))
-  unfinished?.label else @first_unsolved(Label { level, number: 1 })
+  for game in reverse @games {
+    if game.label.level == level and not @solved.has(game.label) { return game.label }
+  }
+
+  @first_unsolved(Label { level, number: 1 })
 }
 
 // The first box from this one on that isn't solved.

@@ -56,7 +56,8 @@ pub fn note_down(edit notes: Notes, deductions: [Deduction]) -> List<Deduction> 
   useful
 }
 
-fn what_if(riddle: Riddle, notes: [CatSet], square: Square, cat: Cat) -> Deduction? {
+// Supposes that a square is a cat's, and looks for a conflict in what follows at a glance.
+pub fn what_if(riddle: Riddle, notes: [CatSet], square: Square, cat: Cat) -> Deduction? {
   var supposed: Notes = copy notes
   supposed[square] = only(cat)
   seen = all_glances(riddle).flat_map(look => look.deductions(riddle, supposed))

@@ -41,7 +41,11 @@ fn animate(canvas: HTMLCanvasElement) {
     last_frame = now
     is_still = Window.matches_media("(prefers-reduced-motion: reduce)")
     stage.advance(game.puzzle.riddle, game.painting(), seconds, is_still)
-    draw_scene(canvas, game, stage, Attention { pointer: @pointer, spotlight: session.spotlight })
+    draw_scene(canvas, game, stage, Attention {
+      pointer: @pointer,
+      spotlight: session.spotlight,
+      hint: session.hint,
+    })
   }
 }
 

@@ -3,6 +3,8 @@ import browser
 import icons { Icon }
 import widgets/toasts
 import ../shelf
+import ../hints/explain { explain }
+import ../play/marks { notes_from }
 import ../play/game { Game }
 import ../play/tally { entry_for }
 import ../play/words { describe_entry, describe_progress }
@@ -11,9 +13,20 @@ import ../session
 pub view Note(game: Game) {
   riddle = game.puzzle.riddle
 
-  <div class="note" role="status">
+  <div
+    class="note"
+    class.urgent={game.is_solved() or session.hint is not none}
+    role="status"
+    tabindex="-1"
+  >
     if game.is_solved() {
       <Congratulations/>
+    } else if session.hint is some(hint) {
+      <p>{explain(hint, notes_from(riddle, game.marks))}</p>
+      <div class="row">
+        <button class="primary" on.click={session.take_hint()}>"Do it for me"</button>
+        <button on.click={session.dismiss_hint()}>"Thanks"</button>
+      </div>
     } else if session.spotlight is some(border) {
       <p>{describe_entry(border, entry_for(riddle, game.painting(), border))}</p>
     } else if game.is_blank() {

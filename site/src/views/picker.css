@@ -12,7 +12,7 @@ button:focus-visible { outline: 2px solid var(--paper) }
 .levels b { font-size: 0.85rem }
 .levels small { color: inherit; font-size: 0.7rem }
 
-.stepper button { width: 2rem }
+.stepper button { display: grid; place-items: center; width: 2rem }
 .box-number { min-width: 3.8rem; font-size: 0.9rem; font-weight: 700; text-align: center; white-space: nowrap }
 
 @media (max-width: 56rem) {

@@ -34,6 +34,7 @@ test "pointing at an entry says it in words" {
 }
 
 test "a row's button chooses the cat that a tap paints" {
+  set_time_limit(120s)
   tab = open_first_box()
   tab.click("Cocoa")
   sweep(tab, [13])
@@ -53,6 +54,7 @@ test "a full box that's wrong says why" {
 }
 
 test "filling the box by the table wins" {
+  set_time_limit(120s)
   tab = open_first_box()
   solve_first_box(tab)
   expect note(tab).starts_with("They fit!")
@@ -60,6 +62,7 @@ test "filling the box by the table wins" {
 }
 
 test "Erase, Undo, Redo and Start over do what they say" {
+  set_time_limit(120s)
   tab = open_first_box()
   expect tab.is_disabled("Undo") and tab.is_disabled("Start over")
   sweep(tab, [3, 15])

@@ -17,6 +17,15 @@ pub view Toolbar(game: Game) {
       }
     </div>
     <button
+      class="ghost"
+      aria-label="Hint"
+      disabled={game.is_solved()}
+      on.click={session.ask_for_hint()}
+    >
+      <Icon name={icons.lightbulb}/>
+      <span class="wide-only">"Hint"</span>
+    </button>
+    <button
       class="icon ghost"
       aria-label="Undo"
       title="Undo"

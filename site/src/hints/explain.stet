@@ -1,0 +1,77 @@
+// Puts a hint into words.
+import ../play/words { demand, parties }
+import ../rules/cats { Cat, CatSet }
+import ../rules/deduction { Deduction }
+import ../rules/notes { Conflict }
+import ./hint { Hint }
+
+// `notes` is what the player knew before the hint.
+pub fn explain(hint: Hint, notes: [CatSet]) -> Text {
+  match hint.reason {
+    :wrong_paint(cat) => "The marked square isn't {cat.label}'s."
+    :wrong_cross(cat) => "{cat.label} shouldn't be ruled out of the marked square."
+    :last_cat(cat) => "Only {cat.label} is left for the marked square."
+    :deduced([one]) if not one.consequences.is_empty() => explain_what_if(one, notes)
+    :deduced(step) => "{premise(step)}. {conclusion(step, notes)}"
+  }
+}
+
+fn premise(step: [Deduction]) -> Text {
+  match step[0].conflict {
+    :too_much(clue) if clue.length == 0 => demand(clue.border, 0)
+    :too_much(clue) => "{demand(clue.border, clue.length)}, and no more"
+    :too_little(clue) => "{demand(clue.border, clue.length)}, and there's little room left for that"
+    :cut_off(cat, _) if step[0].ruled_out.has(cat) =>
+      "{cat.label} is walled off from part of the box"
+    :cut_off(cat, _) => "{cat.label} has no other way to join up"
+    :deserted(_) => "Every square needs a cat"
+  }
+}
+
+fn conclusion(step: [Deduction], notes: [CatSet]) -> Text {
+  is_one = step.all(it => it.square == step[0].square)
+  squares = if is_one { "the marked square" } else { "the marked squares" }
+  for cat in Cat.all {
+    if step.all(it => notes[it.square].without(it.ruled_out).is_only(cat)) {
+      return "So {squares} must be {cat.label}'s."
+    }
+  }
+
+  ruled_out = Cat.all.filter(cat => step.any(it => it.ruled_out.within(notes[it.square]).has(cat)))
+  match ruled_out {
+    [cat] => "So {squares} can't be {cat.label}'s."
+    else => "That rules out the cats shown in {squares}."
+  }
+}
+
+fn explain_what_if(deduction: Deduction, notes: [CatSet]) -> Text {
+  tried = names(deduction.ruled_out)
+  other = names(notes[deduction.square].without(deduction.ruled_out))
+  var grounds = List<Text>()
+  for consequence in deduction.consequences {
+    ground = rule_behind(consequence.conflict)
+    if not grounds.has(ground) { grounds.push(ground) }
+  }
+
+  "What if the marked square were {tried}'s? The ringed crosses would follow, because "
+    + "{grounds.join("; ")}. Then {trouble(deduction.conflict)}. So it's {other}'s."
+}
+
+fn names(cats: CatSet) -> Text { cats.list().map(cat => cat.label).join(" or ") }
+
+fn rule_behind(conflict: Conflict) -> Text {
+  match conflict {
+    :too_much(clue) | :too_little(clue) => demand(clue.border, clue.length)
+    :cut_off(cat, _) => "{cat.label} is in one piece"
+    :deserted(_) => "every square needs a cat"
+  }
+}
+
+fn trouble(conflict: Conflict) -> Text {
+  match conflict {
+    :too_much(clue) => "{parties(clue.border)} would touch too much"
+    :too_little(clue) => "{parties(clue.border)} couldn't touch enough"
+    :cut_off(cat, _) => "{cat.label} would be cut in two"
+    :deserted(_) => "a square would have no cat left"
+  }
+}

@@ -1,0 +1,100 @@
+// A hint is the next thing that a careful player would do, and why.
+import ../play/marks { Mark, notes_from, painting_from }
+import ../rules/box { Square }
+import ../rules/cats { Cat, every_cat }
+import ../rules/contact { Border }
+import ../rules/deduction { Deduction, apply_all }
+import ../rules/notes { allows }
+import ../rules/puzzle { Puzzle }
+import ./plan { next_step }
+
+pub type Reason =
+  | wrong_paint(Cat)
+  | wrong_cross(Cat)
+  // All the other cats have been crossed out.
+  | last_cat(Cat)
+  | deduced(List<Deduction>)
+
+// `marks` is how the whole box would be if the player took the hint.
+pub data Hint { reason: Reason, marks: List<Mark> }
+
+// Mistakes come first, since nothing that's deduced from one can be trusted. This is none once the
+// box is solved.
+pub fn hint_for(puzzle: Puzzle, marks: [Mark]) -> Hint? {
+  if first_correction(puzzle, marks) is some(correction) { return correction }
+
+  notes = notes_from(puzzle.riddle, marks)
+  for square, owner in painting_from(puzzle.riddle, marks) {
+    if owner is none and notes[square].single() is some(cat) {
+      return Hint {
+        reason: :last_cat(cat),
+        marks: with_mark(marks, square, Mark { ..marks[square], cat }),
+      }
+    }
+  }
+
+  step = next_step(puzzle.riddle, notes)
+  if step.is_empty() { return none }
+  Hint { reason: :deduced(step), marks: marks_after(puzzle, marks, step) }
+}
+
+// The entry of the table that a hint rests on, if it's one.
+pub fn Hint.border(self) -> Border? {
+  :deduced([first, ..]) = @reason else return none
+  if first.conflict is :too_much(clue) | :too_little(clue) { clue.border } else { none }
+}
+
+fn first_correction(puzzle: Puzzle, marks: [Mark]) -> Hint? {
+  for square, mark in marks {
+    right = puzzle.answer[square] else continue
+    if puzzle.riddle.face_at(square) is not none or mark.options().has(right) { continue }
+
+    return match mark.cat {
+      some(cat) => Hint {
+        reason: :wrong_paint(cat),
+        marks: with_mark(marks, square, mark.edited(:lift)),
+      }
+      none => Hint {
+        reason: :wrong_cross(right),
+        marks: with_mark(marks, square, mark.edited(:uncross(right))),
+      }
+    }
+  }
+
+  none
+}
+
+fn with_mark(marks: [Mark], square: Square, mark: Mark) -> List<Mark> {
+  var changed: List<Mark> = copy marks
+  changed[square] = mark
+  changed
+}
+
+// Whether no square has the wrong cat painted, or the right one crossed out.
+spec fn is_right(puzzle: Puzzle, marks: [Mark]) -> Bool {
+  marks.size == puzzle.answer.size and every square, right in puzzle.answer {
+    right is some(cat)
+      and (puzzle.riddle.face_at(square) is not none or marks[square].options().has(cat))
+  }
+}
+
+// Crosses out what some deductions rule out, and paints each square that they leave one cat for.
+fn marks_after(puzzle: Puzzle, marks: [Mark], deductions: [Deduction]) -> List<Mark> {
+  require marks.size == puzzle.riddle.box.size
+
+  // Taking a deduction never leads a player who was right astray.
+  claim if is_right(puzzle, marks) { is_right(puzzle, result) }
+
+  before = notes_from(puzzle.riddle, marks)
+  prove if is_right(puzzle, marks) { allows(before, puzzle.answer) }
+  var after = copy before
+  if not apply_all(puzzle.riddle, edit after, deductions) { panic("a hint's argument is wrong") }
+
+  List.filled_by(marks.size, square => {
+    if after[square] == before[square] { return marks[square] }
+    match after[square].single() {
+      some(cat) => Mark { ..marks[square], cat }
+      none => Mark { crossed: every_cat.without(after[square]) }
+    }
+  })
+}

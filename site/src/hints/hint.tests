@@ -1,0 +1,43 @@
+import random
+import ../play/marks { blank_marks }
+import ../setter/levels { Label, Level }
+import ../setter/setter { set_puzzle }
+import ./explain { explain }
+
+// Takes hints until there are none, and returns what they said.
+fn follow_hints(puzzle: Puzzle, edit marks: List<Mark>) -> List<Text> {
+  var said = List<Text>()
+  while hint_for(puzzle, marks) is some(hint) {
+    expect hint.marks != marks and said.size < 300
+    said.push(explain(hint, notes_from(puzzle.riddle, marks)))
+    marks = hint.marks
+  }
+
+  said
+}
+
+test "hints alone solve a box, and never have to correct themselves" {
+  set_time_limit(120s)
+  puzzle = set_puzzle(Label { level: each(Level.all), number: each(1..=4) })
+  var marks = blank_marks(puzzle.riddle)
+  said = follow_hints(puzzle, edit marks)
+  expect painting_from(puzzle.riddle, marks) == puzzle.answer
+  expect not said.any(words => words.contains("isn't") or words.contains("shouldn't"))
+}
+
+test "hints lead out of any muddle" {
+  set_time_limit(120s)
+  puzzle = set_puzzle(Label { level: each(Level.shoebox, Level.crate), number: 2 })
+  var rng = random.new(1)
+  for _ in 0..12 {
+    var marks = puzzle.answer.map(right => match rng.below(12) {
+      0 => Mark { cat: right }
+      1 | 2 => Mark { cat: rng.choice(Cat.all), crossed: u8(rng.below(32)) }
+      3 => Mark { crossed: u8(rng.below(32)) }
+      else => Mark {}
+    })
+
+    _ = follow_hints(puzzle, edit marks)
+    expect painting_from(puzzle.riddle, marks) == puzzle.answer
+  }
+}

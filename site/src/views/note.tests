@@ -1,0 +1,50 @@
+import test_tabs { css, wait }
+import ../player { color_at, distance, drawn, note, open_first_box, sweep }
+
+with test_tabs
+
+test "a hint gives its reason, marks its squares and its entry, and can be taken and undone" {
+  set_time_limit(120s)
+  tab = open_first_box()
+  tab.click("Hint")
+  expect tab.texts(css(".note p")) == [
+    "Mango and the right side share 4 edges, and there's little room left for that. "
+      + "So the marked squares must be Mango's.",
+  ]
+
+  expect tab.texts(css(".lit")).map(cell => cell.words().list().join(" ")) == ["1/4 3 owed"]
+  wait(200ms)
+  expect [0.5, 1.5, 3.5].map(y => distance(color_at(tab, 3.03, y), "#ffe45c") < 20)
+    == [false, true, true]
+  tab.click("Do it for me")
+  tab.hover(css("h1"))
+  expect drawn(tab) == ".e.m / s..m / .t.m / c..m" and note(tab) == "8 squares left to fill."
+  tab.click("Undo")
+  expect drawn(tab) == ".e.m / s... / .t.. / c..."
+}
+
+test "a hint points out a mistake first" {
+  set_time_limit(120s)
+  tab = open_first_box()
+  sweep(tab, [3, 7, 6])
+  tab.click("Hint")
+  expect tab.is_visible("The marked square isn't Mango's.")
+  tab.click("Do it for me")
+  expect drawn(tab) == ".e.m / s..m / .t.. / c..."
+}
+
+test "a hint goes away when the box changes under it" {
+  tab = open_first_box()
+  sweep(tab, [5])
+  tab.click("Hint")
+  expect tab.is_visible("Do it for me")
+  match each(0..4) {
+    0 => sweep(tab, [6])
+    1 => tab.click("Undo")
+    2 => tab.click("Thanks")
+    else => tab.click("Next number")
+  }
+
+  wait(200ms)
+  expect not tab.is_visible("Do it for me")
+}
