@@ -36,8 +36,11 @@ body {
   outline: none;
 }
 
-.masthead { display: flex; flex-wrap: wrap; align-items: center; gap: 0.5rem 1rem }
-.masthead h1 { margin-inline-end: auto; font-size: clamp(1.15rem, 2.6vw, 2rem); font-weight: 800 }
+.masthead { display: flex; flex-wrap: wrap; align-items: center; gap: 0.5rem }
+.masthead h1 { margin: 0 auto 0 0; font-size: clamp(1.15rem, 2.6vw, 2rem); font-weight: 800 }
+.masthead .round { display: grid; place-items: center; width: 2.25rem; height: 2.25rem; border-radius: 50%; color: var(--paper); font-size: 1.25rem; cursor: pointer }
+.masthead .round:hover { background: #fff2 }
+.masthead .round:focus-visible, #board:focus-visible { outline: 2px solid var(--paper); outline-offset: -2px }
 .masthead em { color: var(--ginger); font-style: normal }
 
 main {
@@ -101,8 +104,15 @@ main[inert] { opacity: 0.25; transition: opacity 0.3s 0.2s }
 .note:focus { outline: none }
 .note { display: grid; align-content: start; gap: 0.5rem; min-height: 10rem; padding-top: 0.75rem; border-top: 2px dashed var(--rule) }
 
+.help { width: min(40rem, 100% - 1rem); color: var(--ink); background: var(--paper) }
+.help header { display: flex; align-items: center; justify-content: space-between }
+.help .shortcuts { display: block; columns: 12rem; column-gap: 2rem }
+.help .shortcuts > * { break-inside: avoid }
+.help li + li { margin-top: 0.3rem }
+
 @media (max-width: 56rem) {
-  .page { padding: 0.5rem }
+  .page { padding: 0.25rem 0.5rem 0.5rem }
+  .masthead { gap: 0.25rem }
   main { grid-template-columns: minmax(0, 36rem); gap: 0.5rem; align-content: start }
   #board { max-width: max(18rem, 100dvh - 26rem); margin-inline: auto }
   .slip { gap: 0.5rem; padding: 0.5rem 0.375rem }

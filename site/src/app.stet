@@ -2,6 +2,8 @@ import site
 import widgets/toasts { ToastList }
 import ./session
 import ./views/board { Board }
+import ./views/commands { hear_key }
+import ./views/help { Help }
 import ./views/note { Note }
 import ./views/picker { Picker }
 import ./views/slip { Slip }
@@ -10,14 +12,15 @@ import ./views/toolbar { Toolbar }
 const config = site.Config { base: "./" }
 
 view Page() {
-  <div class="page">
+  <div class="page" on.keydown={hear_key(event)}>
     <header class="masthead">
       <h1>"Too Many Cats, " <em>"One Box"</em></h1>
       <Picker/>
+      <Help/>
     </header>
     if session.current is some(game) {
       <main inert={session.is_loading}>
-        <Board key={session.current_label} box={game.puzzle.riddle.box}/>
+        <Board key={session.current_label} game={game}/>
         <section class="slip light" aria-label="Packing slip">
           <Slip game={game}/>
           <Toolbar game={game}/>

@@ -74,7 +74,7 @@ pub fn row_of(tab: BrowserTab, cat: Cat) -> Text {
   tab.texts(css(".row-{cat.name} td")).map(cell => cell.words().list().join(" ")).join(" | ")
 }
 
-pub fn note(tab: BrowserTab) -> Text { tab.texts(css(".note")).join("") }
+pub fn note(tab: BrowserTab) -> Text { tab.texts(css(".note > :first-child")).join("") }
 
 pub fn solve_first_box(tab: BrowserTab) {
   for squares in [[3, 11, 15], [4, 0, 8], [1, 2, 2], [1, 5, 6], [9, 10, 14], [12, 13, 13]] {

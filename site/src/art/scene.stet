@@ -1,7 +1,8 @@
 // Puts the whole picture together.
 import browser
 import ../hints/hint { Hint }
-import ./pointing { draw_hint }
+import ./pointing { draw_frame, draw_hint }
+import ../rules/box { Square }
 import ../play/game { Game }
 import ../rules/contact { Border }
 import ./borders { draw_quarrels, draw_spotlight }
@@ -13,11 +14,11 @@ import ./face { Pose, draw_head, expression_for }
 import ./figure { Figure }
 import ./frame { margin_of, span_of }
 import ./pen { Pen, clean_pen, faded, placed, write }
-import ./point { Point, point }
+import ./point { Point, center_of, point }
 import ./stage { Stage }
 
 // What the player is attending to.
-pub data Attention { pointer: Point?, spotlight: Border?, hint: Hint? }
+pub data Attention { pointer: Point?, spotlight: Border?, hint: Hint?, cursor: Square? }
 
 pub fn draw_scene(canvas: HTMLCanvasElement, game: Game, stage: Stage, attention: Attention) {
   box = game.puzzle.riddle.box
@@ -39,6 +40,7 @@ pub fn draw_scene(canvas: HTMLCanvasElement, game: Game, stage: Stage, attention
 
   draw_quarrels(pen, game.puzzle.riddle, game.painting())
   if attention.hint is some(hint) { draw_hint(pen, game, hint, stage.time) }
+  if attention.cursor is some(square) { draw_frame(pen, center_of(box, square), "white") }
   if attention.spotlight is some(border) { draw_spotlight(pen, box, game.painting(), border) }
 }
 

@@ -2,6 +2,8 @@
 import ../rules/cats { Cat }
 import ../rules/contact { Border }
 import ../rules/riddle { Riddle }
+import ../rules/box { Square }
+import ./game { Game, Tool }
 import ./tally { Entry }
 
 pub fn edges(count: Int) -> Text { count.with_noun("edge", "edges") }
@@ -47,4 +49,25 @@ pub fn describe_progress(riddle: Riddle, painting: [Cat?]) -> Text {
 
   wrong = riddle.clues.count(clue => not riddle.is_met(painting, clue))
   "The box is full, but {wrong.with_noun("entry is", "entries are")} off."
+}
+
+// What a screen reader says of the square that the cursor is on.
+pub fn describe_square(game: Game, square: Square) -> Text {
+  riddle = game.puzzle.riddle
+  contents = match game.painting()[square] {
+    some(cat) if riddle.face(cat) == square => "{cat.label}'s face"
+    some(cat) => "{cat.label}"
+    none => "bare" + game.marks[square].crossed.list().map(cat => ", not {cat.label}").join("")
+  }
+
+  "Row {riddle.box.row(square) + 1}, column {riddle.box.column(square) + 1}: {contents}."
+}
+
+// What a tool would do, with the cat that's chosen.
+pub fn describe_tool(tool: Tool, cat: Cat) -> Text {
+  match tool {
+    :paint => "Drag out from any cat to spread it, or tap a square to give it to {cat.label}."
+    :cross => "Tap or drag over bare squares to note that {cat.label} can't have them."
+    :erase => "Tap or drag over squares to clear their paint and crosses."
+  }
 }

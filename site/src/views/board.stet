@@ -1,10 +1,12 @@
-// The canvas, and the pointer on it.
+// The canvas, and the pointer and the keys on it.
 import browser
 import ../art/frame { floor_point, nearest_square, square_under }
 import ../art/point { Point, point }
 import ../art/scene { Attention, draw_scene }
 import ../art/stage { Stage }
-import ../rules/box { Box }
+import ../rules/box { Box, Side, Square }
+import ../play/game { Game }
+import ../play/words { describe_square }
 import ../session
 
 // The pointer that's making a stroke. Any other is ignored meanwhile.
@@ -13,11 +15,17 @@ var held_pointer: Int? = none
 // Where the pointer is on the floor, for the cats to watch.
 var pointer: Point? = none
 
-pub view Board(box: Box) {
+// The square that the keys act on. It's none until they're used, and again after the pointer is.
+var cursor: Square? = none
+
+pub view Board(game: Game) {
+  box = game.puzzle.riddle.box
+
   <canvas
     id="board"
-    role="img"
-    aria-label="The box"
+    role="application"
+    tabindex="0"
+    aria-label="The box. The arrow keys move, and Space paints."
     on.mount={await animate(element)}
     on.pointerdown={press(box, event)}
     on.pointermove={move(box, event)}
@@ -25,11 +33,17 @@ pub view Board(box: Box) {
     on.contextmenu.prevent={}
     on.pointerup={if let_go(event) { session.release() }}
     on.pointercancel={if let_go(event) { session.cancel() }}
+    on.keydown={hear_key(game, event)}
+    on.blur={@cursor = none}
   ></canvas>
+  <p class="sr-only" id="cursor" aria-live="polite">
+    if @cursor is some(square) and square < box.size { {describe_square(game, square)} }
+  </p>
 }
 
 fn animate(canvas: HTMLCanvasElement) {
   first = session.current else return
+  (@held_pointer, @cursor) = (none, none)
   var stage = Stage(first.puzzle.riddle, first.painting())
   var last_frame = await Window.next_frame()
   loop {
@@ -45,6 +59,7 @@ fn animate(canvas: HTMLCanvasElement) {
       pointer: @pointer,
       spotlight: session.spotlight,
       hint: session.hint,
+      cursor: @cursor,
     })
   }
 }
@@ -57,6 +72,7 @@ fn press(box: Box, event: PointerEvent) {
   if @held_pointer is some(id) and id != event.id { return }
   square = square_under(box, place_of(box, event)) else return
   @held_pointer = event.id
+  @cursor = none
 
   // The other mouse button, or Shift, rules a cat out without a trip to the toolbar.
   session.press(square, if event.button == 2 or event.shift { :cross } else { session.tool })
@@ -72,4 +88,38 @@ fn let_go(event: PointerEvent) -> Bool {
   if @held_pointer != event.id { return false }
   @held_pointer = none
   true
+}
+
+table direction_of(key: Str) -> Side? {
+  "ArrowUp"    => :top
+  "ArrowRight" => :right
+  "ArrowDown"  => :bottom
+  "ArrowLeft"  => :left
+  else         => none
+}
+
+fn hear_key(game: Game, event: KeyEvent) {
+  is_tap = event.key is " " | "Enter"
+  direction = direction_of(event.key)
+  if event.ctrl or event.alt or event.meta or (not is_tap and direction is none) { return }
+  event.prevent_default()
+
+  // The first key only shows where the cursor is.
+  from = @cursor else {
+    @cursor = game.puzzle.riddle.face(game.chosen)
+    return
+  }
+
+  to = if direction is some(side) {
+    game.puzzle.riddle.box.beside(from, side) else return
+  } else {
+    from
+  }
+
+  @cursor = to
+  if (is_tap and not event.repeat) or (event.shift and not is_tap) {
+    session.press(from, session.tool)
+    session.drag_to(to)
+    session.release()
+  }
 }

@@ -7,15 +7,16 @@ import ../hints/explain { explain }
 import ../play/marks { notes_from }
 import ../play/game { Game }
 import ../play/tally { entry_for }
-import ../play/words { describe_entry, describe_progress }
+import ../play/words { describe_entry, describe_progress, describe_tool }
 import ../session
 
 pub view Note(game: Game) {
   riddle = game.puzzle.riddle
+  is_newcomer = game.is_blank() and shelf.progress.solved.is_empty()
 
   <div
     class="note"
-    class.urgent={game.is_solved() or session.hint is not none}
+    class.urgent={is_newcomer or game.is_solved() or session.hint is not none}
     role="status"
     tabindex="-1"
   >
@@ -29,13 +30,15 @@ pub view Note(game: Game) {
       </div>
     } else if session.spotlight is some(border) {
       <p>{describe_entry(border, entry_for(riddle, game.painting(), border))}</p>
-    } else if game.is_blank() {
+    } else if is_newcomer {
       <p>
-        "Drag out from a face to pour that cat. Fill every square, so that each cat is in one piece "
-        "and shares just as many edges as the table says."
+        <b>"Drag out from a face to pour that cat. "</b>
+        "Fill every square, so that each cat is in one piece and shares just as many edges as the "
+        "table says. A zero means no touching, and corners never count."
       </p>
     } else {
       <p>{describe_progress(riddle, game.painting())}</p>
+      <small>{describe_tool(session.tool, game.chosen)}</small>
     }
   </div>
 }

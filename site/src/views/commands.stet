@@ -1,0 +1,34 @@
+// The keyboard's shortcuts, which work wherever the focus is.
+import widgets/shortcuts { Command }
+import ../play/game { Tool }
+import ../rules/cats { Cat }
+import ../session
+
+pub type Order = choose(Cat) | pick_up(Tool) | hint | undo | redo
+
+pub const commands: List<Command<Order>> = Cat.all.map(cat => Command {
+  id: Order.choose(cat),
+  label: "Choose {cat.label}",
+  keys: "{Int(cat) + 1}",
+})
+  + [
+    Command { id: Order.pick_up(:paint), label: "Paint", keys: "p" },
+    Command { id: Order.pick_up(:cross), label: "Rule out", keys: "x" },
+    Command { id: Order.pick_up(:erase), label: "Erase", keys: "e" },
+    Command { id: Order.hint, label: "Hint", keys: "h" },
+    Command { id: Order.undo, label: "Undo", keys: "mod+z" },
+    Command { id: Order.redo, label: "Redo", keys: "mod+shift+z" },
+  ]
+
+var listener = shortcuts.Listener()
+
+pub fn hear_key(event: KeyEvent) {
+  order = @listener.press(event, commands) else return
+  match order {
+    :choose(cat) => session.choose(cat)
+    :pick_up(tool) => session.pick_up(tool)
+    :hint => session.ask_for_hint()
+    :undo => session.undo()
+    :redo => session.redo()
+  }
+}

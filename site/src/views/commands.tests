@@ -1,0 +1,48 @@
+import test_tabs { BrowserTab, css, role }
+import ../player { board, drawn, note, open_first_box, point_to }
+
+with test_tabs
+
+fn press_all(tab: BrowserTab, keys: Str) {
+  for key in keys.split(' ') { tab.press(key) }
+}
+
+fn cursor(tab: BrowserTab) -> Text { tab.texts(css("#cursor")).join("") }
+
+test "a box can be solved with the keys alone" {
+  set_time_limit(120s)
+  tab = open_first_box()
+  tab.focus(board())
+  press_all(tab, "down right up")
+  expect cursor(tab) == "Row 1, column 4: Mango's face."
+  press_all(tab, "shift+down shift+down shift+down left x 2 space")
+  expect cursor(tab) == "Row 4, column 3: bare, not Soot."
+  press_all(tab, "p 3 space shift+up 5 down left enter left up 2 space up up space")
+  expect drawn(tab) == "se.m / s..m / sttm / cctm"
+  press_all(tab, "right shift+right shift+down shift+left")
+  expect note(tab) == "They fit!"
+  press_all(tab, "ctrl+z")
+  expect cursor(tab) == "Row 2, column 2: bare."
+}
+
+test "Undo in the middle of a drag ends it" {
+  set_time_limit(120s)
+  tab = open_first_box()
+  point_to(tab, 3)
+  tab.pointer_down()
+  point_to(tab, 11)
+  tab.press("ctrl+z")
+  point_to(tab, 15)
+  tab.pointer_up()
+  expect drawn(tab) == ".e.m / s... / .t.. / c..." and tab.is_disabled("Undo")
+}
+
+test "the help opens and closes, and keeps the keys from the game" {
+  tab = open_first_box()
+  tab.click("How to play")
+  expect tab.has_text(role(:dialog), "Corners never count")
+  press_all(tab, "h escape")
+  expect tab.count(role(:dialog)) == 0 and not tab.is_visible("Do it for me")
+  tab.press("h")
+  expect tab.is_visible("Do it for me")
+}
