@@ -1,6 +1,8 @@
+import icons { Icon }
 import site
 import widgets/toasts { ToastList }
 import ./session
+import ./sound
 import ./views/board { Board }
 import ./views/commands { hear_key }
 import ./views/help { Help }
@@ -12,10 +14,18 @@ import ./views/toolbar { Toolbar }
 const config = site.Config { base: "./" }
 
 view Page() {
-  <div class="page" on.keydown={hear_key(event)}>
+  <div
+    class="page"
+    on.pointerup={sound.wake()}
+    on.keydown={
+      sound.wake()
+      hear_key(event)
+    }
+  >
     <header class="masthead">
       <h1>"Too Many Cats, " <em>"One Box"</em></h1>
       <Picker/>
+      <Mute/>
       <Help/>
     </header>
     if session.current is some(game) {
@@ -31,4 +41,16 @@ view Page() {
     if session.is_loading { <p class="loading" role="status">"Pouring in the cats…"</p> }
     <ToastList/>
   </div>
+}
+
+view Mute() {
+  <button
+    class="plain round"
+    aria-label="Sound"
+    title="Sound"
+    aria-pressed={not sound.is_muted}
+    on.click={sound.toggle()}
+  >
+    if sound.is_muted { <Icon name={icons.volume_x}/> } else { <Icon name={icons.volume_2}/> }
+  </button>
 }

@@ -110,3 +110,28 @@ test "Rule out, and the other mouse button, cross the chosen cat off a square" {
   sweep(tab, [15])
   expect shows(tab, 2.23, 3.86, "#8fa3bd") and not shows(tab, 3.23, 3.86, "#8fa3bd")
 }
+
+test "a cat in a solved box can be stroked, and not repainted" {
+  set_time_limit(120s)
+  tab = open_first_box()
+  tab.set_reduced_motion(true)
+  tab.reload()
+  wait(200ms)
+  solve_first_box(tab)
+  wait(2s)
+
+  // One of the hearts rises straight above Tofu's head.
+  expect not shows(tab, 1.5, 1.975, "#f2557a")
+  sweep(tab, [5, 10])
+  expect shows(tab, 1.5, 1.975, "#f2557a") and tab.is_visible("They fit!")
+  wait(2s)
+  expect not shows(tab, 1.5, 1.975, "#f2557a")
+}
+
+test "the sound stays off once it's been turned off" {
+  tab = open_first_box()
+  expect tab.attribute("Sound", "aria-pressed") == "true"
+  tab.click("Sound")
+  tab.reload()
+  expect tab.attribute("Sound", "aria-pressed") == "false"
+}

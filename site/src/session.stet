@@ -9,6 +9,7 @@ import ./rules/puzzle { Puzzle }
 import ./setter/levels { Label }
 import ./setter/setter { set_puzzle }
 import ./shelf
+import ./sound
 
 // The last game stays on screen, untouchable, until the next has been set.
 pub var current: Game? = none
@@ -23,6 +24,9 @@ pub var spotlight: Border? = none
 // The hint on show. It's put away whenever the marks change, since it was made for the old ones.
 pub var hint: Hint? = none
 
+// The cat that's being stroked, in a box that's solved.
+pub var petted: Cat? = none
+
 // A crate takes a second or two to set, so the next box is set while this one is played.
 var upcoming: (Label, Puzzle)? = none
 
@@ -30,11 +34,11 @@ task load {
   restart on shelf.wanted
 
   label = shelf.wanted
-  puzzle = await puzzle_for(label)
-  @current = Game(puzzle, shelf.progress.marks_for(label, puzzle))
-  @current_label = label
-  @spotlight = none
-  @hint = none
+  if @is_loading {
+    puzzle = await puzzle_for(label)
+    @current = Game(puzzle, shelf.progress.marks_for(label, puzzle))
+    (@current_label, @spotlight, @hint, @petted) = (label, none, none, none)
+  }
 
   next = shelf.progress.first_unsolved(label.moved(1) else return)
   next_puzzle = await puzzle_for(next)
@@ -64,10 +68,29 @@ pub fn choose(cat: Cat) { play(it => it.choose(cat)) }
 pub fn undo() { play(it => it.undo()) }
 pub fn redo() { play(it => it.redo()) }
 pub fn start_over() { play(it => it.start_over()) }
-pub fn press(square: Square, with_tool: Tool) { play(it => it.press(square, with_tool)) }
 pub fn drag_to(square: Square) { play(it => it.drag_to(square)) }
 pub fn release() { play(it => it.release()) }
 pub fn cancel() { play(it => it.cancel()) }
+
+pub fn press(square: Square, with_tool: Tool) {
+  pet(square)
+  play(it => it.press(square, with_tool))
+}
+
+pub fn pet(square: Square) {
+  if @current is some(shown) and shown.is_solved() {
+    @petted = shown.painting()[square]
+    purr()
+  }
+}
+
+action purr() {
+  skip if running
+
+  sound.purr(1.5)
+  await sleep(1.5s)
+  @petted = none
+}
 
 pub fn ask_for_hint() {
   cancel()
@@ -86,14 +109,22 @@ pub fn take_hint() {
 
 // Every move goes through here, and is saved once its stroke has ended.
 fn play(move: fn(edit Game)) {
-  label = @current_label else return
+  (some(label), some(before)) = (@current_label, @current) else return
   if @is_loading { return }
-  if edit @current is some(playing) {
-    (marks, before) = (playing.marks, playing.kept_marks())
-    move(edit playing)
-    if playing.marks != marks { @hint = none }
-    if playing.kept_marks() != before {
-      shelf.save(label, playing.kept_marks(), playing.is_solved())
-    }
+
+  (marks, kept, painting) = (before.marks, before.kept_marks(), before.painting())
+  if edit @current is some(playing) { move(edit playing) }
+
+  after = @current else return
+  if after.marks != marks { @hint = none }
+  if after.kept_marks() != kept { shelf.save(label, after.kept_marks(), after.is_solved()) }
+  if after.painting() != painting { make_a_sound(after, painting) }
+}
+
+fn make_a_sound(after: Game, before: [Cat?]) {
+  if after.is_solved() { return sound.fanfare() }
+
+  for square, owner in after.painting() {
+    if owner is some(cat) and owner != before[square] { return sound.plop(cat) }
   }
 }

@@ -10,6 +10,8 @@ import ./pencil { draw_crosses }
 import ./body { draw_body, draw_strays }
 import ./carton { draw_carton }
 import ./coats { coat_of }
+import ../rules/cats { Cat }
+import ./dreams { draw_hearts, draw_snore }
 import ./face { Pose, draw_head, expression_for }
 import ./figure { Figure }
 import ./frame { margin_of, span_of }
@@ -18,7 +20,13 @@ import ./point { Point, center_of, point }
 import ./stage { Stage }
 
 // What the player is attending to.
-pub data Attention { pointer: Point?, spotlight: Border?, hint: Hint?, cursor: Square? }
+pub data Attention {
+  pointer: Point?,
+  spotlight: Border?,
+  hint: Hint?,
+  cursor: Square?,
+  petted: Cat?,
+}
 
 pub fn draw_scene(canvas: HTMLCanvasElement, game: Game, stage: Stage, attention: Attention) {
   box = game.puzzle.riddle.box
@@ -35,7 +43,13 @@ pub fn draw_scene(canvas: HTMLCanvasElement, game: Game, stage: Stage, attention
 
   for figure in stage.figures { draw_face(pen, figure, stage.time, attention.pointer) }
   if game.is_solved() {
-    for figure in stage.figures { draw_snore(pen, figure, stage.time) }
+    for figure in stage.figures {
+      if attention.petted == figure.cat {
+        draw_hearts(pen, figure, stage.time)
+      } else {
+        draw_snore(pen, figure, stage.time)
+      }
+    }
   }
 
   draw_quarrels(pen, game.puzzle.riddle, game.painting())
@@ -67,17 +81,5 @@ fn pose_of(figure: Figure, time: F64, pointer: Point?) -> Pose {
     expression: if is_blinking { :blissful } else { expression_for(figure.mood) },
     gaze: away / max(away.length(), 1.0),
     twitch: if own_time % 7.9 < 0.3 { 0.25 * (own_time * 40.0).sin() } else { 0.0 },
-  }
-}
-
-fn draw_snore(pen: Pen, figure: Figure, time: F64) {
-  for offset in [0.0, 0.2] {
-    age = (time * 0.22 + 0.37 * F64(Int(figure.cat)) + offset) % 1.0 * 2.0
-    if age > 1.0 { continue }
-    place = figure.head + point(0.36 + 0.2 * age, -0.25 - 0.45 * age)
-    faded(pen, min(4.0 * age, 1.5 * (1.0 - age)), () => {
-      write(pen, "z", place + point(0.01, 0.012), 0.14 + 0.14 * age, "#3a2a1c")
-      write(pen, "z", place, 0.14 + 0.14 * age, "white")
-    })
   }
 }

@@ -60,6 +60,7 @@ fn animate(canvas: HTMLCanvasElement) {
       spotlight: session.spotlight,
       hint: session.hint,
       cursor: @cursor,
+      petted: session.petted,
     })
   }
 }
@@ -80,6 +81,7 @@ fn press(box: Box, event: PointerEvent) {
 
 fn move(box: Box, event: PointerEvent) {
   @pointer = place_of(box, event)
+  if square_under(box, place_of(box, event)) is some(square) { session.pet(square) }
   if @held_pointer == event.id { session.drag_to(nearest_square(box, place_of(box, event))) }
 }
 

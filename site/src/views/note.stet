@@ -47,7 +47,7 @@ view Congratulations() {
   label = shelf.wanted
 
   <h2>"They fit!"</h2>
-  <p>"{label.level.label} No. {label.number} is full of cats, and not one of them is moving."</p>
+  <p>"{label.level.label} No. {label.number} is full of cats, and you may stroke them."</p>
   <div class="row">
     if label.moved(1) is some(next) {
       <button class="primary" on.click={shelf.open(shelf.progress.first_unsolved(next))}>
