@@ -1,0 +1,118 @@
+#!/usr/bin/env python3
+"""Opens the largest box of the built site in Chromium, in real time, and solves it by hints.
+
+The page tests use a stand-in for the worker, so only this shows that the real one sets a puzzle.
+"""
+import functools
+import http.server
+import json
+import os
+import shutil
+import signal
+import subprocess
+import sys
+import tempfile
+import threading
+import time
+
+PLAY = """(async () => {
+  const button = words => [...document.querySelectorAll("button")].find(it => it.innerText == words);
+  for (let step = 0; step < 200 && !button("Next box"); step++) {
+    (button("Do it for me") ?? button("Hint")).click();
+    await new Promise(resolve => setTimeout(resolve, 20));
+  }
+  return document.querySelector(".note").innerText;
+})()"""
+
+
+class QuietHandler(http.server.SimpleHTTPRequestHandler):
+    def log_message(self, *_):
+        pass
+
+
+class Tab:
+    """A tab of Chromium's, driven by its debugging protocol over two pipes."""
+
+    def __init__(self, chromium, profile):
+        flags = ["--headless", "--no-sandbox", "--remote-debugging-pipe", "--window-size=1280,800"]
+        self.process = subprocess.Popen(
+            ["sh", "-c", 'exec "$@" 3<&0 4>&1 >/dev/null 2>&1', "sh", chromium, *flags,
+             f"--user-data-dir={profile}"],
+            stdin=subprocess.PIPE, stdout=subprocess.PIPE)
+        self.last_id = 0
+        self.session = {}
+        target = self.call("Target.createTarget", url="about:blank")
+        self.session = self.call("Target.attachToTarget", flatten=True, **target)
+
+    def call(self, method, **params):
+        self.last_id += 1
+        request = {"id": self.last_id, "method": method, "params": params, **self.session}
+        self.process.stdin.write(json.dumps(request).encode() + b"\0")
+        self.process.stdin.flush()
+        while (reply := self.receive()).get("id") != self.last_id:
+            pass
+        return reply["result"]
+
+    def visit(self, url):
+        """Waits for the page to load, since a question that's asked sooner may never be answered."""
+        self.call("Page.enable")
+        self.call("Page.navigate", url=url)
+        while self.receive().get("method") != "Page.domContentEventFired":
+            pass
+
+    def receive(self):
+        message = bytearray()
+        while (byte := self.process.stdout.read(1)) != b"\0":
+            if not byte:
+                sys.exit("Chromium stopped.")
+            message += byte
+        return json.loads(message)
+
+    def evaluate(self, script):
+        reply = self.call("Runtime.evaluate", expression=script, awaitPromise=True)
+        return reply["result"].get("value")
+
+    def wait_for(self, selector, seconds=90):
+        deadline = time.monotonic() + seconds
+        while not self.evaluate(f"document.querySelector('{selector}') != null"):
+            if time.monotonic() > deadline:
+                sys.exit(f"No {selector} came. The page says: {self.evaluate('document.body.innerText')}")
+            time.sleep(0.05)
+
+    def close(self):
+        self.process.terminate()
+        self.process.wait()
+
+
+def serve(folder):
+    handler = functools.partial(QuietHandler, directory=folder)
+    server = http.server.ThreadingHTTPServer(("127.0.0.1", 0), handler)
+    threading.Thread(target=server.serve_forever, daemon=True).start()
+    return f"http://127.0.0.1:{server.server_port}/"
+
+
+def main():
+    chromium = os.environ.get("CHROME_PATH") or shutil.which("chromium")
+    if not chromium:
+        with open(os.environ["SKIP_FILE"], "w") as reason:
+            reason.write("Chromium isn't installed.")
+        return
+
+    signal.signal(signal.SIGALRM, lambda *_: sys.exit("It took too long."))
+    signal.alarm(150)
+    with tempfile.TemporaryDirectory(ignore_cleanup_errors=True) as profile:
+        tab = Tab(chromium, profile)
+        try:
+            tab.visit(serve(os.environ["SITE"]) + "?box=crate&number=1")
+            tab.wait_for("#board")
+            row = tab.evaluate("[...document.querySelectorAll('.row-mango b')].map(b => b.innerText).join(' ')")
+            note = tab.evaluate(PLAY)
+        finally:
+            tab.close()
+
+    assert row == "0/7 0 0/5 0 0/4 ? ? ?", f"This isn't the crate that the tests know: {row}"
+    assert note and note.startswith("They fit!"), f"The hints didn't solve it: {note}"
+
+
+if __name__ == "__main__":
+    main()
