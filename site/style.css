@@ -46,7 +46,7 @@ body {
 main {
   display: grid;
   flex: 1;
-  grid-template-columns: minmax(0, max(20rem, 100dvh - 6rem)) minmax(30rem, 36rem);
+  grid-template-columns: minmax(0, max(20rem, 100dvh - 6rem)) clamp(23rem, 45vw, 36rem);
   gap: 1.5rem;
   place-content: center;
   align-items: center;
@@ -78,9 +78,11 @@ main[inert] { opacity: 0.25; transition: opacity 0.3s 0.2s }
 
 .slip {
   position: relative;
+  container-type: inline-size;
   display: grid;
   grid-template-columns: minmax(0, 1fr);
   gap: 0.75rem;
+  margin-top: 0.75rem;
   padding: 1.25rem 1rem 1rem;
   border-radius: 4px;
   color: var(--ink);
@@ -101,8 +103,9 @@ main[inert] { opacity: 0.25; transition: opacity 0.3s 0.2s }
 .toolbar { display: flex; align-items: center; gap: 0.25rem }
 .toolbar .segmented { margin-inline-end: auto }
 
+.note > * { margin: 0 }
 .note:focus { outline: none }
-.note { display: grid; align-content: start; gap: 0.5rem; min-height: 10rem; padding-top: 0.75rem; border-top: 2px dashed var(--rule) }
+.note { display: grid; align-content: start; gap: 0.5rem; min-height: min(9rem, 18dvh); padding-top: 0.75rem; border-top: 2px dashed var(--rule) }
 
 .help { width: min(40rem, 100% - 1rem); color: var(--ink); background: var(--paper) }
 .help header { display: flex; align-items: center; justify-content: space-between }
@@ -110,16 +113,25 @@ main[inert] { opacity: 0.25; transition: opacity 0.3s 0.2s }
 .help .shortcuts > * { break-inside: avoid }
 .help li + li { margin-top: 0.3rem }
 
-@media (max-width: 56rem) {
+@container (max-width: 31rem) {
+  .toolbar { gap: 0 }
+  .toolbar .segmented button { gap: 0.2rem; padding-inline: 0.4rem; font-size: 0.8rem }
+  .toolbar > button { width: 2.1rem; min-width: 0; padding: 0 }
+  .toolbar > button span { display: none }
+}
+
+@container (max-width: 22rem) {
+  .toolbar { flex-wrap: wrap }
+  .toolbar .segmented svg { display: none }
+}
+
+@media (max-width: 44rem), (orientation: portrait) {
   .page { padding: 0.25rem 0.5rem 0.5rem }
   .masthead { gap: 0.25rem }
   main { grid-template-columns: minmax(0, 36rem); gap: 0.5rem; align-content: start }
   #board { max-width: max(18rem, 100dvh - 26rem); margin-inline: auto }
-  .slip { gap: 0.5rem; padding: 0.5rem 0.375rem }
+  .slip { gap: 0.5rem; margin: 0; padding: 0.5rem 0.375rem }
   .slip::before { display: none }
-  .toolbar { gap: 0 }
-  .toolbar .segmented button { gap: 0.2rem; padding-inline: 0.4rem; font-size: 0.8rem }
-  .toolbar > button { width: 2.1rem; min-width: 0; padding: 0 }
   .note { min-height: 4rem; padding: 0.5rem 0.25rem; font-size: 0.85rem; background: var(--paper) }
 
   /* On a phone the note is below the fold, so one that needs reading comes up into view. */

@@ -135,3 +135,18 @@ test "the sound stays off once it's been turned off" {
   tab.reload()
   expect tab.attribute("Sound", "aria-pressed") == "false"
 }
+
+test "the page fits a phone, upright or on its side" {
+  set_time_limit(120s)
+  tab = open_first_box()
+  (width, height) = each((320, 600), (390, 760), (800, 380))
+  tab.resize(width, height)
+  tab.click("Hint")
+  expect not tab.overflows_horizontally(css("html"))
+    and not tab.overflows_horizontally(css(".toolbar"))
+}
+
+test "clicking about at random breaks nothing" {
+  set_time_limit(180s)
+  open_first_box().run_random_steps(60)
+}

@@ -85,3 +85,13 @@ test "two tabs share a box's paint, and leave each other's boxes alone" {
   other.reload()
   expect drawn(other) == "mmmc / .t.. / ...s / .e.."
 }
+
+test "the game goes on when nothing can be saved" {
+  set_time_limit(120s)
+  tab = open_first_box()
+  tab.set_storage_full(true)
+  solve_first_box(tab)
+  expect note(tab) == "They fit!"
+  tab.click("Next box")
+  expect open_label(tab) == "Tissue box No. 2"
+}

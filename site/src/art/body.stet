@@ -77,6 +77,7 @@ fn draw_fur(pen: Pen, box: Box, figure: Figure, outlines: [List<Point>], time: F
     :plain => {}
   })
 
+  pen.line_cap = :butt
   faded(pen, furriness * 0.55, () => stroke(pen, hairs(box, figure, 0, time), coat.light, 0.014))
   faded(pen, furriness * 0.4, () => stroke(pen, hairs(box, figure, 1, time), coat.dark, 0.014))
 }
@@ -89,7 +90,8 @@ fn light_up(pen: Pen, box: Box, coat: Coat) {
 
 // Faint bands of different widths add up to a soft shadow, which makes the body look round.
 fn shade_edge(pen: Pen, coat: Coat, curve: [Point], furriness: F64) {
-  edge = path_through(curve)
+  // Wide lines are costly, and every other point is enough for them.
+  edge = path_through(List.filled_by(curve.size / 2, i => curve[2 * i]))
   edge.close_path()
   for width in [0.62, 0.5, 0.38] {
     faded(pen, furriness * 0.3, () => stroke(pen, edge, coat.fur, width))

@@ -6,7 +6,7 @@ import ../rules/cats { Cat }
 import ../rules/contact { Border }
 import ../rules/riddle { Riddle }
 import ./outline { Edge }
-import ./pen { Pen, fill, oval, path_through, stroke, write }
+import ./pen { Pen, fill, highlight, ink, oval, path_through, stroke, write }
 import ./point { Point }
 
 // The edges that a border has in a painting.
@@ -49,10 +49,10 @@ pub fn draw_spotlight(pen: Pen, box: Box, painting: [Cat?], border: Border) {
     bar = path_through([from.toward(to, 0.12), from.toward(to, 0.88)])
     middle = from.toward(to, 0.5)
     badge = oval(middle.x, middle.y, 0.14, 0.14)
-    stroke(pen, bar, "#2e2622", 0.13)
-    stroke(pen, badge, "#2e2622", 0.05)
-    stroke(pen, bar, "#ffe45c", 0.08)
-    fill(pen, badge, "#ffe45c")
-    write(pen, "{index + 1}", middle, 0.19, "#2e2622")
+    stroke(pen, bar, ink, 0.13)
+    stroke(pen, badge, ink, 0.05)
+    stroke(pen, bar, highlight, 0.08)
+    fill(pen, badge, highlight)
+    write(pen, "{index + 1}", middle, 0.19, ink)
   }
 }

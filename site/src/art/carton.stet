@@ -4,7 +4,7 @@ import math { pi }
 import ../rules/box { Box, Side }
 import ./frame { span_of }
 import ./pen { Pen, fill, path_through, placed, stroke, write }
-import ./point { point, scatter }
+import ./point { point }
 
 // These are parts of the canvas's width, so that every size of box has the same flaps.
 const wall_depth = 0.022

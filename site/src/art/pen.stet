@@ -5,6 +5,10 @@ import ./point { Point }
 
 pub type Pen = CanvasRenderingContext2D
 
+// The colors of whatever is drawn over the box to point something out.
+pub const highlight = "#ffe45c"
+pub const ink = "#2e2622"
+
 pub fn path_through(points: [Point]) -> Path2D {
   path = Path2D()
   for place in points { path.line_to(place.x, place.y) }

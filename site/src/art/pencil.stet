@@ -3,7 +3,7 @@ import browser
 import ../play/game { Game }
 import ../rules/cats { Cat }
 import ./coats { coat_of }
-import ./pen { Pen, fill, placed, stroke }
+import ./pen { Pen, fill, ink, placed, stroke }
 import ./point { Point, center_of, point }
 
 // Each cat has its own place in a square, like the pips on a die.
@@ -32,7 +32,7 @@ pub fn draw_crossed_cat(pen: Pen, cat: Cat, center: Point) {
   coat = coat_of(cat)
   placed(pen, center, scale: 0.01, () => {
     head = Path2D("M-12 -13l7 5h10l7 -5q3 8 2 15q-2 10 -14 10t-14 -10q-1 -7 2 -15Z")
-    stroke(pen, head, coat.dark, 2.5)
+    stroke(pen, head, ink, 2.5)
     fill(pen, head, coat.fur)
     stroke(pen, Path2D("M-5 -3l10 10M5 -3l-10 10"), coat.ink, 3.0)
   })

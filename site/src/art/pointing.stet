@@ -7,16 +7,15 @@ import ../rules/cats { Cat }
 import ../rules/deduction { Deduction }
 import ./coats { coat_of }
 import ./face { Pose, draw_head }
-import ./pen { Pen, faded, fill, oval, placed, stroke }
+import ./pen { Pen, fill, highlight, ink, oval, placed, stroke }
 import ./pencil { draw_crossed_cat, place_in_square }
 import ./point { Point, center_of }
 
-pub fn draw_hint(pen: Pen, game: Game, hint: Hint, time: F64) {
+pub fn draw_hint(pen: Pen, game: Game, hint: Hint) {
   box = game.puzzle.riddle.box
-  pulse = 0.85 + 0.15 * (time * 4.0).cos()
   if hint.reason is :deduced([one]) and not one.consequences.is_empty() {
-    draw_frame(pen, center_of(box, one.square), "#ffe45c")
-    faded(pen, pulse, () => draw_consequences(pen, game, one))
+    draw_frame(pen, center_of(box, one.square), highlight)
+    draw_consequences(pen, game, one)
     return
   }
 
@@ -25,16 +24,12 @@ pub fn draw_hint(pen: Pen, game: Game, hint: Hint, time: F64) {
     if mark == before { continue }
 
     center = center_of(box, square)
-    draw_frame(pen, center, "#ffe45c")
-    faded(pen, pulse, () => {
-      if mark.cat is some(cat) {
-        placed(pen, center, scale: 0.55, () => draw_head(pen, coat_of(cat), Pose {}))
-      } else {
-        for cat in mark.crossed.without(before.crossed).list() {
-          draw_ringed_cross(pen, cat, center)
-        }
-      }
-    })
+    draw_frame(pen, center, highlight)
+    if mark.cat is some(cat) {
+      placed(pen, center, scale: 0.55, () => draw_head(pen, coat_of(cat), Pose {}))
+    } else {
+      for cat in mark.crossed.without(before.crossed).list() { draw_ringed_cross(pen, cat, center) }
+    }
   }
 }
 
@@ -51,13 +46,13 @@ fn draw_consequences(pen: Pen, game: Game, what_if: Deduction) {
 
 fn draw_ringed_cross(pen: Pen, cat: Cat, center: Point) {
   place = center + place_in_square(cat)
-  fill(pen, oval(place.x, place.y, 0.19, 0.19), "#ffe45c")
+  fill(pen, oval(place.x, place.y, 0.19, 0.19), highlight)
   draw_crossed_cat(pen, cat, place)
 }
 
 pub fn draw_frame(pen: Pen, center: Point, color: Str) {
   frame = Path2D()
   frame.round_rect(center.x - 0.47, center.y - 0.47, 0.94, 0.94, 0.12)
-  stroke(pen, frame, "#2e2622", 0.085)
+  stroke(pen, frame, ink, 0.085)
   stroke(pen, frame, color, 0.05)
 }

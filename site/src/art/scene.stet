@@ -53,7 +53,7 @@ pub fn draw_scene(canvas: HTMLCanvasElement, game: Game, stage: Stage, attention
   }
 
   draw_quarrels(pen, game.puzzle.riddle, game.painting())
-  if attention.hint is some(hint) { draw_hint(pen, game, hint, stage.time) }
+  if attention.hint is some(hint) { draw_hint(pen, game, hint) }
   if attention.cursor is some(square) { draw_frame(pen, center_of(box, square), "white") }
   if attention.spotlight is some(border) { draw_spotlight(pen, box, game.painting(), border) }
 }

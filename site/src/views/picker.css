@@ -15,11 +15,18 @@ button:focus-visible { outline: 2px solid var(--paper) }
 .stepper button { display: grid; place-items: center; width: 2rem }
 .box-number { min-width: 3.8rem; font-size: 0.9rem; font-weight: 700; text-align: center; white-space: nowrap }
 
-@media (max-width: 56rem) {
+@media (max-width: 60rem) {
   .picker { flex: 1 0 100%; order: 1; gap: 0.25rem }
   .levels, .levels button { flex: auto }
+}
+
+@media (max-width: 44rem) {
   .levels button { min-height: 2.2rem; padding-inline: 0.2rem }
   .levels b, .box-number { min-width: 0; font-size: 0.7rem }
   .levels small { font-size: 0.6rem }
   .stepper button { width: 1.6rem; min-height: 2.2rem }
+}
+
+@media (max-width: 23rem) {
+  .picker { flex-wrap: wrap; justify-content: center }
 }

@@ -45,13 +45,13 @@ th button[aria-pressed="true"] { color: white; background: var(--primary) }
 .met { color: #1c5a34; background: #cfeccb }
 .over { color: white; background: #c9372c }
 
-@media (max-width: 36rem) {
+@container (max-width: 31rem) {
   .contacts { border-spacing: 1px }
   .contacts :global(.portrait) { width: 1.7rem }
   .corner { width: 2.4rem; font-size: 0.55rem }
-  thead th { font-size: 0.52rem }
+  thead th { font-size: 2.25cqi }
   .cardboard i { margin-block: 0.15rem }
-  th button { flex-direction: column; justify-content: center; gap: 0; height: 2.4rem; padding: 0; font-size: 0.58rem; line-height: 1 }
+  th button { flex-direction: column; justify-content: center; gap: 0; height: 2.5rem; padding: 0; font-size: 0.58rem; line-height: 1 }
   .entry b { font-size: 1rem }
-  .entry small { font-size: 0.52rem }
+  .entry small { font-size: 2.25cqi }
 }

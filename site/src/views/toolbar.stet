@@ -23,7 +23,7 @@ pub view Toolbar(game: Game) {
       on.click={session.ask_for_hint()}
     >
       <Icon name={icons.lightbulb}/>
-      <span class="wide-only">"Hint"</span>
+      <span>"Hint"</span>
     </button>
     <button
       class="icon ghost"
