@@ -1,6 +1,6 @@
 import test_tabs { BrowserTab, TestColor, css, open_blank_tab, wait }
 import ./player {
-  board, distance, color_at, drawn, solve_first_box, middle, open_first_box, point_to, sweep,
+  board, color_at, distance, drawn, middle, open_first_box, point_to, solve_first_box, sweep,
 }
 
 with test_tabs

@@ -27,7 +27,7 @@ pub var hint: Hint? = none
 // The cat that's being stroked, in a box that's solved.
 pub var petted: Cat? = none
 
-// A crate takes a second or two to set, so the next box is set while this one is played.
+// A crate can take a second to set, so the next box is set while this one is played.
 var upcoming: (Label, Puzzle)? = none
 
 task load {

@@ -1,22 +1,22 @@
 // Puts the whole picture together.
 import browser
 import ../hints/hint { Hint }
-import ./pointing { draw_frame, draw_hint }
-import ../rules/box { Square }
 import ../play/game { Game }
+import ../rules/box { Square }
+import ../rules/cats { Cat }
 import ../rules/contact { Border }
-import ./borders { draw_quarrels, draw_spotlight }
-import ./pencil { draw_crosses }
 import ./body { draw_body, draw_strays }
+import ./borders { draw_quarrels, draw_spotlight }
 import ./carton { draw_carton }
 import ./coats { coat_of }
-import ../rules/cats { Cat }
 import ./dreams { draw_hearts, draw_snore }
 import ./face { Pose, draw_head, expression_for }
 import ./figure { Figure }
 import ./frame { margin_of, span_of }
 import ./pen { Pen, clean_pen, faded, placed, write }
+import ./pencil { draw_crosses }
 import ./point { Point, center_of, point }
+import ./pointing { draw_frame, draw_hint }
 import ./stage { Stage }
 
 // What the player is attending to.

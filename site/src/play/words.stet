@@ -1,8 +1,8 @@
 // The sentences that the page says about the table and the box.
+import ../rules/box { Square }
 import ../rules/cats { Cat }
 import ../rules/contact { Border }
 import ../rules/riddle { Riddle }
-import ../rules/box { Square }
 import ./game { Game, Tool }
 import ./tally { Entry }
 

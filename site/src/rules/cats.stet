@@ -18,7 +18,6 @@ pub type Painting = List<Cat?>
 pub type CatSet = u8 where it < 32
 
 pub const every_cat: CatSet = 31
-pub const no_cat: CatSet = 0
 
 pub fn only(cat: Cat) -> CatSet { u8(1) << Int(cat) }
 pub fn all_but(cat: Cat) -> CatSet { every_cat.without(only(cat)) }

@@ -1,7 +1,7 @@
 // What's known partway through a solve, and the ways in which it can be plainly impossible.
 import ./box { Square }
 import ./cats { Cat, CatSet, every_cat, only }
-import ./contact { Border, Clue, are_pair, contact }
+import ./contact { Border, Clue, contact }
 import ./reach { flood, reach_widens }
 import ./riddle { Riddle }
 

@@ -1,6 +1,6 @@
 // Helpers for tests, which write a painting as rows of initials, such as "Mm. / Sst". A capital
 // marks a face, and a dot is a bare square.
-import ./box { Box, Length, Square }
+import ./box { Box, Square }
 import ./cats { Cat, Painting }
 import ./contact { Clue, all_borders, contact }
 import ./riddle { Riddle }

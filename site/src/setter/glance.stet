@@ -1,6 +1,6 @@
 // The deductions that can be seen at a glance, each from one entry of the table or one cat's need
 // to be in one piece.
-import ../rules/box { Side, Square }
+import ../rules/box { Square }
 import ../rules/cats { Cat, CatSet, all_but, only }
 import ../rules/contact { Clue }
 import ../rules/deduction { Deduction }

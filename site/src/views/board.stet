@@ -4,9 +4,9 @@ import ../art/frame { floor_point, nearest_square, square_under }
 import ../art/point { Point, point }
 import ../art/scene { Attention, draw_scene }
 import ../art/stage { Stage }
-import ../rules/box { Box, Side, Square }
 import ../play/game { Game }
 import ../play/words { describe_square }
+import ../rules/box { Box, Side, Square }
 import ../session
 
 // The pointer that's making a stroke. Any other is ignored meanwhile.

@@ -2,13 +2,13 @@
 import browser
 import icons { Icon }
 import widgets/toasts
-import ../shelf
 import ../hints/explain { explain }
-import ../play/marks { notes_from }
 import ../play/game { Game }
+import ../play/marks { notes_from }
 import ../play/tally { entry_for }
 import ../play/words { describe_entry, describe_progress, describe_tool }
 import ../session
+import ../shelf
 
 pub view Note(game: Game) {
   riddle = game.puzzle.riddle
