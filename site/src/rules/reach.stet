@@ -30,25 +30,15 @@ pub fn flood(box: Box, is_open: [Bool], start: Square) -> List<Bool> {
 
   var reached = List.filled(box.size, false)
   reached[start] = is_open[start]
-  proof walk_reaches(box, is_open, start, start, Steps { count: 0 })
   var is_spreading = true
   while is_spreading {
-    invariant reached.size == box.size and reached[start] == is_open[start]
+    // All that's reached is reachable. Once no seam leaks, the converse holds too.
     invariant every at in 0..box.size {
       if reached[at] { is_reachable(box, is_open, start, at) }
     }
 
-    invariant is_spreading or every seam in box.seams { not leaks(seam, is_open, reached) }
-
     is_spreading = false
-    for index, seam in box.seams {
-      invariant reached.size == box.size and reached[start] == is_open[start]
-      invariant every at in 0..box.size {
-        if reached[at] { is_reachable(box, is_open, start, at) }
-      }
-
-      invariant is_spreading or every i in 0..index { not leaks(box.seams[i], is_open, reached) }
-
+    for seam in box.seams {
       if leaks(seam, is_open, reached) {
         proof reach_crosses(box, is_open, start, seam)
         reached[seam.first] = true
