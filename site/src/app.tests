@@ -1,6 +1,7 @@
 import test_tabs { BrowserTab, TestColor, css, open_blank_tab, wait }
 import ./player {
-  board, color_at, distance, drawn, middle, open_first_box, point_to, solve_first_box, sweep,
+  board, color_at, distance, drawn, middle, open_box, open_first_box, point_to, solve_first_box,
+  sweep,
 }
 
 with test_tabs
@@ -149,4 +150,33 @@ test "the page fits a phone, upright or on its side" {
 test "clicking about at random breaks nothing" {
   set_time_limit(180s)
   open_first_box().run_random_steps(60)
+}
+
+// The edges made, from a cell such as "1/3 2 owed", "? 1 made" or "0 1 over".
+fn made_in(cell: Str) -> Int {
+  words = cell.replace("/", " / ").words().list()
+  made = if words.has("/") { words[0] } else { words.get(1) else "0" }
+  made.to_int() else panic("{cell} has no number")
+}
+
+test "the pointer finds its squares in a box that's wider than it's tall" {
+  tab = open_box("/?box=parcel&number=1")
+
+  // A square is 13% of the canvas, and the five rows are centered. Tofu's face is in the third.
+  width = tab.bounding_box(board()).width
+  tab.point_at(board(), width * 0.695, width * 0.45)
+  tab.pointer_down()
+  tab.point_at(board(), width * 0.825, width * 0.45)
+  tab.point_at(board(), width * 0.825, width * 0.99)
+  tab.pointer_up()
+  expect tab.texts(css(".row-tofu > :nth-child(n + 7)")).map(made_in) == [0, 3, 1, 0]
+}
+
+test "each flap is drawn on its own side" {
+  set_time_limit(120s)
+  tab = open_first_box()
+
+  // A side's wall is drawn along with its label, and each has its own shade.
+  expect shows(tab, 2.0, -0.05, "#8a6238") and shows(tab, 4.05, 2.0, "#b0834e")
+  expect shows(tab, 2.0, 4.05, "#bd9059") and shows(tab, -0.05, 2.0, "#9a7040")
 }

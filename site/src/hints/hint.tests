@@ -1,5 +1,6 @@
 import random
 import ../play/marks { blank_marks }
+import ../rules/cats { all_but, only }
 import ../setter/levels { Label, Level }
 import ../setter/setter { set_puzzle }
 import ./explain { explain }
@@ -40,4 +41,29 @@ test "hints lead out of any muddle" {
     _ = follow_hints(puzzle, edit marks)
     expect painting_from(puzzle.riddle, marks) == puzzle.answer
   }
+}
+
+// The answer to this crate has Tofu at the right of the fifth row, and Earl just above.
+test "a hint names the right cats" {
+  set_time_limit(120s)
+  puzzle = set_puzzle(Label { level: :crate, number: 1 })
+  var marks = blank_marks(puzzle.riddle)
+  said = follow_hints(puzzle, edit marks)
+  expect said[1] == "Cocoa and the right side never touch. So the marked squares can't be Cocoa's."
+  expect said[8]
+    == "What if the marked square were Tofu's? The ringed crosses would follow, "
+      + "because Earl and the right side share 4 edges. Then Tofu and Earl would touch too much. "
+      + "So it's Earl's."
+}
+
+test "a wrong cross is pointed out, and so is a square with one cat left" {
+  puzzle = set_puzzle(Label { level: :tissues, number: 1 })
+  (crossed, words) = each(
+    (only(:soot), "Soot shouldn't be ruled out of the marked square."),
+    (all_but(:soot), "Only Soot is left for the marked square."),
+  )
+
+  var marks = blank_marks(puzzle.riddle)
+  marks[0].crossed = crossed
+  expect follow_hints(puzzle, edit marks)[0] == words
 }

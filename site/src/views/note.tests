@@ -48,3 +48,13 @@ test "a hint goes away when the box changes under it" {
   wait(200ms)
   expect not tab.is_visible("Do it for me")
 }
+
+test "a hint that only crosses cats out is followed by the next step" {
+  set_time_limit(120s)
+  tab = open_first_box()
+  for squares in [[3, 15], [4, 0, 8], [1, 2]] { sweep(tab, squares) }
+  tab.click("Hint")
+  expect note(tab).starts_with("Mango and Soot refuse to touch.")
+  tab.click("Do it for me")
+  expect note(tab).starts_with("Soot and Tofu share 1 edge, and no more.")
+}
