@@ -164,9 +164,9 @@ test "the pointer finds its squares in a box that's wider than it's tall" {
 
   // A square is 13% of the canvas, and the five rows are centered. Tofu's face is in the third.
   width = tab.bounding_box(board()).width
-  tab.point_at(board(), width * 0.695, width * 0.45)
+  tab.point_at(board(), width * 0.695, width * 0.55)
   tab.pointer_down()
-  tab.point_at(board(), width * 0.825, width * 0.45)
+  tab.point_at(board(), width * 0.825, width * 0.55)
   tab.point_at(board(), width * 0.825, width * 0.99)
   tab.pointer_up()
   expect tab.texts(css(".row-tofu > :nth-child(n + 7)")).map(made_in) == [0, 3, 1, 0]
