@@ -1,8 +1,8 @@
 // Helpers for tests, which write a painting as rows of initials, such as "Mm. / Sst". A capital
 // marks a face, and a dot is a bare square.
-import ./box { Box, Square }
+import ./box { Box, Side, Square }
 import ./cats { Cat, Painting }
-import ./contact { Clue, all_borders, contact }
+import ./contact { Border, Clue, all_borders, contact }
 import ./riddle { Riddle }
 
 fn letters(sketch: Str) -> List<u8> { sketch.bytes.filter(letter => letter is not (' ' | '/')) }
@@ -37,4 +37,22 @@ pub fn sketch_of(riddle: Riddle, painting: [Cat?]) -> Text {
   }
 
   sketch
+}
+
+// The entries that are shown, with a row for each cat, and columns for the cats and then the sides.
+// This looks them up by itself, so that it can check how the page does.
+pub fn table_of(riddle: Riddle) -> List<Text> {
+  Cat.all.map(cat => {
+    cats = Cat.all.map(other => {
+      if other == cat { return "-" }
+      cell_of(riddle, [:between(cat, other), :between(other, cat)])
+    })
+
+    (cats + Side.all.map(side => cell_of(riddle, [:along(cat, side)]))).join(" ")
+  })
+}
+
+fn cell_of(riddle: Riddle, spellings: [Border]) -> Text {
+  clues = riddle.clues.filter(clue => spellings.has(clue.border))
+  if clues.is_empty() { "?" } else { clues.map(clue => "{clue.length}").join(",") }
 }

@@ -1,18 +1,37 @@
+import codec
+import sha256 { sha256 }
 import ../rules/cats { Cat, Painting }
 import ../rules/contact { contact }
-import ../rules/sketches { sketch_of }
+import ../rules/sketches { sketch_of, table_of }
+import ./known { first_box }
 
 // Links and saved games depend on these, so a change to the setter mustn't alter them by accident.
 test "a label always gives the same puzzle" {
-  (level, sketch, clues) = each(
-    (Level.tissues, "sEeM / Seem / sTtm / Cctm", 22),
-    (Level.shoebox, "Smeee / smeec / sMeEc / smTCc / smttt", 19),
-    (Level.parcel, "Cccccc / mmMstt / mSssTt / msssst / mEeeee", 14),
-    (Level.crate, "smmmme / SsmmEe / csMmme / csssse / ctttTt / cCtttt", 15),
+  level = each(Level.all)
+  puzzle = set_puzzle(Label { level, number: 1 })
+  expect sketch_of(puzzle.riddle, puzzle.answer) == first_box(level).answer
+  expect table_of(puzzle.riddle) == first_box(level).rows
+}
+
+// A change to a path that the setter seldom takes could leave No. 1 alone.
+test "forty more puzzles of each size are the same as ever" {
+  set_time_limit(120s)
+  (level, fingerprint) = each(
+    (Level.tissues, "df5c2015184b86ee"),
+    (Level.shoebox, "355a54d3d96bc321"),
+    (Level.parcel, "c581c139db9e3fa7"),
+    (Level.crate, "ce10bcb0d986a551"),
   )
 
-  puzzle = set_puzzle(Label { level, number: 1 })
-  expect (sketch_of(puzzle.riddle, puzzle.answer), puzzle.riddle.clues.size) == (sketch, clues)
+  var printed = ""
+  for number in List.filled_by(36, i => i + 2) + [256, 1000, 65_537, 99_999] {
+    puzzle = set_puzzle(Label { level, number })
+    printed.add(
+      "{sketch_of(puzzle.riddle, puzzle.answer)}: {table_of(puzzle.riddle).join(" / ")}\n"
+    )
+  }
+
+  expect codec.hex(sha256(printed))[..16] == fingerprint
 }
 
 test "entries are hidden until the level's limit, or until no more can go" {

@@ -1,5 +1,8 @@
 import test_tabs { css }
-import ../player { drawn, note, open_first_box, row_of, solve_first_box, sweep }
+import ../player { drawn, note, open_box, open_first_box, row_of, solve_first_box, sweep }
+import ../rules/cats { Cat }
+import ../setter/known { first_box }
+import ../setter/levels { Level }
 
 with test_tabs
 
@@ -18,6 +21,24 @@ test "the table shows contact made and contact still owed" {
   expect row_of(tab, :mango) == " | 0 1 over | ? | ? | 0 | 1/1 ✓ | 4/4 ✓ | ? 2 made | 0"
   expect row_of(tab, :soot).starts_with("0 1 over | ")
   expect note(tab) == "5 squares left to fill."
+}
+
+// The length that a cell asks for, from one such as "1/3 2 owed", "? 1 made" or "0 1 over".
+fn wanted_in(cell: Str) -> Text {
+  figures = cell.words().list().first() else return "-"
+  figures.cut('/').1 else figures
+}
+
+// The page sets its puzzles in JavaScript, and the setter's own tests run as native code.
+test "a link shows its puzzle's whole table, with each entry under its own headings" {
+  set_time_limit(120s)
+  level = each(Level.all)
+  tab = open_box("/?box={level.name}&number=1")
+  expect tab.texts(css(".contacts tbody th")) == ["Mango", "Soot", "Tofu", "Earl", "Cocoa"]
+  expect tab.texts(css(".contacts thead th")).join(" ").lower_ascii()
+    == "mango soot tofu earl cocoa top right bottom left"
+  expect Cat.all.map(cat => tab.texts(css(".row-{cat.name} td")).map(wanted_in).join(" "))
+    == first_box(level).rows
 }
 
 test "pointing at an entry says it in words" {
