@@ -19,9 +19,26 @@ pub type Box {
   claim every seam in @seams { seam.first < seam.second < @size }
   // Corners never count, and nor does the wrap from the end of one row to the start of the next.
   claim every seam in @seams { share_an_edge(@width, seam.first, seam.second) }
+  // Every shared edge is listed, and only once.
+  claim has_seams_before(@width, @size, @seams, @size)
+  claim @seams.all_distinct(seam => seam)
+
+// Whether each square before `end` has its seams with all the later squares that it's beside.
+spec fn has_seams_before(width: Length, size: Int, seams: [Seam], end: Int) -> Bool {
+  every first: Square {
+    every second: Square {
+      if first < end and first < second < size and share_an_edge(width, first, second) {
+        seams.has(Seam { first, second })
+      }
+    }
+  }
+}
 
 // Whether two squares are one step apart, along a row or a column.
 pub fn share_an_edge(width: Length, a: Square, b: Square) -> Bool {
+  // They're next to each other in one row, or one is just above the other.
+  claim result == (((a - b).abs() == 1 and a / width == b / width) or (a - b).abs() == width)
+
   (a % width - b % width).abs() + (a / width - b / width).abs() == 1
 }
 
@@ -31,7 +48,19 @@ pub fn Box.new(width: Length, height: Length) -> Box {
   size = width * height
   var seams = List<Seam>()
   for first in 0..size {
+    invariant has_seams_before(width, size, seams, first)
+    invariant seams.all_distinct(seam => seam) and every seam in seams { seam.first < first }
+
     for second in first + 1..size {
+      invariant has_seams_before(width, size, seams, first)
+      invariant every done in first + 1..second {
+        if share_an_edge(width, first, done) { seams.has(Seam { first, second: done }) }
+      }
+
+      invariant seams.all_distinct(seam => seam) and every seam in seams {
+        seam.first < first or (seam.first == first and seam.second < second)
+      }
+
       if share_an_edge(width, first, second) { seams.push(Seam { first, second }) }
     }
   }
@@ -55,6 +84,14 @@ pub fn Box.square_at(self, column: Int, row: Int) -> Square? {
 
 // The next square toward a side, or none if the cardboard comes first.
 pub fn Box.beside(self, square: Square, side: Side) -> Square? {
+  claim if square < @size {
+    match result {
+      none => @is_along(square, side)
+      some(next) =>
+        not @is_along(square, side) and next < @size and share_an_edge(@width, square, next)
+    }
+  }
+
   (column, row) = (@column(square), @row(square))
   match side {
     :top => @square_at(column, row - 1)
@@ -74,14 +111,38 @@ pub fn Box.squares_where(self, is_wanted: fn(Square) -> Bool) -> List<Square> {
   squares
 }
 
-// The squares that lie along a side.
+// Whether one of a square's edges is against a side.
+pub spec fn Box.is_along(self, square: Int, side: Side) -> Bool {
+  match side {
+    :top => square / @width == 0
+    :right => square % @width == @width - 1
+    :bottom => square / @width == @height - 1
+    :left => square % @width == 0
+  }
+}
+
+// The squares that lie along a side, each of them once.
 pub fn Box.rim(self, side: Side) -> List<Square> {
   claim every square in result { square < @size }
+  claim every square in result { @is_along(square, side) }
+  claim every square in 0..@size {
+    if @is_along(square, side) { result.has(square) }
+  }
 
-  match side {
+  claim result.all_distinct(square => square)
+
+  rim: List<Square> = match side {
     :top => List.filled_by(@width, column => column)
     :right => List.filled_by(@height, row => row * @width + @width - 1)
     :bottom => List.filled_by(@width, column => @size - @width + column)
     :left => List.filled_by(@height, row => row * @width)
   }
+
+  prove every square in 0..@size {
+    if @is_along(square, side) {
+      rim[if side is :top | :bottom { square % @width } else { square / @width }] == square
+    }
+  }
+
+  rim
 }
