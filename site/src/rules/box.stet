@@ -111,6 +111,11 @@ pub fn Box.squares_where(self, is_wanted: fn(Square) -> Bool) -> List<Square> {
   squares
 }
 
+// Whether two numbers are squares of the box that share an edge.
+pub spec fn Box.are_beside(self, a: Int, b: Int) -> Bool {
+  0 <= a < @size and 0 <= b < @size and share_an_edge(@width, a, b)
+}
+
 // Whether one of a square's edges is against a side.
 pub spec fn Box.is_along(self, square: Int, side: Side) -> Bool {
   match side {

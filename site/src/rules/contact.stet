@@ -1,6 +1,8 @@
 // How much a cat touches another cat or the cardboard, in whole cell edges.
-import ./box { Box, Side }
+import ./box { Box, Seam, Side, Square, share_an_edge }
 import ./cats { Cat }
+
+part proofs/contact
 
 // Something that the table can give a length for.
 pub type Border = between(Cat, Cat) | along(Cat, Side)
@@ -47,5 +49,43 @@ pub fn contact(box: Box, painting: [Cat?], border: Border) -> Int {
     :between(a, b) =>
       box.seams.count(seam => are_pair(painting[seam.first], painting[seam.second], a, b))
     :along(cat, side) => box.rim(side).count(square => painting[square] == cat)
+  }
+}
+
+// For each of one cat's squares, how many of the other's share an edge with it, all added up.
+pub spec fn edges_between(box: Box, painting: [Cat?], a: Cat, b: Cat) -> Int {
+  squares = range_list(0, painting.size)
+  squares.sum(mine => squares.count(theirs => {
+    painting[mine] == a and painting[theirs] == b and box.are_beside(mine, theirs)
+  }))
+}
+
+// How many of a cat's squares are against a side.
+pub spec fn edges_along(box: Box, painting: [Cat?], cat: Cat, side: Side) -> Int {
+  range_list(0, painting.size)
+    .count(square => painting[square] == cat and box.is_along(square, side))
+}
+
+// Contact is the brief's count of whole cell edges, which owes nothing to a box's seams or rims.
+pub proof fn contact_counts_edges(box: Box, painting: [Cat?], border: Border) {
+  require painting.size == box.size
+  claim match border {
+    :between(a, b) => a == b or contact(box, painting, border) == edges_between(box, painting, a, b)
+    :along(cat, side) => contact(box, painting, border) == edges_along(box, painting, cat, side)
+  }
+
+  match border {
+    :between(a, b) => if a != b { seams_count_edges(box, painting, a, b) }
+    :along(cat, side) => rim_counts_edges(box, painting, cat, side)
+  }
+}
+
+// A zero is never met by two cats that touch, and never broken by two that don't.
+pub proof fn zero_means_apart(box: Box, painting: [Cat?], a: Cat, b: Cat) {
+  require painting.size == box.size
+  claim (contact(box, painting, between(a, b)) == 0) == every mine in 0..box.size {
+    every theirs in 0..box.size {
+      not (painting[mine] == a and painting[theirs] == b and share_an_edge(box.width, mine, theirs))
+    }
   }
 }
