@@ -1,6 +1,9 @@
 // How a painting stands against the table.
+import ../rules/box { Side }
 import ../rules/cats { Cat }
-import ../rules/contact { Border, contact }
+import ../rules/contact {
+  Border, Clue, between, contact, contact_counts_edges, edges_along, edges_between,
+}
 import ../rules/puzzle { Puzzle }
 import ../rules/riddle { Riddle }
 
@@ -13,6 +16,50 @@ pub fn entry_for(riddle: Riddle, painting: [Cat?], border: Border) -> Entry {
   require painting.size == riddle.box.size
 
   Entry { made: contact(riddle.box, painting, border), wanted: riddle.length_of(border) }
+}
+
+// The cell in one cat's row and another's column counts their edges, and shows their entry alone.
+pub proof fn cell_for_cats(riddle: Riddle, painting: [Cat?], row: Cat, column: Cat) {
+  require painting.size == riddle.box.size and row != column
+
+  spec cell = entry_for(riddle, painting, between(row, column))
+  claim cell.made == edges_between(riddle.box, painting, row, column)
+  claim every length: Int {
+    (cell.wanted == length)
+      == (riddle.clues.has(Clue { border: :between(row, column), length })
+        or riddle.clues.has(Clue { border: :between(column, row), length }))
+  }
+
+  contact_counts_edges(riddle.box, painting, :between(row, column))
+}
+
+// So does the cell in a cat's row and a side's column.
+pub proof fn cell_for_side(riddle: Riddle, painting: [Cat?], row: Cat, column: Side) {
+  require painting.size == riddle.box.size
+
+  spec cell = entry_for(riddle, painting, :along(row, column))
+  claim cell.made == edges_along(riddle.box, painting, row, column)
+  claim every length: Int {
+    (cell.wanted == length) == riddle.clues.has(Clue { border: :along(row, column), length })
+  }
+
+  contact_counts_edges(riddle.box, painting, :along(row, column))
+}
+
+// Whether no cell in a cat's row is owing or over.
+spec fn is_row_settled(riddle: Riddle, painting: [Cat?], cat: Cat) -> Bool {
+  (every other: Cat {
+    other == cat or entry_for(riddle, painting, between(cat, other)).is_settled()
+  }) and every side: Side { entry_for(riddle, painting, :along(cat, side)).is_settled() }
+}
+
+spec fn Entry.is_settled(self) -> Bool { @wanted is none or @wanted == @made }
+
+// Nobody loses to an entry that they weren't shown, or wins while the table has a complaint.
+pub proof fn table_tells_all(riddle: Riddle, painting: [Cat?]) {
+  require painting.size == riddle.box.size and every owner in painting { owner is not none }
+  require every cat: Cat { riddle.is_one_region(painting, cat) }
+  claim riddle.is_solution(painting) == every cat: Cat { is_row_settled(riddle, painting, cat) }
 }
 
 pub fn Entry.standing(self) -> Standing {

@@ -16,7 +16,7 @@ test "both cats are cross at a border that's too long" {
 }
 
 test "a cat in pieces isn't finished, though the table has nothing against it" {
-  riddle = Riddle { ..riddle_of(answer), clues: [] }
+  riddle = riddle_of(answer).with_clues([])
   expect mood_of(riddle, painting_of("mEeM / Seem / sTtm / Cctm"), :mango) == :restless
   expect mood_of(riddle, painting_of("mEeM / Seem / sTtm / Cctm"), :soot) == :finished
 }

@@ -10,8 +10,17 @@ pub type Border = between(Cat, Cat) | along(Cat, Side)
 // An entry of the table.
 pub data Clue { border: Border, length: Int }
 
+// Whether the table has a cell for a border. No cat borders itself, and the table only looks for a
+// pair of cats in the order that `between` gives.
+pub spec fn Border.has_cell(self) -> Bool {
+  if self is :between(a, b) { Int(a) < Int(b) } else { true }
+}
+
 // Every border once: ten between two cats, and twenty between a cat and a side.
 pub fn all_borders() -> List<Border> {
+  claim every border: Border { result.has(border) == border.has_cell() }
+  claim result.all_distinct(border => border)
+
   var borders = List<Border>()
   for cat in Cat.all {
     for other in Cat.all {
@@ -26,6 +35,9 @@ pub fn all_borders() -> List<Border> {
 
 // The border between two cats, which is the same whichever is named first.
 pub fn between(a: Cat, b: Cat) -> Border {
+  claim result == :between(a, b) or result == :between(b, a)
+  claim result.has_cell() == (a != b)
+
   if Int(a) < Int(b) { :between(a, b) } else { :between(b, a) }
 }
 

@@ -27,7 +27,7 @@ test "deductions that assign every square make a puzzle" {
 test "there's no puzzle while a square is in doubt" { expect Puzzle.deduced(sample, []) is none }
 
 test "a deduction can't use an entry that's hidden" {
-  expect Puzzle.deduced(Riddle { ..sample, clues: [] }, [soot_needs_it]) is none
+  expect Puzzle.deduced(sample.with_clues([]), [soot_needs_it]) is none
 }
 
 test "a cat is ruled out of a square that it can't reach, or where it would touch too much" {

@@ -5,8 +5,31 @@ import ./contact { Border, Clue, contact }
 import ./reach { flood, is_reachable }
 
 // A box, the square of each cat's face, and the entries of the table that are shown.
-pub data Riddle { box: Box, faces: [Square; 5], clues: List<Clue> }
-  where faces.all(face => face < box.size)
+pub type Riddle {
+  pub readonly box: Box,
+  pub readonly faces: [Square; 5],
+  pub readonly clues: List<Clue>,
+} where faces.all(face => face < box.size)
+  claim fit_the_table(@clues)
+
+// Whether a border has one entry at most, and each entry has a cell to be shown in.
+pub spec fn fit_the_table(clues: [Clue]) -> Bool {
+  clues.all_distinct(clue => clue.border) and every clue in clues { clue.border.has_cell() }
+}
+
+pub fn Riddle.new(take box: Box, faces: [Square; 5], take clues: List<Clue>) -> Riddle {
+  require faces.all(face => face < box.size)
+  proved require fit_the_table(clues)
+
+  Riddle { box, faces, clues }
+}
+
+// The same box and faces, with other entries shown.
+pub fn Riddle.with_clues(self, take clues: List<Clue>) -> Riddle {
+  proved require fit_the_table(clues)
+
+  Riddle { ..self, clues }
+}
 
 pub fn Riddle.face(self, cat: Cat) -> Square { @faces[Int(cat)] }
 
@@ -17,6 +40,12 @@ pub fn Riddle.face_at(self, square: Square) -> Cat? {
 
 // The length that the table gives for a border, or none if that entry is hidden.
 pub fn Riddle.length_of(self, border: Border) -> Int? {
+  claim every clue in @clues {
+    if clue.border == border { result == clue.length }
+  }
+
+  claim (result is none) == every clue in @clues { clue.border != border }
+
   @clues.first_where(clue => clue.border == border)?.length
 }
 

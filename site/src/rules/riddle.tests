@@ -11,11 +11,11 @@ test "a box is solved by its answer, and not while a square is bare" {
 test "a wrong length only matters if the table shows it" {
   other = painting_of("MmSs / mmTs / EeCc")
   expect not riddle_of(answer).is_solved_by(other)
-  expect Riddle { ..riddle_of(answer), clues: [] }.is_solved_by(other)
+  expect riddle_of(answer).with_clues([]).is_solved_by(other)
 }
 
 test "a cat can't be joined by a corner, or lose its face" {
-  riddle = Riddle { ..riddle_of(answer), clues: [] }
+  riddle = riddle_of(answer).with_clues([])
   expect not riddle.is_solved_by(painting_of("MsSs / emTs / EeCc"))
   expect not riddle.is_solved_by(painting_of("MmSs / mmms / EeCc"))
 }

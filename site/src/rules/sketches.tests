@@ -25,7 +25,7 @@ pub fn riddle_of(sketch: Str) -> Riddle {
   }
 
   clues = all_borders().map(border => Clue { border, length: contact(box, painting, border) })
-  Riddle { box, faces, clues }
+  Riddle(box, faces, clues)
 }
 
 pub fn sketch_of(riddle: Riddle, painting: [Cat?]) -> Text {

@@ -10,7 +10,7 @@ pub data Pouring { painting: Painting, riddle: Riddle }
 
 fn Pouring.new(box: Box, take painting: Painting, faces: [Square; 5]) -> Pouring {
   clues = all_borders().map(border => Clue { border, length: contact(box, painting, border) })
-  Pouring { painting, riddle: Riddle { box, faces, clues } }
+  Pouring { painting, riddle: Riddle(box, faces, clues) }
 }
 
 pub fn pour(box: Box, edit rng: Rng) -> Pouring {

@@ -38,7 +38,7 @@ fn hide_entries(take open: Puzzle, level: Level, edit rng: Rng) -> Puzzle {
   var puzzle = open
   for clue in clues {
     if puzzle.riddle.clues.size <= level.fewest_clues { break }
-    fewer = Riddle { ..puzzle.riddle, clues: puzzle.riddle.clues.filter(other => other != clue) }
+    fewer = puzzle.riddle.with_clues(puzzle.riddle.clues.filter(other => other != clue))
     if deduce(fewer, level.effort) is some(harder) { puzzle = harder }
   }
 

@@ -44,7 +44,7 @@ test "entries are hidden until the level's limit, or until no more can go" {
 
   if riddle.clues.size == level.fewest_clues { return }
   for clue in riddle.clues {
-    fewer = Riddle { ..riddle, clues: riddle.clues.filter(other => other != clue) }
+    fewer = riddle.with_clues(riddle.clues.filter(other => other != clue))
     expect deduce(fewer, level.effort) is none
   }
 }

@@ -16,7 +16,7 @@ test "glances are enough for a small box" {
 }
 
 test "with no table, it assigns no square that two cats can reach" {
-  riddle = Riddle { ..riddle_of("mmMSs / mmmTs / mmmEC"), clues: [] }
+  riddle = riddle_of("mmMSs / mmmTs / mmmEC").with_clues([])
   expect answer_of(riddle, :what_ifs) == painting_of("..ms. / ...t. / ...ec")
 }
 
@@ -30,7 +30,7 @@ test "a cat takes the only way to a square that's known to be its own" {
 test "the check accepts every deduction, and none rules out the cats as poured" (seed: u32) {
   var rng = random.new(seed)
   pouring = pour(Box(rng.between(4, 5), 4), edit rng)
-  riddle = Riddle { ..pouring.riddle, clues: rng.sample(pouring.riddle.clues, 15 + rng.below(16)) }
+  riddle = pouring.riddle.with_clues(rng.sample(pouring.riddle.clues, 15 + rng.below(16)))
   working = solve(riddle, :what_ifs)
 
   var notes = first_notes(riddle)
