@@ -1,7 +1,7 @@
 // A cat's head. It's drawn about the origin, in hundredths of a square, as a right half and its
 // mirror image.
 import browser
-import ../play/tally { Mood }
+import ../play/mood { Mood }
 import ./coats { Coat }
 import ./pen { Pen, fill, oval, placed, stroke }
 import ./point { Point, point }

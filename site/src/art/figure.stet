@@ -1,5 +1,5 @@
 // A cat's shape, and how far along its animations are.
-import ../play/tally { Mood, mood_of }
+import ../play/mood { Mood, mood_of }
 import ../rules/box { Box, Square }
 import ../rules/cats { Cat }
 import ../rules/riddle { Riddle }

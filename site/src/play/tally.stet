@@ -47,13 +47,21 @@ pub proof fn cell_for_side(riddle: Riddle, painting: [Cat?], row: Cat, column: S
 }
 
 // Whether no cell in a cat's row is owing or over.
-spec fn is_row_settled(riddle: Riddle, painting: [Cat?], cat: Cat) -> Bool {
+pub spec fn is_row_settled(riddle: Riddle, painting: [Cat?], cat: Cat) -> Bool {
   (every other: Cat {
     other == cat or entry_for(riddle, painting, between(cat, other)).is_settled()
   }) and every side: Side { entry_for(riddle, painting, :along(cat, side)).is_settled() }
 }
 
+// Whether some cell in a cat's row is over.
+pub spec fn is_row_over(riddle: Riddle, painting: [Cat?], cat: Cat) -> Bool {
+  (any other: Cat {
+    other != cat and entry_for(riddle, painting, between(cat, other)).is_over()
+  }) or any side: Side { entry_for(riddle, painting, :along(cat, side)).is_over() }
+}
+
 spec fn Entry.is_settled(self) -> Bool { @wanted is none or @wanted == @made }
+spec fn Entry.is_over(self) -> Bool { @wanted is some(wanted) and @made > wanted }
 
 // Nobody loses to an entry that they weren't shown, or wins while the table has a complaint.
 pub proof fn table_tells_all(riddle: Riddle, painting: [Cat?]) {
@@ -80,35 +88,4 @@ pub proof fn right_paint_is_never_over(puzzle: Puzzle, painting: [Cat?], border:
   require painting.size == puzzle.answer.size
   require every square, owner in painting { owner is none or owner == puzzle.answer[square] }
   claim entry_for(puzzle.riddle, painting, border).standing() is not :over(_)
-}
-
-pub type Mood = restless | cross | finished
-
-// A cat is cross while one of its borders is too long. It's finished once it's in one piece, owes
-// nothing and has no bare square beside it. That goes by what the player can see, so it gives
-// nothing away, and a finished cat may yet have to move.
-pub fn mood_of(riddle: Riddle, painting: [Cat?], cat: Cat) -> Mood {
-  require painting.size == riddle.box.size
-  claim if riddle.is_solution(painting) { result == :finished }
-  claim if result == :finished { riddle.is_one_region(painting, cat) }
-  claim if result == :finished {
-    every clue in riddle.clues {
-      if clue.border.involves(cat) { riddle.is_met(painting, clue) }
-    }
-  }
-
-  clues = riddle.clues.filter(clue => clue.border.involves(cat))
-  if clues.any(clue => contact(riddle.box, painting, clue.border) > clue.length) { return :cross }
-
-  is_finished = riddle.is_in_one_piece(painting, cat)
-    and clues.all(clue => riddle.is_met(painting, clue))
-    and not has_room(riddle, painting, cat)
-  if is_finished { :finished } else { :restless }
-}
-
-fn has_room(riddle: Riddle, painting: [Cat?], cat: Cat) -> Bool {
-  riddle.box.seams.any(seam => {
-    (first, second) = (painting[seam.first], painting[seam.second])
-    (first == cat and second is none) or (second == cat and first is none)
-  })
 }

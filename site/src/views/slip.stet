@@ -2,7 +2,8 @@
 // button that chooses its cat.
 import ../art/face { expression_for }
 import ../play/game { Game }
-import ../play/tally { Entry, entry_for, mood_of }
+import ../play/mood { mood_of }
+import ../play/tally { Entry, entry_for }
 import ../play/words { describe_entry }
 import ../rules/box { Side }
 import ../rules/cats { Cat }
