@@ -1,7 +1,8 @@
 import random
 import ../play/marks { blank_marks }
-import ../rules/cats { all_but, only }
-import ../setter/levels { Label, Level }
+import ../play/words { demand }
+import ../rules/cats { CatSet, all_but }
+import ../setter/levels { BoxNumber, Label, Level }
 import ../setter/setter { set_puzzle }
 import ./explain { explain }
 
@@ -66,4 +67,53 @@ test "a wrong cross is pointed out, and so is a square with one cat left" {
   var marks = blank_marks(puzzle.riddle)
   marks[0].crossed = crossed
   expect follow_hints(puzzle, edit marks)[0] == words
+}
+
+// What a hint's last sentence says of the marked squares has to be so in the answer, and has to be
+// what taking the hint does.
+fn expect_true_words(puzzle: Puzzle, marks: [Mark], hint: Hint) {
+  words = explain(hint, notes_from(puzzle.riddle, marks))
+  marked = puzzle.riddle.box.squares_where(square => hint.marks[square] != marks[square])
+  expect not marked.is_empty() and marked.all(square => puzzle.riddle.face_at(square) is none)
+
+  if Cat.all.first_where(cat => words.ends_with(" {cat.label}'s.")) is some(cat) {
+    is_denial = words.ends_with("can't be {cat.label}'s.")
+    expect words.contains("marked squares") == (marked.size > 1)
+    for square in marked {
+      expect (puzzle.answer[square] == cat) == not is_denial
+      options = hint.marks[square].options()
+      expect options
+        == if is_denial { marks[square].options().without(only(cat)) } else { only(cat) }
+    }
+  }
+
+  // The entry that lights up is one that's shown, and is the one that the hint quotes.
+  if hint.border() is some(border) and not words.starts_with("What if") {
+    expect puzzle.riddle.length_of(border) is some(length)
+      and words.starts_with(demand(border, length))
+  }
+}
+
+test "from any right start in any box, hints tell the truth and lead to the answer" (
+  level: Level,
+  number: BoxNumber,
+  seed: u32,
+) {
+  set_time_limit(120s)
+  puzzle = set_puzzle(Label { level, number })
+  var rng = random.new(seed)
+  rarity = 4 + rng.below(40)
+  var marks = puzzle.answer.map(right => match rng.below(rarity) {
+    0 => Mark { cat: right }
+    1 | 2 => Mark { crossed: CatSet(rng.below(32)).without(only(right else panic("it's bare"))) }
+    else => Mark {}
+  })
+
+  for _ in 0..Cat.all.size * marks.size {
+    hint = hint_for(puzzle, marks) else break
+    expect_true_words(puzzle, marks, hint)
+    marks = hint.marks
+  }
+
+  expect painting_from(puzzle.riddle, marks) == puzzle.answer and hint_for(puzzle, marks) is none
 }

@@ -19,6 +19,8 @@ pub fn apply(riddle: Riddle, edit notes: Notes, deduction: Deduction) -> Bool {
   require notes.size == riddle.box.size
   claim notes.size == riddle.box.size
 
+  claim every at in 0..notes.size { notes[at].without((old notes)[at]).is_empty() }
+
   // No deduction loses a solution.
   claim every painting: List<Cat?> {
     if riddle.is_solution(painting) and allows(old notes, painting) { allows(notes, painting) }
@@ -47,6 +49,7 @@ pub fn apply(riddle: Riddle, edit notes: Notes, deduction: Deduction) -> Bool {
 pub fn apply_all(riddle: Riddle, edit notes: Notes, deductions: [Deduction]) -> Bool {
   require notes.size == riddle.box.size
   claim notes.size == riddle.box.size
+  claim every at in 0..notes.size { notes[at].without((old notes)[at]).is_empty() }
   claim every painting: List<Cat?> {
     if riddle.is_solution(painting) and allows(old notes, painting) { allows(notes, painting) }
   }
