@@ -29,9 +29,14 @@ pub type Game {
   stroke: Stroke? = none,
   history: History<List<Mark>> = History<List<Mark>>.new(),
 }
+  claim @marks.size == @puzzle.riddle.box.size
+  claim if @stroke is some(stroke) { stroke.before.size == @marks.size }
 
 // Saved marks that don't fit the box are dropped.
 pub fn Game.new(take puzzle: Puzzle, saved: [Mark] = []) -> Game {
+  claim identical(result.puzzle, old puzzle)
+  claim if saved.size == result.marks.size { result.marks == saved } else { result.is_blank() }
+
   marks: List<Mark> = if saved.size == puzzle.riddle.box.size {
     saved
   } else {
@@ -41,7 +46,18 @@ pub fn Game.new(take puzzle: Puzzle, saved: [Mark] = []) -> Game {
   Game { puzzle, marks }
 }
 
-pub fn Game.painting(self) -> Painting { painting_from(@puzzle.riddle, @marks) }
+pub fn Game.painting(self) -> Painting {
+  claim never panics
+  claim result.size == @marks.size
+
+  // Each cat has its face, and every other square has what the player put there.
+  claim every cat: Cat { result[@puzzle.riddle.face(cat)] == cat }
+  claim every square, mark in @marks {
+    result[square] == mark.cat or any cat: Cat { @puzzle.riddle.face(cat) == square }
+  }
+
+  painting_from(@puzzle.riddle, @marks)
+}
 
 // The win is judged by the rules, and never by a peek at the answer.
 pub fn Game.is_solved(self) -> Bool {
@@ -62,6 +78,10 @@ pub fn Game.choose(edit self, cat: Cat) { @chosen = cat }
 // Begins a stroke, which ends by itself if it solves the box. Pressing a face chooses its cat, and
 // a stroke that's dragged out of any part of a cat spreads that cat.
 pub fn Game.press(edit self, square: Square, tool: Tool) {
+  // A win is never left in a stroke that could be taken back, and no press spoils one.
+  claim if @is_solved() { @stroke is none }
+  claim if old (@is_solved() and @stroke is none) { @marks == old @marks }
+
   @release()
   if @is_solved() { return }
   if @puzzle.riddle.face_at(square) is some(cat) { @chosen = cat }
@@ -82,6 +102,10 @@ pub fn Game.press(edit self, square: Square, tool: Tool) {
 
 // Carries the stroke on to a square, through those on the way, since a fast pointer skips some.
 pub fn Game.drag_to(edit self, goal: Square) {
+  // Nothing that a drag does is kept until the stroke ends, which a win makes it do.
+  claim if @is_solved() { @stroke is none }
+  claim @stroke is none or @kept_marks() == old @kept_marks()
+
   var stroke = @stroke else return
   while stroke.square != goal and not @is_solved() {
     stroke.square = step_toward(@puzzle.riddle.box, stroke.square, goal)
@@ -103,23 +127,38 @@ pub fn Game.release(edit self) {
 
 // Takes back a stroke that was interrupted, and returns whether there was one.
 pub fn Game.cancel(edit self) -> ignorable Bool {
+  claim @marks == old @kept_marks() and @stroke is none
+
   stroke = @stroke.take() else return false
   @marks = stroke.before
   true
 }
 
 pub fn Game.undo(edit self) {
-  if not @cancel() { @history.undo(edit @marks) }
+  if @cancel() { return }
+  var marks = copy @marks
+  @history.undo(edit marks)
+  @restore(marks)
 }
 
 pub fn Game.redo(edit self) {
   @cancel()
-  @history.redo(edit @marks)
+  var marks = copy @marks
+  @history.redo(edit marks)
+  @restore(marks)
+}
+
+// No proof can see what the history holds, so the size of what it gives back is checked here.
+fn Game.restore(edit self, take marks: List<Mark>) {
+  require marks.size == @marks.size
+
+  @marks = marks
 }
 
 // Puts other marks in place of these, as one step.
 pub fn Game.replace_marks(edit self, take marks: List<Mark>) {
   require marks.size == @puzzle.riddle.box.size
+  claim @marks == old marks and @kept_marks() == @marks
 
   @cancel()
   if marks != @marks { @history.record(replace(edit @marks, marks)) }
@@ -133,6 +172,8 @@ fn Game.mark(edit self, square: Square, change: Edit) {
 
 // One step along a row or a column, so that what a stroke paints is joined by edges.
 fn step_toward(box: Box, from: Square, goal: Square) -> Square {
+  claim if from != goal and from < box.size and goal < box.size { box.are_beside(from, result) }
+
   across = box.column(goal) - box.column(from)
   down = box.row(goal) - box.row(from)
   if across.abs() >= down.abs() {

@@ -94,24 +94,80 @@ test "the stroke that solves the box stops there, and no other can spoil it" {
 type Place = Int where 0 <= it < 16
 type Move = press(Place, Tool) | drag(Place) | release | cancel | undo | redo | choose(Cat) | clear
 
+fn make(edit game: Game, move: Move) {
+  match move {
+    :press(square, tool) => game.press(square, tool)
+    :drag(square) => game.drag_to(square)
+    :release => game.release()
+    :cancel => game.cancel()
+    :undo => game.undo()
+    :redo => game.redo()
+    :choose(cat) => game.choose(cat)
+    :clear => game.start_over()
+  }
+}
+
 test "after any moves, undoing them all leaves the box as it began" (moves: List<Move>) {
   var game = new_game()
   for move in moves {
-    match move {
-      :press(square, tool) => game.press(square, tool)
-      :drag(square) => game.drag_to(square)
-      :release => game.release()
-      :cancel => game.cancel()
-      :undo => game.undo()
-      :redo => game.redo()
-      :choose(cat) => game.choose(cat)
-      :clear => game.start_over()
-    }
-
+    make(edit game, move)
     for cat in Cat.all { expect game.painting()[game.puzzle.riddle.face(cat)] == cat }
   }
 
   game.release()
   while game.can_undo() { game.undo() }
   expect game.is_blank()
+}
+
+// The model is every version of the marks that a finished move has left, and a place among them.
+test "Undo and Redo go through the finished moves one at a time" (moves: List<Move>) {
+  var game = new_game()
+  var versions: List<List<Mark>> = [game.marks], at = 0, is_held = false
+  for move in moves {
+    // A press ends the stroke before it, which is a step of its own.
+    steps: List<Move> = if move is :press(_, _) { [:release, move] } else { [move] }
+    for step in steps {
+      make(edit game, step)
+      if step == :undo and not is_held { at = max(at - 1, 0) }
+      if step == :redo { at = min(at + 1, versions.size - 1) }
+
+      is_held = not game.is_solved() and match step {
+        :press(_, _) => true
+        :drag(_) | :choose(_) => is_held
+        else => false
+      }
+
+      if not is_held and step is not (:undo | :redo | :cancel) and game.marks != versions[at] {
+        versions.truncate(at + 1)
+        versions.push(game.marks)
+        at += 1
+      }
+
+      expect game.kept_marks() == versions[at] and (is_held or game.marks == versions[at])
+      expect (game.can_undo(), game.can_redo()) == (at > 0, at < versions.size - 1)
+    }
+  }
+}
+
+test "a tap that solves the box is kept, however its stroke ends" {
+  var game = new_game()
+  game.replace_marks(game.puzzle.answer.map(cat => Mark { cat }))
+  game.replace_marks(game.marks[..15] + [Mark {}])
+  game.press(15, :paint)
+  make(
+    edit game,
+    each(Move.release, :cancel, :drag(14), :press(15, :paint), :press(0, :erase), :redo),
+  )
+  expect shown(game) == answer and game.kept_marks() == game.marks
+  game.undo()
+  expect shown(game) == "sEeM / Seem / sTtm / Cct."
+}
+
+test "a press in the middle of a stroke ends that stroke, as a step of its own" {
+  var game = new_game()
+  game.press(5, :paint)
+  game.press(6, :paint)
+  game.release()
+  game.undo()
+  expect shown(game) == ".E.M / Sm.. / .T.. / C..."
 }
