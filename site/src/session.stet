@@ -36,7 +36,7 @@ task load {
   label = shelf.wanted
   if @is_loading {
     puzzle = await puzzle_for(label)
-    @current = Game(puzzle, shelf.progress.marks_for(label, puzzle))
+    @current = shelf.progress.game_for(label, puzzle)
     (@current_label, @spotlight, @hint, @petted) = (label, none, none, none)
   }
 
@@ -56,7 +56,7 @@ task follow_other_tabs {
   restart on shelf.outside_changes
 
   (some(label), some(shown)) = (@current_label, @current) else return
-  theirs = Game(shown.puzzle, shelf.progress.marks_for(label, shown.puzzle))
+  theirs = shelf.progress.game_for(label, shown.puzzle)
   is_same = theirs.marks == shown.kept_marks() or (theirs.is_solved() and shown.is_solved())
   if not is_same { (@current, @hint) = (theirs, none) }
 }
@@ -117,7 +117,7 @@ fn play(move: fn(edit Game)) {
 
   after = @current else return
   if after.marks != marks { @hint = none }
-  if after.kept_marks() != kept { shelf.save(label, after.kept_marks(), after.is_solved()) }
+  if after.kept_marks() != kept { shelf.save(label, after) }
   if after.painting() != painting { make_a_sound(after, painting) }
 }
 

@@ -1,7 +1,7 @@
 // Which box is wanted, and what has been saved of all of them.
 import router
 import storage
-import ./play/marks { Mark }
+import ./play/game { Game }
 import ./play/progress { Progress }
 import ./setter/levels { Label }
 
@@ -32,6 +32,4 @@ pub fn open(label: Label) {
   if label != @wanted { router.push(address_of(label)) }
 }
 
-pub fn save(label: Label, marks: [Mark], is_solved: Bool) {
-  @saved.change(it => it.record(label, marks, is_solved))
-}
+pub fn save(label: Label, game: Game) { @saved.change(it => it.record(label, game)) }

@@ -2,7 +2,8 @@
 import json { Json }
 import ../rules/puzzle { Puzzle }
 import ../setter/levels { Label, Level }
-import ./marks { Mark, blank_marks }
+import ./game { Game }
+import ./marks { Mark }
 
 pub data SavedGame is Json { label: Label, marks: List<Mark> }
 
@@ -14,26 +15,43 @@ pub data Progress is Json {
 }
 
 // A solved box needs no marks saved, since it can only be filled in one way.
-pub fn Progress.record(edit self, label: Label, marks: [Mark], is_solved: Bool) {
-  // Playing one box never loses the work in another, or the credit for any.
-  claim every game in old @games { game.label == label or @games.has(game) }
-  claim every other: Label {
-    @solved.has(other) == (old @solved.has(other) or (is_solved and other == label))
+pub fn Progress.record(edit self, label: Label, game: Game) {
+  // The box opens again as it was left, apart from a stroke that's still under way.
+  claim if game.is_solved() {
+    @game_for(label, game.puzzle).is_solved()
+  } else {
+    @game_for(label, game.puzzle).marks == game.kept_marks()
   }
 
-  @games.retain(game => game.label != label)
-  if not is_solved {
-    @games.push(SavedGame { label, marks })
+  // Playing one box never loses the work in another, or the credit for any.
+  claim every saved in old @games { saved.label == label or @games.has(saved) }
+  claim every other: Label { other == label or @marks_of(other) == old @marks_of(other) }
+  claim every other: Label {
+    @solved.has(other) == (old @solved.has(other) or (game.is_solved() and other == label))
+  }
+
+  @games.retain(saved => saved.label != label)
+  if not game.is_solved() {
+    @games.push(SavedGame { label, marks: game.kept_marks() })
   } else if not @solved.has(label) {
     @solved.push(label)
   }
 }
 
-// The marks that a box had when it was left.
-pub fn Progress.marks_for(self, label: Label, puzzle: Puzzle) -> List<Mark> {
-  if @games.first_where(game => game.label == label) is some(game) { return game.marks }
-  if @solved.has(label) { return puzzle.answer.map(cat => Mark { cat }) }
-  blank_marks(puzzle.riddle)
+fn Progress.marks_of(self, label: Label) -> List<Mark>? {
+  @games.first_where(saved => saved.label == label)?.marks
+}
+
+// A box as it was left.
+pub fn Progress.game_for(self, label: Label, take puzzle: Puzzle) -> Game {
+  // No box is given another's paint, or its answer before it's been solved.
+  claim if not @solved.has(label) and every saved in @games { saved.label != label } {
+    result.is_blank()
+  }
+
+  if @marks_of(label) is some(marks) { return Game(puzzle, marks) }
+  if @solved.has(label) { return Game(puzzle, puzzle.answer.map(cat => Mark { cat })) }
+  Game(puzzle)
 }
 
 pub fn Progress.solved_count(self, level: Level) -> Int {

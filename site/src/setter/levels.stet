@@ -26,3 +26,8 @@ pub fn Label.read(level: Str, number: Str) -> Label? {
 pub fn Label.moved(self, places: Int) -> Label? {
   Label { ..self, number: try BoxNumber.of(@number + places) }
 }
+
+// A link that's written for a box names that box.
+pub proof fn link_reads_back(label: Label) {
+  claim Label.read(label.level.name, "{label.number}") == label
+}
