@@ -61,6 +61,8 @@ pub fn Game.painting(self) -> Painting {
 
 // The win is judged by the rules, and never by a peek at the answer.
 pub fn Game.is_solved(self) -> Bool {
+  claim never panics
+  claim terminates
   claim result == (@painting() == @puzzle.answer)
 
   @puzzle.riddle.is_solved_by(@painting())

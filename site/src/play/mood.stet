@@ -12,6 +12,8 @@ pub type Mood = restless | cross | finished
 // nothing away, and a finished cat may yet have to move.
 pub fn mood_of(riddle: Riddle, painting: [Cat?], cat: Cat) -> Mood {
   require painting.size == riddle.box.size
+  claim never panics
+  claim terminates
   claim if riddle.is_solution(painting) { result == :finished }
   claim if result == :finished { riddle.is_one_region(painting, cat) }
   claim if result == :finished {

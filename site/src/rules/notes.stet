@@ -72,6 +72,8 @@ pub type Conflict =
 
 pub fn has_conflict(riddle: Riddle, notes: [CatSet], conflict: Conflict) -> Bool {
   require notes.size == riddle.box.size
+  claim never panics
+  claim terminates
 
   match conflict {
     :too_much(clue) =>

@@ -25,6 +25,8 @@ pub spec fn is_reachable(box: Box, is_open: [Bool], start: Int, end: Int) -> Boo
 // For each square, whether it can be reached from `start` through open squares.
 pub fn flood(box: Box, is_open: [Bool], start: Square) -> List<Bool> {
   require is_open.size == box.size and start < box.size
+  claim never panics
+  claim terminates
   claim result.size == box.size
   claim every square in 0..box.size { result[square] == is_reachable(box, is_open, start, square) }
 
@@ -32,13 +34,18 @@ pub fn flood(box: Box, is_open: [Bool], start: Square) -> List<Bool> {
   reached[start] = is_open[start]
   var is_spreading = true
   while is_spreading {
+    decreases reached.count(is_reached => not is_reached) + Int(is_spreading)
+
     // All that's reached is reachable. Once no seam leaks, the converse holds too.
     invariant every at in 0..box.size {
       if reached[at] { is_reachable(box, is_open, start, at) }
     }
 
+    spec unreached = reached.count(is_reached => not is_reached)
     is_spreading = false
     for seam in box.seams {
+      invariant reached.count(is_reached => not is_reached) + Int(is_spreading) <= unreached
+
       if leaks(seam, is_open, reached) {
         proof reach_crosses(box, is_open, start, seam)
         reached[seam.first] = true

@@ -12,6 +12,12 @@ import ./solver { Effort, solve }
 const patience = 30
 
 pub fn set_puzzle(label: Label) -> Puzzle {
+  // However much is hidden, the level's deductions still assign every square.
+  claim deduce(result.riddle, label.level.effort) is not none
+
+  // And a level that promises what-ifs needs one.
+  claim label.level.effort == :glances or deduce(result.riddle, :glances) is none
+
   level = label.level
   box = Box(level.width, level.height)
   var rng = random.stream(label.number, Int(level))
@@ -19,8 +25,6 @@ pub fn set_puzzle(label: Label) -> Puzzle {
     pouring = settle(pour(box, edit rng), edit rng)
     open = deduce(pouring.riddle, level.effort) else continue
     puzzle = hide_entries(open, level, edit rng)
-
-    // A level that promises what-ifs has to need one.
     if level.effort == :glances or deduce(puzzle.riddle, :glances) is none { return puzzle }
   }
 }
@@ -32,6 +36,9 @@ pub fn deduce(riddle: Riddle, effort: Effort) -> Puzzle? {
 
 // Tries hiding each entry in turn. It stays hidden only if every square can still be deduced.
 fn hide_entries(take open: Puzzle, level: Level, edit rng: Rng) -> Puzzle {
+  proved require deduce(open.riddle, level.effort) is not none
+  claim deduce(result.riddle, level.effort) is not none
+
   var clues = copy open.riddle.clues
   rng.shuffle(edit clues)
 
