@@ -74,6 +74,17 @@ pub fn row_of(tab: BrowserTab, cat: Cat) -> Text {
   tab.texts(css(".row-{cat.name} td")).map(cell => cell.words().list().join(" ")).join(" | ")
 }
 
+// The length that a cell asks for, from one such as "1/3 2 owed", "? 1 made" or "0 1 over".
+fn wanted_in(cell: Str) -> Text {
+  figures = cell.words().list().first() else return "-"
+  figures.cut('/').1 else figures
+}
+
+// The table's entries, as sketches.tests writes them.
+pub fn table_shown(tab: BrowserTab) -> List<Text> {
+  Cat.all.map(cat => tab.texts(css(".row-{cat.name} td")).map(wanted_in).join(" "))
+}
+
 pub fn note(tab: BrowserTab) -> Text { tab.texts(css(".note > :first-child")).join("") }
 
 pub fn solve_first_box(tab: BrowserTab) {

@@ -30,6 +30,11 @@ pub var petted: Cat? = none
 // A crate can take a second to set, so the next box is set while this one is played.
 var upcoming: (Label, Puzzle)? = none
 
+// Taking a hint that was made for other marks would wipe out the player's later work.
+tested claim if @hint is some(offered) {
+  @current is some(shown) and hint_for(shown.puzzle, shown.marks) == offered
+}
+
 task load {
   restart on shelf.wanted
 

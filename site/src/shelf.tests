@@ -1,5 +1,8 @@
 import test_tabs { BrowserTab, css, open_blank_tab, wait }
-import ./player { drawn, note, open_box, open_first_box, solve_first_box, sweep }
+import ./player {
+  drawn, note, open_box, open_first_box, point_to, solve_first_box, sweep, table_shown,
+}
+import ./setter/known { first_box }
 
 with test_tabs
 
@@ -94,4 +97,98 @@ test "the game goes on when nothing can be saved" {
   expect note(tab) == "They fit!"
   tab.click("Next box")
   expect open_label(tab) == "Tissue box No. 2"
+}
+
+test "the box that was set in advance is only used for its own label" {
+  set_time_limit(120s)
+  tab = open_box("/?box=tissues&number=2")
+  tab.click("Previous number")
+  wait(200ms)
+  expect table_shown(tab) == first_box(:tissues).rows
+
+  // The second tissue box is now ready and waiting.
+  tab.click("Shoebox")
+  wait(200ms)
+  expect table_shown(tab) == first_box(:shoebox).rows
+}
+
+test "crosses, an undo and a hint that's taken are all saved, and half a stroke isn't" {
+  set_time_limit(120s)
+  tab = open_first_box()
+  tab.click("Hint")
+  tab.click("Do it for me")
+  sweep(tab, [4, 0])
+  tab.click("Undo")
+  tab.reload()
+  expect drawn(tab) == ".e.m / s..m / .t.m / c..m"
+
+  // With the four other cats crossed out of the corner, the next hint has only Soot left.
+  tab.click("Rule out")
+  for name in ["Mango", "Tofu", "Earl", "Cocoa"] {
+    tab.click(name)
+    sweep(tab, [0])
+  }
+
+  tab.click("Paint")
+  point_to(tab, 9)
+  tab.pointer_down()
+  point_to(tab, 10)
+  expect drawn(tab).ends_with(".ttm / c..m")
+  tab.reload()
+  tab.pointer_up()
+  expect drawn(tab).ends_with(".t.m / c..m")
+  tab.click("Hint")
+  expect note(tab) == "Only Soot is left for the marked square."
+}
+
+test "two tabs in the middle of strokes in different boxes both keep them" {
+  set_time_limit(120s)
+  (first, other) = (open_first_box(), open_box("/?box=tissues&number=2"))
+  point_to(first, 3)
+  first.pointer_down()
+  point_to(other, 2)
+  other.pointer_down()
+  point_to(first, 7)
+  point_to(other, 0)
+  other.pointer_up()
+  wait(200ms)
+  point_to(first, 15)
+  first.pointer_up()
+  wait(200ms)
+  first.reload()
+  other.reload()
+  expect drawn(first) == ".e.m / s..m / .t.m / c..m" and drawn(other) == "mmmc / .t.. / ...s / .e.."
+}
+
+test "neither a stroke nor a hint that's under way erases another tab's work in the same box" {
+  set_time_limit(120s)
+  (first, second) = (open_first_box(), open_first_box())
+  is_stroke = each(true, false)
+  if is_stroke {
+    point_to(first, 3)
+    first.pointer_down()
+    point_to(first, 7)
+  } else {
+    first.click("Hint")
+    expect first.is_visible("Do it for me")
+  }
+
+  sweep(second, [4, 0])
+  wait(200ms)
+  if is_stroke { first.pointer_up() }
+  expect not first.is_visible("Do it for me")
+  expect drawn(first) == "se.m / s... / .t.. / c..." and drawn(second) == drawn(first)
+}
+
+test "a box that's solved in one tab is solved in the other, and the winner can still undo" {
+  set_time_limit(120s)
+  (first, second) = (open_first_box(), open_first_box())
+  solve_first_box(first)
+  wait(200ms)
+  expect note(second) == "They fit!"
+
+  // This saves which box is the latest, and the first tab hears of it.
+  second.click("Next box")
+  wait(200ms)
+  expect note(first) == "They fit!" and first.is_enabled("Undo")
 }

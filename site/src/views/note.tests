@@ -34,6 +34,7 @@ test "a hint points out a mistake first" {
 }
 
 test "a hint goes away when the box changes under it" {
+  set_time_limit(120s)
   tab = open_first_box()
   sweep(tab, [5])
   tab.click("Hint")

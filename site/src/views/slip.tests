@@ -1,6 +1,5 @@
 import test_tabs { css }
-import ../player { drawn, note, open_box, open_first_box, row_of, solve_first_box, sweep }
-import ../rules/cats { Cat }
+import ../player { drawn, note, open_box, open_first_box, row_of, solve_first_box, sweep, table_shown }
 import ../setter/known { first_box }
 import ../setter/levels { Level }
 
@@ -23,12 +22,6 @@ test "the table shows contact made and contact still owed" {
   expect note(tab) == "5 squares left to fill."
 }
 
-// The length that a cell asks for, from one such as "1/3 2 owed", "? 1 made" or "0 1 over".
-fn wanted_in(cell: Str) -> Text {
-  figures = cell.words().list().first() else return "-"
-  figures.cut('/').1 else figures
-}
-
 // The page sets its puzzles in JavaScript, and the setter's own tests run as native code.
 test "a link shows its puzzle's whole table, with each entry under its own headings" {
   set_time_limit(120s)
@@ -37,8 +30,7 @@ test "a link shows its puzzle's whole table, with each entry under its own headi
   expect tab.texts(css(".contacts tbody th")) == ["Mango", "Soot", "Tofu", "Earl", "Cocoa"]
   expect tab.texts(css(".contacts thead th")).join(" ").lower_ascii()
     == "mango soot tofu earl cocoa top right bottom left"
-  expect Cat.all.map(cat => tab.texts(css(".row-{cat.name} td")).map(wanted_in).join(" "))
-    == first_box(level).rows
+  expect table_shown(tab) == first_box(level).rows
 }
 
 test "pointing at an entry says it in words" {
