@@ -1,5 +1,5 @@
 import test_tabs { css, wait }
-import ../player { color_at, distance, drawn, note, open_first_box, sweep }
+import ../player { board, color_at, distance, drawn, note, open_first_box, point_to, sweep }
 
 with test_tabs
 
@@ -39,10 +39,11 @@ test "a hint goes away when the box changes under it" {
   sweep(tab, [5])
   tab.click("Hint")
   expect tab.is_visible("Do it for me")
-  match each(0..4) {
+  match each(0..5) {
     0 => sweep(tab, [6])
     1 => tab.click("Undo")
     2 => tab.click("Thanks")
+    3 => tab.right_click(board())
     else => tab.click("Next number")
   }
 
@@ -58,4 +59,30 @@ test "a hint that only crosses cats out is followed by the next step" {
   expect note(tab).starts_with("Mango and Soot refuse to touch.")
   tab.click("Do it for me")
   expect note(tab).starts_with("Soot and Tofu share 1 edge, and no more.")
+}
+
+test "a hint that's asked for in the middle of a drag takes the drag back first" {
+  set_time_limit(120s)
+  tab = open_first_box()
+  point_to(tab, 3)
+  tab.pointer_down()
+  point_to(tab, 2)
+  tab.press("h")
+  tab.pointer_up()
+  expect note(tab).starts_with("Mango and the right side share 4 edges")
+  tab.click("Thanks")
+  expect drawn(tab) == ".e.m / s... / .t.. / c..."
+}
+
+test "Next box passes over those that are solved" {
+  set_time_limit(120s)
+  tab = open_first_box()
+  tab.store(
+    :local,
+    "too-many-cats",
+    `{"solved":[{"level":"tissues","number":1},{"level":"tissues","number":2}]}`,
+  )
+  wait(200ms)
+  tab.click("Next box")
+  expect tab.address() == "/?box=tissues&number=3"
 }

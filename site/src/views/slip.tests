@@ -1,5 +1,8 @@
-import test_tabs { css }
-import ../player { drawn, note, open_box, open_first_box, row_of, solve_first_box, sweep, table_shown }
+import test_tabs { BrowserTab, TestColor, css, wait }
+import ../rules/cats { Cat }
+import ../player {
+  drawn, note, open_box, open_first_box, row_of, solve_first_box, sweep, table_shown,
+}
 import ../setter/known { first_box }
 import ../setter/levels { Level }
 
@@ -89,4 +92,28 @@ test "Erase, Undo, Redo and Start over do what they say" {
   expect drawn(tab) == ".e.m / s..m / .t.m / c..m"
   tab.click("Redo")
   expect drawn(tab) == ".e.m / s... / .t.m / c..m"
+}
+
+// Some colors from across the portrait at the head of each row.
+fn portraits(tab: BrowserTab) -> List<List<TestColor>> {
+  wait(200ms)
+  Cat.all.map(cat => {
+    portrait = css(".row-{cat.name} canvas")
+    width = tab.bounding_box(portrait).width
+    List.filled_by(4, i => tab.color_at(portrait, width * (0.15 + 0.07 * F64(i)), width * 0.17))
+  })
+}
+
+test "a border that's too long turns its two cells red, and just its two cats cross" {
+  set_time_limit(120s)
+  tab = open_first_box()
+  sweep(tab, [4, 5])
+  before = portraits(tab)
+  expect tab.count(css(".over")) == 0
+
+  // Soot now has two edges with Tofu, where the table gives one.
+  sweep(tab, [4, 8])
+  after = portraits(tab)
+  expect Cat.all.filter(cat => after[Int(cat)] != before[Int(cat)]) == [:soot, :tofu]
+  expect Cat.all.map(cat => tab.count(css(".row-{cat.name} .over"))) == [0, 1, 1, 0, 0]
 }
