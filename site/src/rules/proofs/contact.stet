@@ -84,7 +84,6 @@ proof fn seams_count_once(seams: [Seam], painting: [Cat?], a: Cat, b: Cat) {
       (last.second, last.first)
     }
 
-    prove not are_joined(rest, x, y) and are_joined(seams, x, y)
     prove every mine in 0..painting.size {
       joins_at(seams, painting, a, b, mine)
         == joins_at(rest, painting, a, b, mine)
