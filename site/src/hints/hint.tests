@@ -57,6 +57,15 @@ test "a hint names the right cats" {
       + "So it's Earl's."
 }
 
+// Only Soot is left for the square that this hint marks, so the box shows Soot's head there.
+test "a hint doesn't rule out the cat that it gives a square to" {
+  puzzle = set_puzzle(Label { level: :shoebox, number: 3 })
+  var marks = blank_marks(puzzle.riddle)
+  expect follow_hints(puzzle, edit marks)[24]
+    == "Soot and Earl share 6 edges, and there's little room left for that. "
+      + "So the marked square must be Soot's."
+}
+
 test "a wrong cross is pointed out, and so is a square with one cat left" {
   puzzle = set_puzzle(Label { level: :tissues, number: 1 })
   (crossed, words) = each(
