@@ -94,6 +94,11 @@ fn expect_true_words(puzzle: Puzzle, marks: [Mark], hint: Hint) {
       expect options
         == if is_denial { marks[square].options().without(only(cat)) } else { only(cat) }
     }
+  } else if hint.reason is :deduced(_) {
+    // With no one cat to name, the words send the player to the box. That shows the cat who gets a
+    // square if there is one, and otherwise crosses.
+    expect words.contains("rules out") == marked.any(square => hint.marks[square].cat is none)
+    expect words.contains("goes to") == marked.any(square => hint.marks[square].cat is not none)
   }
 
   // The entry that lights up is one that's shown, and is the one that the hint quotes.
