@@ -1,4 +1,5 @@
 // Puts a hint into words.
+import ../play/marks { Mark }
 import ../play/words { demand, parties }
 import ../rules/cats { Cat, CatSet }
 import ../rules/deduction { Deduction }
@@ -12,7 +13,7 @@ pub fn explain(hint: Hint, notes: [CatSet]) -> Text {
     :wrong_cross(cat) => "{cat.label} shouldn't be ruled out of the marked square."
     :last_cat(cat) => "Only {cat.label} is left for the marked square."
     :deduced([one]) if not one.consequences.is_empty() => explain_what_if(one, notes)
-    :deduced(step) => "{premise(step)}. {conclusion(step, notes)}"
+    :deduced(step) => "{premise(step)}. {conclusion(step, notes, hint.marks)}"
   }
 }
 
@@ -28,20 +29,21 @@ fn premise(step: [Deduction]) -> Text {
   }
 }
 
-fn conclusion(step: [Deduction], notes: [CatSet]) -> Text {
+// This goes by the hint's marks, as the picture does. That shows the cat who gets a square if there
+// is one, and otherwise the new crosses.
+fn conclusion(step: [Deduction], notes: [CatSet], marks: [Mark]) -> Text {
   is_one = step.all(it => it.square == step[0].square)
   squares = if is_one { "the marked square" } else { "the marked squares" }
-  for cat in Cat.all {
-    if step.all(it => notes[it.square].without(it.ruled_out).is_only(cat)) {
-      return "So {squares} must be {cat.label}'s."
-    }
+  owners = step.map(it => marks[it.square].cat)
+  if owners[0] is some(cat) and owners.all(owner => owner == cat) {
+    return "So {squares} must be {cat.label}'s."
   }
 
   ruled_out = Cat.all.filter(cat => step.any(it => it.ruled_out.within(notes[it.square]).has(cat)))
-  match ruled_out {
-    [cat] => "So {squares} can't be {cat.label}'s."
-    else => "That rules out the cats shown in {squares}."
-  }
+  if ruled_out is [cat] { return "So {squares} can't be {cat.label}'s." }
+  if owners.all(owner => owner is none) { return "That rules out the cats shown in {squares}." }
+  if not owners.has(none) { return "So each marked square goes to the cat shown in it." }
+  "That rules out the ringed cats, and each other marked square goes to the cat shown in it."
 }
 
 fn explain_what_if(deduction: Deduction, notes: [CatSet]) -> Text {
