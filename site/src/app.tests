@@ -147,6 +147,16 @@ test "the page fits a phone, upright or on its side" {
     and not tab.overflows_horizontally(css(".toolbar"))
 }
 
+test "the whole box is drawn when it happens to be 300 pixels wide" {
+  set_time_limit(120s)
+  tab = open_first_box()
+  tab.resize(500, 716)
+  tab.reload()
+  wait(200ms)
+  expect tab.bounding_box(board()).width == 300.0
+  expect drawn(tab) == ".e.m / s... / .t.. / c..."
+}
+
 test "clicking about at random breaks nothing" {
   set_time_limit(180s)
   open_first_box().run_random_steps(60)
