@@ -157,6 +157,24 @@ test "the whole box is drawn when it happens to be 300 pixels wide" {
   expect drawn(tab) == ".e.m / s... / .t.. / c..."
 }
 
+fn expect_sharp(tab: BrowserTab, pixel_ratio: F64) {
+  wait(200ms)
+  pixels = (tab.bounding_box(board()).width * pixel_ratio).to_fixed(0)
+  expect (tab.attribute(board(), "width"), tab.attribute(board(), "height")) == (pixels, pixels)
+}
+
+test "the canvas has a pixel for each of the screen's, as it opens and after a resize" {
+  set_time_limit(120s)
+  tab = open_first_box()
+  for height in 704..=736 by 4 {
+    tab.resize(500, height)
+    tab.reload()
+    expect_sharp(tab, 1.0)
+    tab.resize(500, height + 1, pixel_ratio: 2.0)
+    expect_sharp(tab, 2.0)
+  }
+}
+
 test "clicking about at random breaks nothing" {
   set_time_limit(180s)
   open_first_box().run_random_steps(60)
