@@ -66,7 +66,7 @@ pub fn write(pen: Pen, words: Str, center: Point, size: F64, color: Str, angle: 
 // Wipes a canvas, and makes it `pixels` square. The pen measures in units of which `span` fit
 // across.
 pub fn clean_pen(canvas: HTMLCanvasElement, pixels: Int, span: F64) -> Pen? {
-  if canvas.width != pixels {
+  if canvas.width != pixels or canvas.height != pixels {
     canvas.width = pixels
     canvas.height = pixels
   }
