@@ -1,7 +1,7 @@
 #!/usr/bin/env python3
-"""Opens the largest box of the built site in Chromium, in real time, and solves it by hints.
+"""Tries the built site in Chromium, in real time, for what the page tests can't reach.
 
-The page tests use a stand-in for the worker, so only this shows that the real one sets a puzzle.
+They use a stand-in for the worker, and their mouse has only two buttons.
 """
 import functools
 import http.server
@@ -79,6 +79,18 @@ class Tab:
                 sys.exit(f"No {selector} came. The page says: {self.evaluate('document.body.innerText')}")
             time.sleep(0.05)
 
+    def click_board(self, x, y, button):
+        """x and y are parts of the canvas's width."""
+        box = json.loads(self.evaluate("JSON.stringify(board.getBoundingClientRect())"))
+        for step in ["mousePressed", "mouseReleased"]:
+            self.call("Input.dispatchMouseEvent", type=step, button=button, clickCount=1,
+                      x=box["x"] + x * box["width"], y=box["y"] + y * box["width"])
+
+    def saved_marks(self):
+        """The marks that are saved for any box, without the blank ones."""
+        games = json.loads(self.evaluate("localStorage['too-many-cats'] ?? '{}'")).get("games", [])
+        return [mark for game in games for mark in game["marks"] if any(mark.values())]
+
     def close(self):
         self.process.terminate()
         self.process.wait()
@@ -89,6 +101,24 @@ def serve(folder):
     server = http.server.ThreadingHTTPServer(("127.0.0.1", 0), handler)
     threading.Thread(target=server.serve_forever, daemon=True).start()
     return f"http://127.0.0.1:{server.server_port}/"
+
+
+def solve_a_crate(tab, site):
+    tab.visit(site + "?box=crate&number=1")
+    tab.wait_for("#board")
+    row = tab.evaluate("[...document.querySelectorAll('.row-mango b')].map(b => b.innerText).join(' ')")
+    assert row == "0/7 0 0/5 0 0/4 ? ? ?", f"This isn't the crate that the tests know: {row}"
+    note = tab.evaluate(PLAY)
+    assert note and note.startswith("They fit!"), f"The hints didn't solve it: {note}"
+
+
+def try_the_mouse(tab, site):
+    tab.visit(site + "?box=tissues&number=1")
+    tab.wait_for("#board")
+    tab.evaluate("document.querySelector('[aria-label=\"Next number\"]').click()")
+    tab.wait_for("main:not([inert]) #board")
+    tab.click_board(0.2, 0.2, "back")
+    assert tab.saved_marks() == [], f"The mouse's Back button left {tab.saved_marks()}"
 
 
 def main():
@@ -103,15 +133,11 @@ def main():
     with tempfile.TemporaryDirectory(ignore_cleanup_errors=True) as profile:
         tab = Tab(chromium, profile)
         try:
-            tab.visit(serve(os.environ["SITE"]) + "?box=crate&number=1")
-            tab.wait_for("#board")
-            row = tab.evaluate("[...document.querySelectorAll('.row-mango b')].map(b => b.innerText).join(' ')")
-            note = tab.evaluate(PLAY)
+            site = serve(os.environ["SITE"])
+            try_the_mouse(tab, site)
+            solve_a_crate(tab, site)
         finally:
             tab.close()
-
-    assert row == "0/7 0 0/5 0 0/4 ? ? ?", f"This isn't the crate that the tests know: {row}"
-    assert note and note.startswith("They fit!"), f"The hints didn't solve it: {note}"
 
 
 if __name__ == "__main__":
