@@ -113,12 +113,18 @@ def solve_a_crate(tab, site):
 
 
 def try_the_mouse(tab, site):
-    tab.visit(site + "?box=tissues&number=1")
-    tab.wait_for("#board")
-    tab.evaluate("document.querySelector('[aria-label=\"Next number\"]').click()")
-    tab.wait_for("main:not([inert]) #board")
-    tab.click_board(0.2, 0.2, "back")
-    assert tab.saved_marks() == [], f"The mouse's Back button left {tab.saved_marks()}"
+    """The main button paints, the other rules out, and the rest are the browser's."""
+    for button, expected in [("left", [("mango", 0)]), ("right", [(None, 1)]),
+                             ("middle", []), ("back", []), ("forward", [])]:
+        tab.visit(site + "?box=tissues&number=1")
+        tab.wait_for("#board")
+
+        # This gives Back somewhere to go without leaving the page.
+        tab.evaluate("history.pushState(null, '', location.href)")
+        tab.click_board(0.2, 0.2, button)
+        left = [(mark.get("cat"), mark["crossed"]) for mark in tab.saved_marks()]
+        assert left == expected, f"The mouse's {button} button left {left}"
+        tab.evaluate("localStorage.clear()")
 
 
 def main():
