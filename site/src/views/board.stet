@@ -4,7 +4,7 @@ import ../art/frame { floor_point, nearest_square, square_under }
 import ../art/point { Point, point }
 import ../art/scene { Attention, draw_scene }
 import ../art/stage { Stage }
-import ../play/game { Game }
+import ../play/game { Game, Tool }
 import ../play/words { describe_square }
 import ../rules/box { Box, Side, Square }
 import ../session
@@ -71,12 +71,21 @@ fn place_of(box: Box, event: PointerEvent) -> Point {
 
 fn press(box: Box, event: PointerEvent) {
   if @held_pointer is some(id) and id != event.id { return }
+  tool = tool_for(event) else return
   square = square_under(box, place_of(box, event)) else return
   @held_pointer = event.id
   @cursor = none
+  session.press(square, tool)
+}
 
-  // The other mouse button, or Shift, rules a cat out without a trip to the toolbar.
-  session.press(square, if event.button == 2 or event.shift { :cross } else { session.tool })
+// The other mouse button, or Shift, rules a cat out without a trip to the toolbar. Any further
+// buttons, such as Back, are the browser's.
+fn tool_for(event: PointerEvent) -> Tool? {
+  match event.button {
+    0 => if event.shift { :cross } else { session.tool }
+    2 => :cross
+    else => none
+  }
 }
 
 fn move(box: Box, event: PointerEvent) {
