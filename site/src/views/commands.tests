@@ -25,6 +25,18 @@ test "a box can be solved with the keys alone" {
   expect cursor(tab) == "Row 2, column 2: bare."
 }
 
+test "Shift with the arrows rules a cat out of a run of squares" {
+  tab = open_first_box()
+  tab.focus(board())
+  press_all(tab, "x down down")
+  tab.key_down("shift")
+  press_all(tab, "left left")
+  tab.key_up("shift")
+  expect cursor(tab) == "Row 2, column 2: bare, not Mango."
+  tab.press("right")
+  expect cursor(tab) == "Row 2, column 3: bare, not Mango."
+}
+
 test "Undo in the middle of a drag ends it" {
   set_time_limit(120s)
   tab = open_first_box()
