@@ -1,5 +1,7 @@
-import test_tabs { BrowserTab, css, role }
-import ../player { board, drawn, note, open_first_box, point_to }
+import random
+import test_tabs { BrowserTab, css, open_tab, role, wait }
+import ../player { board, drawn, note, open_first_box, point_to, sweep }
+import ../rules/box { Box, Side }
 
 with test_tabs
 
@@ -35,6 +37,39 @@ test "Shift with the arrows rules a cat out of a run of squares" {
   expect cursor(tab) == "Row 2, column 2: bare, not Mango."
   tab.press("right")
   expect cursor(tab) == "Row 2, column 3: bare, not Mango."
+}
+
+table arrow_toward(side: Side) -> Str {
+  :top    => "up"
+  :right  => "right"
+  :bottom => "down"
+  :left   => "left"
+}
+
+test "a drag with the keys saves just what the same drag with the mouse does, and undoes as one" {
+  set_time_limit(180s)
+  (by_mouse, by_keys) = (open_first_box(), open_tab("/", browser: "keys"))
+  by_keys.set_frame_rate(5)
+  wait(200ms)
+  by_keys.press_in(board(), "down")
+  box = Box(4, 4)
+  var rng = random.new(1), at = 3
+  for key in "x p x 2 x e p 4 x ctrl+z p x p ctrl+z".split(' ') {
+    for tab in [by_mouse, by_keys] { tab.press(key) }
+
+    var path: List<Int> = [at]
+    by_keys.key_down("shift")
+    while path.size < 5 {
+      side = Side.all[rng.below(4)]
+      at = box.beside(at, side) else continue
+      by_keys.press(arrow_toward(side))
+      path.push(at)
+    }
+
+    by_keys.key_up("shift")
+    sweep(by_mouse, path)
+    expect by_keys.stored(:local, "too-many-cats") == by_mouse.stored(:local, "too-many-cats")
+  }
 }
 
 test "Undo in the middle of a drag ends it" {
