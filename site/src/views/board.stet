@@ -9,8 +9,10 @@ import ../play/words { describe_square }
 import ../rules/box { Box, Side, Square }
 import ../session
 
-// The pointer that's making a stroke. Any other is ignored meanwhile.
-var held_pointer: Int? = none
+type Hand = pointer(id: Int) | keys
+
+// What's making a stroke. While it's a pointer, any other pointer is ignored.
+var held_by: Hand? = none
 
 // Where the pointer is on the floor, for the cats to watch.
 var pointer: Point? = none
@@ -31,10 +33,14 @@ pub view Board(game: Game) {
     on.pointermove={move(box, event)}
     on.pointerleave={@pointer = none}
     on.contextmenu.prevent={}
-    on.pointerup={if let_go(event) { session.release() }}
-    on.pointercancel={if let_go(event) { session.cancel() }}
+    on.pointerup={if let_go(:pointer(event.id)) { session.release() }}
+    on.pointercancel={if let_go(:pointer(event.id)) { session.cancel() }}
     on.keydown={hear_key(game, event)}
-    on.blur={@cursor = none}
+    on.keyup={if event.key == "Shift" { end_key_drag() }}
+    on.blur={
+      end_key_drag()
+      @cursor = none
+    }
   ></canvas>
   <p class="sr-only" id="cursor" aria-live="polite">
     if @cursor is some(square) and square < box.size { {describe_square(game, square)} }
@@ -43,7 +49,7 @@ pub view Board(game: Game) {
 
 fn animate(canvas: HTMLCanvasElement) {
   first = session.current else return
-  (@held_pointer, @cursor) = (none, none)
+  (@held_by, @cursor) = (none, none)
   var stage = Stage(first.puzzle.riddle, first.painting())
   var last_frame = await Window.next_frame()
   loop {
@@ -70,10 +76,10 @@ fn place_of(box: Box, event: PointerEvent) -> Point {
 }
 
 fn press(box: Box, event: PointerEvent) {
-  if @held_pointer is some(id) and id != event.id { return }
+  if @held_by is some(:pointer(id)) and id != event.id { return }
   tool = tool_for(event) else return
   square = square_under(box, place_of(box, event)) else return
-  @held_pointer = event.id
+  @held_by = :pointer(event.id)
   @cursor = none
   session.press(square, tool)
 }
@@ -91,14 +97,18 @@ fn tool_for(event: PointerEvent) -> Tool? {
 fn move(box: Box, event: PointerEvent) {
   @pointer = place_of(box, event)
   if square_under(box, place_of(box, event)) is some(square) { session.pet(square) }
-  if @held_pointer == event.id { session.drag_to(nearest_square(box, place_of(box, event))) }
+  if @held_by == :pointer(event.id) { session.drag_to(nearest_square(box, place_of(box, event))) }
 }
 
-// Returns whether it was this pointer that was making the stroke.
-fn let_go(event: PointerEvent) -> Bool {
-  if @held_pointer != event.id { return false }
-  @held_pointer = none
+// Returns whether it was this hand that was making the stroke.
+fn let_go(hand: Hand) -> Bool {
+  if @held_by != hand { return false }
+  @held_by = none
   true
+}
+
+fn end_key_drag() {
+  if let_go(:keys) { session.release() }
 }
 
 table direction_of(key: Str) -> Side? {
@@ -109,9 +119,12 @@ table direction_of(key: Str) -> Side? {
   else         => none
 }
 
+// The arrows make one stroke for as long as Shift is held, and any other key ends it.
 fn hear_key(game: Game, event: KeyEvent) {
   is_tap = event.key is " " | "Enter"
   direction = direction_of(event.key)
+  is_drag = event.shift and direction is not none
+  if not is_drag { end_key_drag() }
   if event.ctrl or event.alt or event.meta or (not is_tap and direction is none) { return }
   event.prevent_default()
 
@@ -128,9 +141,12 @@ fn hear_key(game: Game, event: KeyEvent) {
   }
 
   @cursor = to
-  if (is_tap and not event.repeat) or (event.shift and not is_tap) {
-    session.press(from, session.tool)
+  if is_drag {
+    if @held_by != :keys { session.press(from, session.tool) }
+    @held_by = :keys
     session.drag_to(to)
+  } else if is_tap and not event.repeat {
+    session.press(from, session.tool)
     session.release()
   }
 }

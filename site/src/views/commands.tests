@@ -72,6 +72,18 @@ test "a drag with the keys saves just what the same drag with the mouse does, an
   }
 }
 
+test "a drag with the keys is kept if the focus leaves before Shift comes up" {
+  set_time_limit(120s)
+  tab = open_first_box()
+  tab.press_in(board(), "down")
+  tab.key_down("shift")
+  press_all(tab, "down down")
+  tab.focus("Hint")
+  tab.key_up("shift")
+  tab.reload()
+  expect drawn(tab) == ".e.m / s..m / .t.m / c..."
+}
+
 test "Undo in the middle of a drag ends it" {
   set_time_limit(120s)
   tab = open_first_box()
