@@ -1,7 +1,7 @@
 #!/usr/bin/env python3
 """Tries the built site in Chromium, in real time, for what the page tests can't reach.
 
-They use a stand-in for the worker, and their mouse has only two buttons.
+Their stand-in for the worker answers at once, and their mouse has only two buttons.
 """
 import functools
 import http.server
@@ -79,12 +79,23 @@ class Tab:
                 sys.exit(f"No {selector} came. The page says: {self.evaluate('document.body.innerText')}")
             time.sleep(0.05)
 
-    def click_board(self, x, y, button):
-        """x and y are parts of the canvas's width."""
+    def click(self, label):
+        self.evaluate(f"document.querySelector('[aria-label=\"{label}\"]').click()")
+
+    def use_mouse(self, step, square, button="left"):
+        """Presses, moves or releases the mouse in the middle of a square of a 4 by 4 box."""
         box = json.loads(self.evaluate("JSON.stringify(board.getBoundingClientRect())"))
-        for step in ["mousePressed", "mouseReleased"]:
-            self.call("Input.dispatchMouseEvent", type=step, button=button, clickCount=1,
-                      x=box["x"] + x * box["width"], y=box["y"] + y * box["width"])
+        x, y = (box["width"] * (0.11 + 0.195 * (at + 0.5)) for at in (square % 4, square // 4))
+        self.call("Input.dispatchMouseEvent", type=f"mouse{step}", button=button, clickCount=1,
+                  x=box["x"] + x, y=box["y"] + y)
+
+    def tap(self, square, button="left"):
+        self.use_mouse("Pressed", square, button)
+        self.use_mouse("Released", square, button)
+
+    def slip(self):
+        """All that the table and the note say."""
+        return self.evaluate("document.querySelector('.slip').textContent")
 
     def saved_marks(self):
         """The marks that are saved for any box, without the blank ones."""
@@ -112,19 +123,53 @@ def solve_a_crate(tab, site):
     assert note and note.startswith("They fit!"), f"The hints didn't solve it: {note}"
 
 
+def open_blank_box(tab, site):
+    tab.evaluate("localStorage.clear()")
+    tab.visit(site + "?box=tissues&number=1")
+    tab.wait_for("#board")
+
+
 def try_the_mouse(tab, site):
     """The main button paints, the other rules out, and the rest are the browser's."""
     for button, expected in [("left", [("mango", 0)]), ("right", [(None, 1)]),
                              ("middle", []), ("back", []), ("forward", [])]:
-        tab.visit(site + "?box=tissues&number=1")
-        tab.wait_for("#board")
+        open_blank_box(tab, site)
 
         # This gives Back somewhere to go without leaving the page.
         tab.evaluate("history.pushState(null, '', location.href)")
-        tab.click_board(0.2, 0.2, button)
+        tab.tap(0, button)
         left = [(mark.get("cat"), mark["crossed"]) for mark in tab.saved_marks()]
         assert left == expected, f"The mouse's {button} button left {left}"
-        tab.evaluate("localStorage.clear()")
+
+
+def leave_for_a_slow_box(tab):
+    """From here on the worker is never asked, so the crate never comes."""
+    tab.evaluate("Worker.prototype.postMessage = () => {}")
+    tab.click("Crate")
+    tab.wait_for("main[inert]")
+
+
+def come_back(tab):
+    tab.evaluate("history.back()")
+    tab.wait_for("main:not([inert])")
+
+
+def leave_in_the_middle_of_a_drag(tab, site):
+    open_blank_box(tab, site)
+    before = tab.slip()
+    tab.use_mouse("Pressed", 3)
+    tab.use_mouse("Moved", 7)
+    leave_for_a_slow_box(tab)
+    tab.use_mouse("Released", 7)
+    come_back(tab)
+    assert tab.saved_marks() == [] and tab.slip() == before, "The box shows paint that isn't saved."
+
+
+def leave_a_solved_box(tab, site):
+    open_blank_box(tab, site)
+    tab.evaluate(PLAY)
+    leave_for_a_slow_box(tab)
+    assert "Tissue box No. 1 is full of cats" in tab.slip(), f"It says: {tab.slip()[-100:]}"
 
 
 def main():
@@ -140,8 +185,10 @@ def main():
         tab = Tab(chromium, profile)
         try:
             site = serve(os.environ["SITE"])
-            try_the_mouse(tab, site)
             solve_a_crate(tab, site)
+            try_the_mouse(tab, site)
+            leave_in_the_middle_of_a_drag(tab, site)
+            leave_a_solved_box(tab, site)
         finally:
             tab.close()
 
