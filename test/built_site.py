@@ -15,6 +15,8 @@ import tempfile
 import threading
 import time
 
+CTRL, SHIFT = 2, 8
+
 PLAY = """(async () => {
   const button = words => [...document.querySelectorAll("button")].find(it => it.innerText == words);
   for (let step = 0; step < 200 && !button("Next box"); step++) {
@@ -93,6 +95,10 @@ class Tab:
         self.use_mouse("Pressed", square, button)
         self.use_mouse("Released", square, button)
 
+    def press(self, key, modifiers=0):
+        for step in ["keyDown", "keyUp"]:
+            self.call("Input.dispatchKeyEvent", type=step, key=key, modifiers=modifiers)
+
     def slip(self):
         """All that the table and the note say."""
         return self.evaluate("document.querySelector('.slip').textContent")
@@ -142,34 +148,36 @@ def try_the_mouse(tab, site):
         assert left == expected, f"The mouse's {button} button left {left}"
 
 
-def leave_for_a_slow_box(tab):
-    """From here on the worker is never asked, so the crate never comes."""
+def leave_for_a_slow_box(tab, site, doing):
+    """Whatever was going on and whatever is tried meanwhile, the last box stays as it was saved."""
+    open_blank_box(tab, site)
+    tab.tap(0)
+    if doing == "admiring a win":
+        tab.evaluate(PLAY)
+
+    before = (tab.saved_marks(), tab.slip())
+    if doing == "dragging the mouse":
+        tab.use_mouse("Pressed", 3)
+        tab.use_mouse("Moved", 7)
+    if doing == "dragging by the keys":
+        tab.press("ArrowDown")
+        tab.press("ArrowDown", SHIFT)
+    assert (tab.slip() != before[1]) == doing.startswith("dragging"), f"It isn't {doing}."
+
+    # From here on the worker is never asked, so the crate never comes.
     tab.evaluate("Worker.prototype.postMessage = () => {}")
     tab.click("Crate")
     tab.wait_for("main[inert]")
+    tab.use_mouse("Released", 7)
+    tab.tap(5)
+    for key, modifiers in [("Shift", 0), ("z", CTRL), ("2", 0), ("h", 0)]:
+        tab.press(key, modifiers)
+    assert (tab.saved_marks(), tab.slip()) == before, f"After {doing}, it waits with: {tab.slip()}"
 
-
-def come_back(tab):
     tab.evaluate("history.back()")
     tab.wait_for("main:not([inert])")
-
-
-def leave_in_the_middle_of_a_drag(tab, site):
-    open_blank_box(tab, site)
-    before = tab.slip()
-    tab.use_mouse("Pressed", 3)
-    tab.use_mouse("Moved", 7)
-    leave_for_a_slow_box(tab)
-    tab.use_mouse("Released", 7)
-    come_back(tab)
-    assert tab.saved_marks() == [] and tab.slip() == before, "The box shows paint that isn't saved."
-
-
-def leave_a_solved_box(tab, site):
-    open_blank_box(tab, site)
-    tab.evaluate(PLAY)
-    leave_for_a_slow_box(tab)
-    assert "Tissue box No. 1 is full of cats" in tab.slip(), f"It says: {tab.slip()[-100:]}"
+    tab.use_mouse("Moved", 15, "none")
+    assert (tab.saved_marks(), tab.slip()) == before, f"After {doing}, it's back with: {tab.slip()}"
 
 
 def main():
@@ -187,8 +195,8 @@ def main():
             site = serve(os.environ["SITE"])
             solve_a_crate(tab, site)
             try_the_mouse(tab, site)
-            leave_in_the_middle_of_a_drag(tab, site)
-            leave_a_solved_box(tab, site)
+            for doing in ["dragging the mouse", "dragging by the keys", "admiring a win", "thinking"]:
+                leave_for_a_slow_box(tab, site, doing)
         finally:
             tab.close()
 
