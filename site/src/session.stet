@@ -40,6 +40,9 @@ task load {
 
   label = shelf.wanted
   if @is_loading {
+    // The player may come straight back, and nothing would end a stroke that was under way.
+    if edit @current is some(left) { left.cancel() }
+
     puzzle = await puzzle_for(label)
     @current = shelf.progress.game_for(label, puzzle)
     (@current_label, @spotlight, @hint, @petted) = (label, none, none, none)
@@ -98,6 +101,7 @@ action purr() {
 }
 
 pub fn ask_for_hint() {
+  if @is_loading { return }
   cancel()
   if @current is some(shown) { @hint = hint_for(shown.puzzle, shown.marks) }
 }

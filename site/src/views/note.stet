@@ -44,7 +44,7 @@ pub view Note(game: Game) {
 }
 
 view Congratulations() {
-  label = shelf.wanted
+  label = session.current_label else return
 
   <h2>"They fit!"</h2>
   <p>"{label.level.label} No. {label.number} is full of cats, and you may stroke them."</p>
