@@ -192,3 +192,13 @@ test "a box that's solved in one tab is solved in the other, and the winner can 
   wait(200ms)
   expect note(first) == "They fit!" and first.is_enabled("Undo")
 }
+
+test "a tap still paints the chosen cat after another tab has played the box" {
+  set_time_limit(120s)
+  (first, second) = (open_first_box(), open_first_box())
+  first.click("Soot")
+  sweep(second, [3, 15])
+  wait(200ms)
+  sweep(first, [0])
+  expect drawn(first) == "se.m / s..m / .t.m / c..m"
+}
