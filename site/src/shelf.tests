@@ -1,6 +1,6 @@
 import test_tabs { BrowserTab, css, open_blank_tab, wait }
 import ./player {
-  drawn, note, open_box, open_first_box, point_to, solve_first_box, sweep, table_shown,
+  board, drawn, note, open_box, open_first_box, point_to, solve_first_box, sweep, table_shown,
 }
 import ./setter/known { first_box }
 
@@ -201,4 +201,19 @@ test "a tap still paints the chosen cat after another tab has played the box" {
   wait(200ms)
   sweep(first, [0])
   expect drawn(first) == "se.m / s..m / .t.m / c..m"
+}
+
+test "another tab's move changes this one's paint, and none of its choices" {
+  set_time_limit(120s)
+  (first, second) = (open_first_box(), open_first_box())
+  (cat, tool) = each(("Tofu", "Paint"), ("Earl", "Rule out"), ("Cocoa", "Erase"))
+  first.click(cat)
+  first.click(tool)
+  first.press_in(board(), "down")
+  choices = css("[aria-pressed=true], #cursor")
+  before = first.texts(choices)
+  for squares in [[3, 15], [4, 0]] {
+    sweep(second, squares)
+    expect drawn(first) == drawn(second) and first.texts(choices) == before
+  }
 }
