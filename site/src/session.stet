@@ -64,7 +64,8 @@ task follow_other_tabs {
   restart on shelf.outside_changes
 
   (some(label), some(shown)) = (@current_label, @current) else return
-  theirs = shelf.progress.game_for(label, shown.puzzle)
+  var theirs = shelf.progress.game_for(label, shown.puzzle)
+  theirs.choose(shown.chosen)
   is_same = theirs.marks == shown.kept_marks() or (theirs.is_solved() and shown.is_solved())
   if not is_same { (@current, @hint) = (theirs, none) }
 }
