@@ -147,6 +147,21 @@ test "the page fits a phone, upright or on its side" {
     and not tab.overflows_horizontally(css(".toolbar"))
 }
 
+// How far something is below the title, which a scroll doesn't change.
+fn depth_of(tab: BrowserTab, target: Str) -> F64 {
+  tab.bounding_box(target).y - tab.bounding_box(css("h1")).y
+}
+
+test "the box stays under the finger on a phone that's on its side" {
+  set_time_limit(120s)
+  tab = open_first_box()
+  tab.resize(844, 390)
+  (x, y) = middle(tab, 2)
+  before = depth_of(tab, board())
+  tab.finger_down(board(), x, y)
+  expect depth_of(tab, board()) == before
+}
+
 test "the whole box is drawn when it happens to be 300 pixels wide" {
   set_time_limit(120s)
   tab = open_first_box()
