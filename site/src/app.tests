@@ -162,6 +162,24 @@ test "the box stays under the finger on a phone that's on its side" {
   expect depth_of(tab, board()) == before
 }
 
+test "neither the box nor the table moves when the note changes, in any window" {
+  set_time_limit(120s)
+  tab = open_first_box()
+  (width, height) = each((390, 760), (740, 360), (760, 700), (1024, 600), (1280, 800))
+  tab.resize(width, height)
+  before = (depth_of(tab, board()), depth_of(tab, css(".contacts")))
+  for step in 0..4 {
+    match step {
+      0 => tab.hover(css(".row-mango > :nth-child(3)"))
+      1 => tab.press("h")
+      2 => sweep(tab, [3, 7])
+      else => solve_first_box(tab)
+    }
+
+    expect (depth_of(tab, board()), depth_of(tab, css(".contacts"))) == before
+  }
+}
+
 test "the whole box is drawn when it happens to be 300 pixels wide" {
   set_time_limit(120s)
   tab = open_first_box()
