@@ -43,13 +43,16 @@ body {
 .masthead .round:focus-visible, #board:focus-visible { outline: 2px solid var(--paper); outline-offset: -2px }
 .masthead em { color: var(--ginger); font-style: normal }
 
+/* The box and the slip are centered by margins that go by the window alone. The note's length
+   changes under the player's hand, so it mustn't move either of them. */
 main {
+  --room: calc(100dvh - 7.5rem);
   display: grid;
   flex: 1;
   grid-template-columns: minmax(0, max(20rem, 100dvh - 6rem)) clamp(23rem, 45vw, 36rem);
   gap: 1.5rem;
-  place-content: center;
-  align-items: center;
+  place-content: start center;
+  align-items: start;
 }
 
 /* Most boxes are set too quickly to notice, so the signs of waiting come after a moment. */
@@ -70,6 +73,7 @@ main[inert] { opacity: 0.25; transition: opacity 0.3s 0.2s }
   display: block;
   width: 100%;
   aspect-ratio: 1;
+  margin-top: max(0rem, (var(--room) - 100%) / 2);
   cursor: pointer;
   touch-action: none;
   user-select: none;
@@ -82,7 +86,7 @@ main[inert] { opacity: 0.25; transition: opacity 0.3s 0.2s }
   display: grid;
   grid-template-columns: minmax(0, 1fr);
   gap: 0.75rem;
-  margin-top: 0.75rem;
+  margin-top: max(0.75rem, (var(--room) - 33rem) / 2);
   padding: 1.25rem 1rem 1rem;
   border-radius: 4px;
   color: var(--ink);
@@ -128,8 +132,8 @@ main[inert] { opacity: 0.25; transition: opacity 0.3s 0.2s }
 @media (max-width: 44rem), (orientation: portrait) {
   .page { padding: 0.25rem 0.5rem 0.5rem }
   .masthead { gap: 0.25rem }
-  main { grid-template-columns: minmax(0, 36rem); gap: 0.5rem; align-content: start }
-  #board { max-width: max(18rem, 100dvh - 26rem); margin-inline: auto }
+  main { grid-template-columns: minmax(0, 36rem); gap: 0.5rem }
+  #board { max-width: max(18rem, 100dvh - 26rem); margin: 0 auto }
   .slip { gap: 0.5rem; margin: 0; padding: 0.5rem 0.375rem }
   .slip::before { display: none }
   .note { min-height: 4rem; padding: 0.5rem 0.25rem; font-size: 0.85rem; background: var(--paper) }
