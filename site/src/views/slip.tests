@@ -49,6 +49,12 @@ test "pointing at an entry says it in words" {
   }
 }
 
+test "the arrows go from a cat's name to the entries in its row" {
+  tab = open_first_box()
+  tab.press_in("Mango", "right")
+  expect note(tab) == "Mango and Soot refuse to touch."
+}
+
 test "a row's button chooses the cat that a tap paints" {
   set_time_limit(120s)
   tab = open_first_box()
