@@ -1,4 +1,4 @@
-import test_tabs { BrowserTab, TestColor, css, open_blank_tab, wait }
+import test_tabs { BrowserTab, TestColor, css, open_blank_tab, role, wait }
 import ./player {
   board, color_at, distance, drawn, middle, open_box, open_first_box, point_to, solve_first_box,
   sweep,
@@ -135,6 +135,25 @@ test "the sound stays off once it's been turned off" {
   tab.click("Sound")
   tab.reload()
   expect tab.attribute("Sound", "aria-pressed") == "false"
+}
+
+test "a button that's only a picture tells the keyboard its name, as it does the mouse" {
+  set_time_limit(120s)
+  tab = open_first_box()
+  sweep(tab, [5])
+  sweep(tab, [6])
+  tab.click("Undo")
+  tab.hover(css("h1"))
+  tab.focus("Next number")
+  var named = List<Text>()
+  for _ in 0..15 {
+    tab.press("tab")
+    wait(400ms)
+    named.append(tab.texts(role(:tooltip)))
+  }
+
+  expect named == ["Sound", "How to play", "Undo", "Redo", "Start over"]
+  expect tab.count(css("[title]")) == 0
 }
 
 test "the page fits a phone, upright or on its side" {

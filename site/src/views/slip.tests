@@ -55,6 +55,31 @@ test "the arrows go from a cat's name to the entries in its row" {
   expect note(tab) == "Mango and Soot refuse to touch."
 }
 
+fn pointed_out(tab: BrowserTab) -> (Text, List<Text>) { (note(tab), tab.texts(css(".lit"))) }
+
+test "the keys find out all that the mouse does about every entry" {
+  set_time_limit(180s)
+  tab = open_first_box()
+  sweep(tab, [4, 6])
+  unlit = pointed_out(tab)
+  for cat in Cat.all {
+    by_mouse = [2, 3, 4, 5, 6, 7, 8, 9, 10].filter(at => at != Int(cat) + 2).map(at => {
+      tab.hover(css(".row-{cat.name} > :nth-child({at})"))
+      pointed_out(tab)
+    })
+
+    tab.hover(css("h1"))
+    tab.focus(cat.label)
+    for expected in by_mouse {
+      tab.press("right")
+      expect pointed_out(tab) == expected
+    }
+
+    tab.press("tab")
+    expect pointed_out(tab) == unlit
+  }
+}
+
 test "a row's button chooses the cat that a tap paints" {
   set_time_limit(120s)
   tab = open_first_box()
