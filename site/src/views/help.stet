@@ -59,6 +59,7 @@ view Controls() {
     <li>
       "With the focus on the box, the arrows move, Space taps, and Shift with an arrow drags."
     </li>
+    <li>"From a name in the table, the arrows point at its entries."</li>
   </ul>
   <h3>"Keys"</h3>
   <shortcuts.Sheet commands={commands}/>

@@ -53,6 +53,19 @@ test "the arrows go from a cat's name to the entries in its row" {
   tab = open_first_box()
   tab.press_in("Mango", "right")
   expect note(tab) == "Mango and Soot refuse to touch."
+
+  // Soot has no entry for Soot, so this passes over that row.
+  tab.press("down")
+  expect note(tab) == "Soot and Tofu share 1 edge: 0 made, 1 owed."
+  tab.press("left")
+  tab.press("left")
+  expect tab.is_focused("Tofu")
+}
+
+test "an entry that's tapped doesn't stay lit" {
+  tab = open_first_box()
+  tab.tap(css(".row-mango > :nth-child(3)"))
+  expect tab.count(css(".lit")) == 0
 }
 
 fn pointed_out(tab: BrowserTab) -> (Text, List<Text>) { (note(tab), tab.texts(css(".lit"))) }
