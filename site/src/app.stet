@@ -1,6 +1,7 @@
 import icons { Icon }
 import site
 import widgets/toasts { ToastList }
+import widgets/tooltips { Tooltips }
 import ./session
 import ./sound
 import ./views/board { Board }
@@ -40,6 +41,7 @@ view Page() {
     }
     if session.is_loading { <p class="loading" role="status">"Pouring in the cats…"</p> }
     <ToastList/>
+    <Tooltips/>
   </div>
 }
 
@@ -47,7 +49,7 @@ view Mute() {
   <button
     class="plain round"
     aria-label="Sound"
-    title="Sound"
+    data-tip="Sound"
     aria-pressed={not sound.is_muted}
     on.click={sound.toggle()}
   >

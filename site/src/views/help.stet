@@ -9,7 +9,7 @@ pub view Help() {
   <button
     class="plain round"
     aria-label="How to play"
-    title="How to play"
+    data-tip="How to play"
     on.click={@is_open = true}
   >
     <Icon name={icons.circle_question_mark}/>

@@ -28,7 +28,7 @@ pub view Toolbar(game: Game) {
     <button
       class="icon ghost"
       aria-label="Undo"
-      title="Undo"
+      data-tip="Undo"
       disabled={not game.can_undo()}
       on.click={session.undo()}
     >
@@ -37,7 +37,7 @@ pub view Toolbar(game: Game) {
     <button
       class="icon ghost"
       aria-label="Redo"
-      title="Redo"
+      data-tip="Redo"
       disabled={not game.can_redo()}
       on.click={session.redo()}
     >
@@ -46,7 +46,7 @@ pub view Toolbar(game: Game) {
     <button
       class="icon ghost"
       aria-label="Start over"
-      title="Start over"
+      data-tip="Start over"
       disabled={game.is_blank()}
       on.click={session.start_over()}
     >
