@@ -8,7 +8,7 @@ import ../rules/puzzle { Puzzle }
 import ../rules/riddle { Riddle }
 
 // One cell of the table. `wanted` is none if the entry is hidden.
-pub data Entry { made: Int, wanted: Int? }
+pub data Entry { made: Size, wanted: Size? }
 
 pub type Standing = hidden | owing(Int) | met | over(Int)
 
@@ -24,7 +24,7 @@ pub proof fn cell_for_cats(riddle: Riddle, painting: [Cat?], row: Cat, column: C
 
   spec cell = entry_for(riddle, painting, between(row, column))
   claim cell.made == edges_between(riddle.box, painting, row, column)
-  claim every length: Int {
+  claim every length: Size {
     (cell.wanted == length)
       == (riddle.clues.has(Clue { border: :between(row, column), length })
         or riddle.clues.has(Clue { border: :between(column, row), length }))
@@ -39,7 +39,7 @@ pub proof fn cell_for_side(riddle: Riddle, painting: [Cat?], row: Cat, column: S
 
   spec cell = entry_for(riddle, painting, :along(row, column))
   claim cell.made == edges_along(riddle.box, painting, row, column)
-  claim every length: Int {
+  claim every length: Size {
     (cell.wanted == length) == riddle.clues.has(Clue { border: :along(row, column), length })
   }
 
@@ -71,6 +71,7 @@ pub proof fn table_tells_all(riddle: Riddle, painting: [Cat?]) {
 }
 
 pub fn Entry.standing(self) -> Standing {
+  claim never panics
   claim match result {
     :hidden => @wanted is none
     :owing(edges) => edges > 0 and @wanted == @made + edges

@@ -8,7 +8,7 @@ part proofs/contact
 pub type Border = between(Cat, Cat) | along(Cat, Side)
 
 // An entry of the table.
-pub data Clue { border: Border, length: Int }
+pub data Clue { border: Border, length: Size }
 
 // Whether the table has a cell for a border. No cat borders itself, and the table only looks for a
 // pair of cats in the order that `between` gives.
