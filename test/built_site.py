@@ -26,6 +26,13 @@ PLAY = """(async () => {
   return document.querySelector(".note").innerText;
 })()"""
 
+# A step back that's still under way could cancel the next visit.
+GONE_BACK = """(async () => {
+  for (let step = 0; step < 100 && location.hash; step++) {
+    await new Promise(resolve => setTimeout(resolve, 20));
+  }
+})()"""
+
 
 class QuietHandler(http.server.SimpleHTTPRequestHandler):
     def log_message(self, *_):
@@ -142,8 +149,11 @@ def try_the_mouse(tab, site):
         open_blank_box(tab, site)
 
         # This gives Back somewhere to go without leaving the page.
-        tab.evaluate("history.pushState(null, '', location.href)")
+        tab.evaluate("history.pushState(null, '', location.href + '#ahead')")
         tab.tap(0, button)
+        if button == "back":
+            tab.evaluate(GONE_BACK)
+
         left = [(mark.get("cat"), mark["crossed"]) for mark in tab.saved_marks()]
         assert left == expected, f"The mouse's {button} button left {left}"
 
