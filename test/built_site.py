@@ -1,8 +1,10 @@
 #!/usr/bin/env python3
 """Tries the built site in Chromium, in real time, for what the page tests can't reach.
 
-Their stand-in for the worker answers at once, and their mouse has only two buttons.
+Their stand-in for the worker answers at once, their mouse has only two buttons, and their browser
+can't be killed.
 """
+import contextlib
 import functools
 import http.server
 import json
@@ -47,7 +49,7 @@ class Tab:
         self.process = subprocess.Popen(
             ["sh", "-c", 'exec "$@" 3<&0 4>&1 >/dev/null 2>&1', "sh", chromium, *flags,
              f"--user-data-dir={profile}"],
-            stdin=subprocess.PIPE, stdout=subprocess.PIPE)
+            stdin=subprocess.PIPE, stdout=subprocess.PIPE, start_new_session=True)
         self.last_id = 0
         self.session = {}
         target = self.call("Target.createTarget", url="about:blank")
@@ -115,9 +117,41 @@ class Tab:
         games = json.loads(self.evaluate("localStorage['too-many-cats'] ?? '{}'")).get("games", [])
         return [mark for game in games for mark in game["marks"] if any(mark.values())]
 
-    def close(self):
-        self.process.terminate()
+    def text(self, selector):
+        return self.evaluate(f"document.querySelector('{selector}').textContent")
+
+    def open_box(self, url):
+        self.visit(url)
+        self.wait_for("#board")
+
+    def read_row(self, row):
+        """What the cursor says of each square in a row, which is counted from 1."""
+        self.evaluate("board.focus()")
+        for key in ["ArrowUp"] * 8 + ["ArrowLeft"] * 8 + ["ArrowDown"] * (row - 1):
+            self.press(key)
+        said = []
+        while (words := self.text("#cursor")) not in said:
+            said.append(words)
+            self.press("ArrowRight")
+        return [words.split(": ")[1] for words in said]
+
+    def kill(self):
+        """Ends all of this browser's processes at once, as a crash would."""
+        os.killpg(self.process.pid, signal.SIGKILL)
         self.process.wait()
+
+
+@contextlib.contextmanager
+def browser(chromium, profile):
+    tab = Tab(chromium, profile)
+    try:
+        yield tab
+    finally:
+        tab.kill()
+
+
+def new_profile():
+    return tempfile.TemporaryDirectory(ignore_cleanup_errors=True)
 
 
 def serve(folder):
@@ -128,8 +162,7 @@ def serve(folder):
 
 
 def solve_a_crate(tab, site):
-    tab.visit(site + "?box=crate&number=1")
-    tab.wait_for("#board")
+    tab.open_box(site + "?box=crate&number=1")
     row = tab.evaluate("[...document.querySelectorAll('.row-mango b')].map(b => b.innerText).join(' ')")
     assert row == "0/7 0 0/5 0 0/4 ? ? ?", f"This isn't the crate that the tests know: {row}"
     note = tab.evaluate(PLAY)
@@ -138,8 +171,7 @@ def solve_a_crate(tab, site):
 
 def open_blank_box(tab, site):
     tab.evaluate("localStorage.clear()")
-    tab.visit(site + "?box=tissues&number=1")
-    tab.wait_for("#board")
+    tab.open_box(site + "?box=tissues&number=1")
 
 
 def try_the_mouse(tab, site):
@@ -190,6 +222,28 @@ def leave_for_a_slow_box(tab, site, doing):
     assert (tab.saved_marks(), tab.slip()) == before, f"After {doing}, it's back with: {tab.slip()}"
 
 
+def crash_after_play(chromium, site):
+    with new_profile() as profile:
+        with browser(chromium, profile) as tab:
+            # Chromium writes a site's texts to disk five seconds after the first is stored, and
+            # then only once a minute. This lets that first write go by.
+            tab.open_box(site + "?box=tissues&number=2")
+            time.sleep(6)
+
+            for number in [1, 2, 3]:
+                tab.open_box(f"{site}?box=tissues&number={number}")
+                tab.evaluate(PLAY)
+            tab.open_box(site + "?box=shoebox&number=3")
+            tab.click("Hint")
+            tab.evaluate("document.querySelector('.note .primary').click()")
+            time.sleep(3)
+
+        with browser(chromium, profile) as tab:
+            tab.open_box(site + "?box=shoebox&number=3")
+            found = (tab.text(".levels small"), [said == "bare, not Mango." for said in tab.read_row(5)])
+            assert found == ("4×4 · 3 ✓", [True, True, False, True, True]), f"A crash left {found}"
+
+
 def main():
     chromium = os.environ.get("CHROME_PATH") or shutil.which("chromium")
     if not chromium:
@@ -199,16 +253,14 @@ def main():
 
     signal.signal(signal.SIGALRM, lambda *_: sys.exit("It took too long."))
     signal.alarm(150)
-    with tempfile.TemporaryDirectory(ignore_cleanup_errors=True) as profile:
-        tab = Tab(chromium, profile)
-        try:
-            site = serve(os.environ["SITE"])
-            solve_a_crate(tab, site)
-            try_the_mouse(tab, site)
-            for doing in ["dragging the mouse", "dragging by the keys", "admiring a win", "thinking"]:
-                leave_for_a_slow_box(tab, site, doing)
-        finally:
-            tab.close()
+    site = serve(os.environ["SITE"])
+    with new_profile() as profile, browser(chromium, profile) as tab:
+        solve_a_crate(tab, site)
+        try_the_mouse(tab, site)
+        for doing in ["dragging the mouse", "dragging by the keys", "admiring a win", "thinking"]:
+            leave_for_a_slow_box(tab, site, doing)
+
+    crash_after_play(chromium, site)
 
 
 if __name__ == "__main__":
