@@ -217,3 +217,48 @@ test "another tab's move changes this one's paint, and none of its choices" {
     expect drawn(first) == drawn(second) and first.texts(choices) == before
   }
 }
+
+// All that the player can see of their progress in the box that's open.
+fn progress_shown(tab: BrowserTab) -> List<Text> {
+  [drawn(tab), open_label(tab), tab.texts(css(".levels small, .entry")).join(" | ")]
+}
+
+// A killed browser has its files, but can lose any text that was stored in its last minute.
+fn crash(tab: BrowserTab, texts_on_disk: Map<Text, Text?>) {
+  wait(3s)
+  for key in tab.stored_keys(:local) {
+    tab.store(:local, key, texts_on_disk.get(key) else none, is_heard: false)
+  }
+
+  tab.visit("/")
+}
+
+fn texts_stored(tab: BrowserTab) -> Map<Text, Text?> {
+  Map.of(tab.stored_keys(:local), key => (key, tab.stored(:local, key)))
+}
+
+test "a crash undoes no kind of move, whether or not the box was saved before" {
+  set_time_limit(120s)
+  tab = open_first_box()
+  var on_disk = texts_stored(tab)
+  sweep(tab, [3, 15])
+  if each(false, true) { on_disk = texts_stored(tab) }
+
+  sweep(tab, [4, 0])
+  match each("paint", "erase", "undo", "hint", "start over", "win", "next box") {
+    "paint" => sweep(tab, [9, 10])
+    "erase" => {
+      tab.click("Erase")
+      sweep(tab, [7])
+    }
+    "undo" => tab.click("Undo")
+    "hint" => for target in ["Hint", "Do it for me"] { tab.click(target) }
+    "start over" => tab.click("Start over")
+    "win" => solve_first_box(tab)
+    else => tab.click("Next number")
+  }
+
+  before = progress_shown(tab)
+  crash(tab, on_disk)
+  expect progress_shown(tab) == before
+}
