@@ -114,7 +114,9 @@ class Tab:
 
     def saved_marks(self):
         """The marks that are saved for any box, without the blank ones."""
-        games = json.loads(self.evaluate("localStorage['too-many-cats'] ?? '{}'")).get("games", [])
+        stored = json.loads(self.evaluate("JSON.stringify(localStorage)"))
+        records = [json.loads(stored[key]) for key in sorted(stored) if "too-many-cats/" in key]
+        games = [record["game"] for record in records if "game" in record]
         return [mark for game in games for mark in game["marks"] if any(mark.values())]
 
     def text(self, selector):
@@ -170,7 +172,8 @@ def solve_a_crate(tab, site):
 
 
 def open_blank_box(tab, site):
-    tab.evaluate("localStorage.clear()")
+    tab.visit(site + "icon.svg")
+    tab.call("Storage.clearDataForOrigin", origin=site.rstrip("/"), storageTypes="all")
     tab.open_box(site + "?box=tissues&number=1")
 
 
@@ -235,11 +238,14 @@ def crash_after_play(chromium, site):
                 tab.evaluate(PLAY)
             tab.open_box(site + "?box=shoebox&number=3")
             tab.click("Hint")
-            tab.evaluate("document.querySelector('.note .primary').click()")
+
+            # The last move has to outlast a reload that leaves it no time, and then the crash.
+            tab.evaluate("document.querySelector('.note .primary').click(); location.reload()")
             time.sleep(3)
 
         with browser(chromium, profile) as tab:
-            tab.open_box(site + "?box=shoebox&number=3")
+            tab.open_box(site)
+            assert tab.evaluate("location.search") == "?box=shoebox&number=3", "It lost its place."
             found = (tab.text(".levels small"), [said == "bare, not Mango." for said in tab.read_row(5)])
             assert found == ("4×4 · 3 ✓", [True, True, False, True, True]), f"A crash left {found}"
 

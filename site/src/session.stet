@@ -36,6 +36,7 @@ tested claim if @hint is some(offered) {
 }
 
 task load {
+  run while shelf.is_ready
   restart on shelf.wanted
 
   label = shelf.wanted
@@ -61,7 +62,7 @@ fn puzzle_for(label: Label) -> Puzzle {
 // If another tab has played this box, its marks replace these. The steps to undo go too, since
 // they'd erase that tab's work.
 task follow_other_tabs {
-  restart on shelf.outside_changes
+  restart on shelf.readings
 
   (some(label), some(shown)) = (@current_label, @current) else return
   var theirs = shelf.progress.game_for(label, shown.puzzle)

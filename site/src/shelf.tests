@@ -99,6 +99,33 @@ test "the game goes on when nothing can be saved" {
   expect open_label(tab) == "Tissue box No. 2"
 }
 
+test "what couldn't be saved is reported once, and is saved with the next move that can be" {
+  set_time_limit(120s)
+  (tab, other) = (open_first_box(), open_box("/?box=tissues&number=2"))
+  tab.set_storage_full(true)
+  solve_first_box(tab)
+  expect tab.texts(css("[data-kind=error]")).size == 1
+    and tab.is_visible("Your changes couldn't be saved on this device.")
+
+  tab.set_storage_full(false)
+  sweep(other, [2, 0])
+  wait(200ms)
+  tab.click("Next box")
+  expect drawn(tab) == "mmmc / .t.. / ...s / .e.."
+  tab.visit("/?box=tissues&number=1")
+  expect open_label(tab) == "Tissue box No. 1 ✓"
+}
+
+test "a move that couldn't be saved gives way to another tab's later one in the same box" {
+  set_time_limit(120s)
+  (first, second) = (open_first_box(), open_first_box())
+  first.set_storage_full(true)
+  sweep(first, [3, 15])
+  first.set_storage_full(false)
+  sweep(second, [4, 0])
+  expect drawn(first) == "se.m / s... / .t.. / c..." and drawn(second) == drawn(first)
+}
+
 test "the box that was set in advance is only used for its own label" {
   set_time_limit(120s)
   tab = open_box("/?box=tissues&number=2")
@@ -223,7 +250,8 @@ fn progress_shown(tab: BrowserTab) -> List<Text> {
   [drawn(tab), open_label(tab), tab.texts(css(".levels small, .entry")).join(" | ")]
 }
 
-// A killed browser has its files, but can lose any text that was stored in its last minute.
+// A killed browser can lose any text that was stored in :local in its last minute.
+// test/built_site.py kills a real one.
 fn crash(tab: BrowserTab, texts_on_disk: Map<Text, Text?>) {
   wait(3s)
   for key in tab.stored_keys(:local) {
@@ -261,4 +289,78 @@ test "a crash undoes no kind of move, whether or not the box was saved before" {
   before = progress_shown(tab)
   crash(tab, on_disk)
   expect progress_shown(tab) == before
+}
+
+// The picker's count of solved tissue boxes.
+fn ticks(tab: BrowserTab) -> Text { tab.texts(css(".levels small"))[0] }
+
+// The columns of a shoebox's bottom row in which the cursor finds Mango crossed out.
+fn mango_crosses(tab: BrowserTab) -> List<Int> {
+  wait(200ms)
+  for key in ["down", "left"] {
+    for _ in 0..5 { tab.press_in(board(), key) }
+  }
+
+  var columns = List<Int>()
+  for column in 1..=5 {
+    if tab.texts(css("#cursor")) == ["Row 5, column {column}: bare, not Mango."] {
+      columns.push(column)
+    }
+
+    tab.press_in(board(), "right")
+  }
+
+  columns
+}
+
+// Three tissue boxes are solved, and the first hint has been taken in Shoebox No. 3.
+fn old_save_text(more_games: Str = "") -> Text {
+  solved = [1, 2, 3].map(number => `{"level":"tissues","number":` + "{number}}").join(",")
+  marks = List.filled_by(25, at => if at is 20 | 21 | 23 | 24 {
+    `{"crossed":1}`
+  } else {
+    `{"crossed":0}`
+  })
+
+  shoebox = `{"level":"shoebox","number":3}`
+  `{"latest":`
+    + shoebox
+    + `,"solved":[`
+    + solved
+    + `],"games":[`
+    + more_games
+    + `{"label":`
+    + shoebox
+    + `,"marks":[`
+    + marks.join(",")
+    + "]}]}"
+}
+
+fn open_with_old_save(text: Str) -> BrowserTab {
+  tab = open_blank_tab()
+  tab.store(:local, "too-many-cats", text)
+  tab.visit("/")
+  tab.set_frame_rate(5)
+  wait(200ms)
+  tab
+}
+
+test "a save from the first release opens whole, and never comes back over newer play" {
+  set_time_limit(120s)
+  tab = open_with_old_save(old_save_text())
+  on_disk = texts_stored(tab)
+  expect open_label(tab) == "Shoebox No. 3" and ticks(tab) == "4×4 · 3 ✓"
+  expect mango_crosses(tab) == [1, 2, 4, 5]
+
+  tab.click("Start over")
+  match each("reload", "crash", "crash before the old save is on disk", "old tab") {
+    "reload" => tab.reload()
+    "crash" => crash(tab, on_disk)
+    "old tab" =>
+      tab.store(:local, "too-many-cats", old_save_text().replace(`"crossed":0`, `"crossed":1`))
+    else => crash(tab, Map())
+  }
+
+  expect mango_crosses(tab).is_empty() and tab.is_disabled("Start over")
+  expect open_label(tab) == "Shoebox No. 3" and ticks(tab) == "4×4 · 3 ✓"
 }

@@ -1,17 +1,47 @@
 // What's kept in the browser between visits.
-import json { Json }
+import json
 import ../rules/puzzle { Puzzle }
-import ../setter/levels { Label, Level }
+import ../setter/levels { Label, Level, first_label }
 import ./game { Game }
 import ./marks { Mark }
+import ./old_save { OldSave }
+import ./record { Key, Record, SavedGame }
 
-pub data SavedGame is Json { label: Label, marks: List<Mark> }
+pub data Progress { records: Map<Key, Record> = Map() }
 
-// `games` has the unfinished ones, with the most recently played last.
-pub data Progress is Json {
-  latest: Label = Label { level: :tissues, number: 1 },
-  solved: List<Label> = [],
-  games: List<SavedGame> = [],
+// `stored` has the records' texts, by their keys' names.
+pub fn Progress.read(stored: Map<Text, Text>) -> Progress {
+  var records = Map<Key, Record>()
+  for name, text in stored {
+    (some(key), some(record)) = (Key.read(name), json.try_decode<Record>(text)) else continue
+    records[key] = record
+  }
+
+  Progress { records }
+}
+
+// The box that was open last.
+pub fn Progress.latest(self) -> Label {
+  if @records.get(:latest) is some(:latest(label)) { label } else { first_label }
+}
+
+pub fn Progress.has_solved(self, label: Label) -> Bool { @records.get(:tick(label)) == :tick }
+
+fn Progress.marks_of(self, label: Label) -> List<Mark>? {
+  record = @records.get(:game(label)) else try @records.get(:old_game(label))
+  if record is :game(saved) { saved.marks } else { none }
+}
+
+pub fn Progress.open(edit self, label: Label) {
+  claim @latest() == label
+  claim every other: Label { @keeps(old self, other) }
+
+  if label != @latest() { @records[:latest] = :latest(label) }
+}
+
+// Whether a box has the same paint, crosses and tick as it has in some other progress.
+spec fn Progress.keeps(self, other: Progress, label: Label) -> Bool {
+  @marks_of(label) == other.marks_of(label) and @has_solved(label) == other.has_solved(label)
 }
 
 // A solved box needs no marks saved, since it can only be filled in one way.
@@ -24,52 +54,95 @@ pub fn Progress.record(edit self, label: Label, game: Game) {
   }
 
   // Playing one box never loses the work in another, or the credit for any.
-  claim every saved in old @games { saved.label == label or @games.has(saved) }
-  claim every other: Label { other == label or @marks_of(other) == old @marks_of(other) }
-  claim every other: Label {
-    @solved.has(other) == (old @solved.has(other) or (game.is_solved() and other == label))
-  }
+  claim every other: Label { other == label or @keeps(old self, other) }
+  claim @has_solved(label) == (old @has_solved(label) or game.is_solved())
 
-  @games.retain(saved => saved.label != label)
-  if not game.is_solved() {
-    @games.push(SavedGame { label, marks: game.kept_marks() })
-  } else if not @solved.has(label) {
-    @solved.push(label)
+  // From now on, no old save has a say in this box's paint.
+  claim @records.has(:game(label))
+
+  if game.is_solved() {
+    @records[:tick(label)] = :tick
+    @records[:game(label)] = :empty
+  } else {
+    @records[:game(label)] = :game(SavedGame { marks: game.kept_marks(), turn: @next_turn() })
   }
 }
 
-fn Progress.marks_of(self, label: Label) -> List<Mark>? {
-  @games.first_where(saved => saved.label == label)?.marks
+// Only a turn that was edited by hand can be too high to follow, and then the two games tie.
+fn Progress.next_turn(self) -> Int {
+  var last = 0
+  for _, record in @records {
+    if record is :game(saved) { last = max(last, saved.turn) }
+  }
+
+  last.checked_add(1) else last
+}
+
+// This can be done any number of times, since a tab with the first release may still be saving.
+pub fn Progress.take_in(edit self, save: OldSave) {
+  // It never comes back over newer play, and costs no tick.
+  claim every label: Label {
+    if old @records.has(:game(label)) { @marks_of(label) == old @marks_of(label) }
+  }
+
+  claim every label: Label {
+    @has_solved(label) == (old @has_solved(label) or save.solved.has(label))
+  }
+
+  // Each of its games opens as it was left, in a box that hasn't been played since.
+  claim every label: Label {
+    if save.games.first_where(game => game.label == label) is some(game) {
+      @records.has(:game(label)) or @marks_of(label) == game.marks
+    }
+  }
+
+  if not @records.has(:latest) { @open(save.latest) }
+  for label in save.solved {
+    @records[:tick(label)] = :tick
+    if @records.has(:old_game(label)) { @records[:old_game(label)] = :empty }
+  }
+
+  // Their turns are below zero, so that they all count as older than any newer play.
+  for index, game in reverse save.games {
+    saved = SavedGame { marks: game.marks, turn: index - save.games.size }
+    @records[:old_game(game.label)] = :game(saved)
+  }
 }
 
 // A box as it was left.
 pub fn Progress.game_for(self, label: Label, take puzzle: Puzzle) -> Game {
   // No box is given another's paint, or its answer before it's been solved.
-  claim if not @solved.has(label) and every saved in @games { saved.label != label } {
+  claim if [Key.tick(label), :game(label), :old_game(label)].all(key => not @records.has(key)) {
     result.is_blank()
   }
 
   if @marks_of(label) is some(marks) { return Game(puzzle, marks) }
-  if @solved.has(label) { return Game(puzzle, puzzle.answer.map(cat => Mark { cat })) }
+  if @has_solved(label) { return Game(puzzle, puzzle.answer.map(cat => Mark { cat })) }
   Game(puzzle)
 }
 
 pub fn Progress.solved_count(self, level: Level) -> Int {
-  @solved.count(label => label.level == level)
+  @records.count((key, record) => key is :tick(label) and label.level == level and record == :tick)
 }
+
+pub fn Progress.has_solved_any(self) -> Bool { @records.any((_, record) => record == :tick) }
 
 // Where to pick a level up: its latest unsolved game, or else its first box that isn't solved.
 pub fn Progress.resume(self, level: Level) -> Label {
-  for game in reverse @games {
-    if game.label.level == level and not @solved.has(game.label) { return game.label }
+  var unfinished = List<(Label, Int)>()
+  for key, record in @records {
+    (:game(label) | :old_game(label), :game(saved)) = (key, record) else continue
+    if label.level == level and not @has_solved(label) and @marks_of(label) is not none {
+      unfinished.push((label, saved.turn))
+    }
   }
 
-  @first_unsolved(Label { level, number: 1 })
+  unfinished.max_by(game => game.1)?.0 else @first_unsolved(Label { level, number: 1 })
 }
 
 // The first box from this one on that isn't solved.
 pub fn Progress.first_unsolved(self, from: Label) -> Label {
   var label = from
-  while @solved.has(label) { label = label.moved(1) else break }
+  while @has_solved(label) { label = label.moved(1) else break }
   label
 }

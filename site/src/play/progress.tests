@@ -1,4 +1,4 @@
-import json
+import ./old_save { OldGame }
 import ../rules/cats { only }
 import ../setter/setter { set_puzzle }
 
@@ -19,11 +19,35 @@ test "a level picks up at its latest unfinished box, or else its first unsolved 
 }
 
 test "the search for an unsolved box stops at the last number" {
-  expect Progress { solved: [shoebox(99_999)] }.first_unsolved(shoebox(99_999)) == shoebox(99_999)
+  var progress = Progress {}
+  progress.record(shoebox(99_999), solved_game())
+  expect progress.first_unsolved(shoebox(99_999)) == shoebox(99_999)
+}
+
+test "a level picks up at the old save's latest game, until another is played" {
+  var progress = Progress {}
+  games = [8, 5, 6].map(number => OldGame { label: shoebox(number), marks: Game(sample).marks })
+  save = OldSave { latest: shoebox(6), solved: [shoebox(6)], games }
+  progress.take_in(save)
+  expect progress.resume(:shoebox) == shoebox(5) and progress.latest() == shoebox(6)
+
+  progress.open(shoebox(2))
+  progress.record(shoebox(2), Game(sample))
+  progress.take_in(save)
+  expect progress.resume(:shoebox) == shoebox(2) and progress.latest() == shoebox(2)
+}
+
+test "a box that the first release goes on to solve opens solved" {
+  var progress = Progress {}
+  progress.take_in(OldSave { games: [OldGame { label: first_label, marks: Game(sample).marks }] })
+  progress.take_in(OldSave { solved: [first_label] })
+  expect progress.game_for(first_label, sample).is_solved()
 }
 
 test "progress reads back as it was written" (progress: Progress) {
-  expect json.try_decode<Progress>(json.encode(progress)) == progress
+  var stored = Map<Text, Text>()
+  for key, record in progress.records { stored[key.name()] = json.encode(record) }
+  expect Progress.read(stored) == progress
 }
 
 // Players have this in their browsers, so neither its names nor the cats' bits may change.
@@ -31,8 +55,10 @@ test "a save from the first release means what it did" {
   text = `{"latest":{"level":"crate","number":7},"solved":[{"level":"shoebox","number":2}],`
     + `"games":[{"label":{"level":"parcel","number":3},"marks":[{"cat":"earl","crossed":1},`
     + `{"cat":null,"crossed":2},{"crossed":4},{"crossed":8},{"crossed":16}]}]}`
-  progress = json.decode<Progress>(text)
-  expect progress.latest == Label { level: :crate, number: 7 } and progress.solved == [shoebox(2)]
+  var progress = Progress {}
+  progress.take_in(json.decode<OldSave>(text))
+  expect progress.latest() == Label { level: :crate, number: 7 } and progress.has_solved(shoebox(2))
+  expect Level.all.map(level => progress.solved_count(level)) == [0, 1, 0, 0]
   expect progress.marks_of(Label { level: :parcel, number: 3 }) == [
     Mark { cat: :earl, crossed: only(:mango) },
     Mark { crossed: only(:soot) },
@@ -40,4 +66,26 @@ test "a save from the first release means what it did" {
     Mark { crossed: only(:earl) },
     Mark { crossed: only(:cocoa) },
   ]
+}
+
+// Players have these in their browsers too.
+test "records mean what they did" {
+  marks = List.filled(25, `{"cat":"earl","crossed":1}`).join(",")
+  progress = Progress.read(
+    Map.of(
+      [
+        ("latest", `{"latest":{"level":"crate","number":7}}`),
+        ("tick-shoebox-2", `"tick"`),
+        ("game-shoebox-3", `{"game":{"marks":[` + marks + `],"turn":1}}`),
+        ("old_game-shoebox-4", `{"game":{"marks":[` + marks + `],"turn":-1}}`),
+        ("game-shoebox-5", `"empty"`),
+        ("old_game-shoebox-5", `{"game":{"marks":[` + marks + `],"turn":-2}}`),
+      ],
+      pair => (Text(pair.0), Text(pair.1)),
+    )
+  )
+
+  earl = List.filled(25, Mark { cat: :earl, crossed: only(:mango) })
+  expect progress.latest() == Label { level: :crate, number: 7 } and progress.has_solved(shoebox(2))
+  expect [3, 4, 5].map(number => progress.marks_of(shoebox(number)) == earl) == [true, true, false]
 }

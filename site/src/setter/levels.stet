@@ -18,6 +18,8 @@ pub type BoxNumber = Int where 1 <= it <= 99_999
 // The same label gives everyone the same puzzle, so a link to one can be shared.
 pub data Label is Json { level: Level, number: BoxNumber }
 
+pub const first_label = Label { level: :tissues, number: 1 }
+
 pub fn Label.read(level: Str, number: Str) -> Label? {
   Label { level: try Level.from_name(level), number: try BoxNumber.of(try number.to_int()) }
 }

@@ -12,7 +12,7 @@ import ../shelf
 
 pub view Note(game: Game) {
   riddle = game.puzzle.riddle
-  is_newcomer = game.is_blank() and shelf.progress.solved.is_empty()
+  is_newcomer = game.is_blank() and not shelf.progress.has_solved_any()
 
   <div
     class="note"

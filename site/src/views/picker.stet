@@ -33,7 +33,7 @@ pub view Picker() {
         <Icon name={icons.chevron_left}/>
       </button>
       <span class="box-number">
-        "No. {label.number}" if shelf.progress.solved.has(label) { " ✓" }
+        "No. {label.number}" if shelf.progress.has_solved(label) { " ✓" }
       </span>
       <button
         class="plain"

@@ -1,0 +1,39 @@
+// The records that progress is kept in. Each holds one thing about one box, and the box is named
+// only in its key, so nothing that a record holds can bear on another box.
+import json { Json }
+import ../setter/levels { Label }
+import ./marks { Mark }
+
+// A game from the first release's save has a key of its own, so it can't be written over a newer
+// one.
+pub type Key = latest | tick(Label) | game(Label) | old_game(Label)
+
+// A game that was played later has a higher turn.
+pub data SavedGame is Json { marks: List<Mark>, turn: Int }
+
+// A record is emptied and never removed, so that an old game can't show through the gap.
+pub type Record = latest(Label) | tick | game(SavedGame) | empty
+pub Record is Json { is_saved = true }
+
+pub fn Key.name(self) -> Text {
+  match self {
+    :latest => "latest"
+    :tick(label) => "tick-{label.level.name}-{label.number}"
+    :game(label) => "game-{label.level.name}-{label.number}"
+    :old_game(label) => "old_game-{label.level.name}-{label.number}"
+  }
+}
+
+pub fn Key.read(name: Str) -> Key? {
+  if name == "latest" { return :latest }
+
+  (kind, some(box)) = name.cut('-') else return none
+  (level, some(number)) = box.cut('-') else return none
+  label = try Label.read(level, number)
+  match kind {
+    "tick" => :tick(label)
+    "game" => :game(label)
+    "old_game" => :old_game(label)
+    else => none
+  }
+}
