@@ -350,7 +350,7 @@ test "a save from the first release opens whole, and never comes back over newer
   tab = open_with_old_save(old_save_text())
   on_disk = texts_stored(tab)
   expect open_label(tab) == "Shoebox No. 3" and ticks(tab) == "4×4 · 3 ✓"
-  expect mango_crosses(tab) == [1, 2, 4, 5]
+  expect mango_crosses(tab) == [1, 2, 4, 5] and warnings(tab).is_empty()
 
   tab.click("Start over")
   match each("reload", "crash", "crash before the old save is on disk", "old tab") {
@@ -363,4 +363,45 @@ test "a save from the first release opens whole, and never comes back over newer
 
   expect mango_crosses(tab).is_empty() and tab.is_disabled("Start over")
   expect open_label(tab) == "Shoebox No. 3" and ticks(tab) == "4×4 · 3 ✓"
+}
+
+const some_lost = "Some saved progress couldn't be read."
+const all_lost = "Your saved progress couldn't be read, so you're starting afresh."
+
+fn warnings(tab: BrowserTab) -> List<Text> {
+  wait(200ms)
+  [some_lost, all_lost].filter(words => tab.is_visible(words)).map(words => Text(words))
+}
+
+fn is_kept_aside(tab: BrowserTab, text: Str) -> Bool {
+  tab.stored_keys(:unsent).any(key => key.contains(".unread") and tab.stored(:unsent, key) == text)
+}
+
+test "a cat called nobody costs only its own box, and the page says so once" {
+  set_time_limit(120s)
+  marks = [`{"cat":"nobody","crossed":0}`] + List.filled(15, `{"cat":"soot","crossed":0}`)
+  text = old_save_text(
+    more_games: `{"label":{"level":"tissues","number":4},"marks":[` + marks.join(",") + "]},"
+  )
+  tab = open_with_old_save(text)
+  on_disk = Map.of(["too-many-cats"], key => (Text(key), some(copy text)))
+  for visit in 1..=3 {
+    expect ticks(tab) == "4×4 · 3 ✓" and mango_crosses(tab) == [1, 2, 4, 5]
+    expect warnings(tab) == if visit == 1 { [some_lost] } else { [] }
+    expect is_kept_aside(tab, text)
+    if visit == 1 { tab.reload() } else { crash(tab, on_disk) }
+  }
+
+  tab.visit("/?box=tissues&number=4")
+  expect open_label(tab) == "Tissue box No. 4" and tab.is_disabled("Start over")
+}
+
+test "if none of the save can be read, the page says so and starts afresh" {
+  set_time_limit(120s)
+  tab = open_with_old_save(`{"solved":[`)
+  expect warnings(tab) == [all_lost] and tab.stored(:local, "too-many-cats.unread") == `{"solved":[`
+  expect open_label(tab) == "Tissue box No. 1" and drawn(tab) == ".e.m / s... / .t.. / c..."
+  sweep(tab, [3, 15])
+  tab.reload()
+  expect drawn(tab) == ".e.m / s..m / .t.m / c..m" and warnings(tab).is_empty()
 }
