@@ -405,3 +405,47 @@ test "if none of the save can be read, the page says so and starts afresh" {
   tab.reload()
   expect drawn(tab) == ".e.m / s..m / .t.m / c..m" and warnings(tab).is_empty()
 }
+
+// A text is changed where it first has `from`.
+fn damaged(text: Str, from: Str, to: Str) -> Text {
+  (before, some(after)) = text.cut_text(from) else panic("{text} has no {from}")
+  "{before}{to}{after}"
+}
+
+test "however an entry is damaged, in either kind of save, only it is lost, and that's said once" {
+  set_time_limit(120s)
+  marks = List.filled(16, `{"cat":"soot","crossed":0}`).join(",")
+  old_text =
+    old_save_text(more_games: `{"label":{"level":"tissues","number":4},"marks":[` + marks + "]},")
+  (is_old, name, from, to) = each(
+    (true, "game-tissues-4", `"soot"`, `"soot`),
+    (true, "game-tissues-4", `{"cat":"soot","crossed":0},`, ""),
+    (true, "tick-tissues-2", `"number":2`, `"number":0`),
+    (true, "latest", "shoebox", "bathtub"),
+    (false, "game-tissues-4", "soot", "nobody"),
+    (false, "game-tissues-4", `{"cat":"soot","crossed":0},`, ""),
+    (false, "tick-tissues-2", `"tick"`, `"ti`),
+    (false, "latest", "latest", "game"),
+  )
+
+  var text = if is_old { damaged(old_text, from, to) } else { old_text }
+  tab = open_with_old_save(text)
+  if not is_old {
+    // The fourth tissue box now has a newer game as well as an old one.
+    tab.store(:local, "too-many-cats", none)
+    tab.visit("/?box=tissues&number=4")
+    wait(200ms)
+    sweep(tab, [5])
+    text = damaged(tab.stored(:unsent, "too-many-cats/{name}") else "", from, to)
+    tab.store(:unsent, "too-many-cats/{name}", text, is_heard: false)
+    tab.reload()
+  }
+
+  expect warnings(tab) == [some_lost]
+  tab.visit("/?box=shoebox&number=3")
+  expect mango_crosses(tab) == [1, 2, 4, 5] and warnings(tab).is_empty()
+  tab.visit("/?box=tissues&number=4")
+  expect warnings(tab).is_empty() and is_kept_aside(tab, text)
+  expect tab.is_disabled("Start over") == (name == "game-tissues-4")
+  expect ticks(tab) == if name == "tick-tissues-2" { "4×4 · 2 ✓" } else { "4×4 · 3 ✓" }
+}
