@@ -31,6 +31,13 @@ pub fn read() -> Map<Text, Text> {
   texts
 }
 
+fn aside(name: Str) -> Text { "too-many-cats.unread/{name}" }
+
+// Keeps a text that couldn't be read, and returns whether there was room.
+pub fn set_aside(name: Str, text: Str) -> ignorable Bool { Storage.set(:unsent, aside(name), text) }
+
+pub fn has_set_aside(name: Str, text: Str) -> Bool { Storage.get(:unsent, aside(name)) == text }
+
 // This also tries again with any that were refused before.
 pub fn write(texts: [(Text, Text)]) {
   was_failing = not @refused.is_empty()

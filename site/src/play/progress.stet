@@ -1,5 +1,4 @@
 // What's kept in the browser between visits.
-import json
 import ../rules/puzzle { Puzzle }
 import ../setter/levels { Label, Level, first_label }
 import ./game { Game }
@@ -9,12 +8,11 @@ import ./record { Key, Record, SavedGame }
 
 pub data Progress { records: Map<Key, Record> = Map() }
 
-// `stored` has the records' texts, by their keys' names.
+// `stored` has the records' texts, by their keys' names. One that's damaged counts as empty.
 pub fn Progress.read(stored: Map<Text, Text>) -> Progress {
   var records = Map<Key, Record>()
   for name, text in stored {
-    (some(key), some(record)) = (Key.read(name), json.try_decode<Record>(text)) else continue
-    records[key] = record
+    if Key.read(name) is some(key) { records[key] = Record.read(name, text) else :empty }
   }
 
   Progress { records }
@@ -126,6 +124,10 @@ pub fn Progress.solved_count(self, level: Level) -> Int {
 }
 
 pub fn Progress.has_solved_any(self) -> Bool { @records.any((_, record) => record == :tick) }
+
+pub fn Progress.is_blank(self) -> Bool {
+  @records.all((_, record) => record is :latest(_) | :empty)
+}
 
 // Where to pick a level up: its latest unsolved game, or else its first box that isn't solved.
 pub fn Progress.resume(self, level: Level) -> Label {

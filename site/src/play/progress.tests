@@ -1,3 +1,4 @@
+import json
 import ./old_save { OldGame }
 import ../rules/cats { only }
 import ../setter/setter { set_puzzle }
@@ -44,7 +45,20 @@ test "a box that the first release goes on to solve opens solved" {
   expect progress.game_for(first_label, sample).is_solved()
 }
 
-test "progress reads back as it was written" (progress: Progress) {
+test "progress reads back as it was written" (moves: List<(Label, Mark?)>) {
+  var progress = Progress {}
+  for (box, mark) in moves {
+    label = Label { ..box, level: :tissues }
+    progress.open(box)
+    progress.record(
+      label,
+      if mark is some(it) { Game(sample, List.filled(16, it)) } else { solved_game() },
+    )
+    progress.take_in(OldSave {
+      games: [OldGame { label: box, marks: List.filled(box.squares(), mark else Mark {}) }],
+    })
+  }
+
   var stored = Map<Text, Text>()
   for key, record in progress.records { stored[key.name()] = json.encode(record) }
   expect Progress.read(stored) == progress

@@ -24,16 +24,26 @@ pub fn Key.name(self) -> Text {
   }
 }
 
+// Each key has just one name.
 pub fn Key.read(name: Str) -> Key? {
+  claim if result is some(key) { key.name() == name }
+
   if name == "latest" { return :latest }
 
-  (kind, some(box)) = name.cut('-') else return none
+  (_, some(box)) = name.cut('-') else return none
   (level, some(number)) = box.cut('-') else return none
   label = try Label.read(level, number)
-  match kind {
-    "tick" => :tick(label)
-    "game" => :game(label)
-    "old_game" => :old_game(label)
-    else => none
+  [Key.tick(label), :game(label), :old_game(label)].first_where(key => key.name() == name)
+}
+
+// This is none if the text is damaged, or isn't what belongs under that name.
+pub fn Record.read(name: Str, text: Str) -> Record? {
+  record = try json.try_decode<Record>(text)
+  belongs = match (Key.read(name), record) {
+    (_, :empty) | (some(:latest), :latest(_)) | (some(:tick(_)), :tick) => true
+    (some(:game(label) | :old_game(label)), :game(saved)) => saved.marks.size == label.squares()
+    else => false
   }
+
+  if belongs { record } else { none }
 }

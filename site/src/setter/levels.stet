@@ -24,6 +24,8 @@ pub fn Label.read(level: Str, number: Str) -> Label? {
   Label { level: try Level.from_name(level), number: try BoxNumber.of(try number.to_int()) }
 }
 
+pub fn Label.squares(self) -> Int { @level.width * @level.height }
+
 // A box of the same level that's some places on, or none if the numbers don't go that far.
 pub fn Label.moved(self, places: Int) -> Label? {
   Label { ..self, number: try BoxNumber.of(@number + places) }
