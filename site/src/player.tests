@@ -92,3 +92,17 @@ pub fn solve_first_box(tab: BrowserTab) {
     sweep(tab, squares)
   }
 }
+
+// Shows a blank box's hint of some number, after taking each of those before it.
+pub fn open_hint(address: Str, number: Int) -> BrowserTab {
+  tab = open_box(address)
+  for step in 1..=number {
+    if step > 1 { tab.click("Do it for me") }
+    if not tab.is_visible("Do it for me") { tab.click("Hint") }
+  }
+
+  tab
+}
+
+// What the note tells a screen reader alone.
+pub fn spoken(tab: BrowserTab) -> Text { tab.texts(css(".note[role=status] .sr-only")).join("") }

@@ -1,10 +1,9 @@
 // Shows a hint in the box.
 import browser
 import ../hints/hint { Hint }
+import ../hints/remarks { remarks_of }
 import ../play/game { Game }
-import ../play/marks { notes_from }
 import ../rules/cats { Cat }
-import ../rules/deduction { Deduction }
 import ./coats { coat_of }
 import ./face { Pose, draw_head }
 import ./pen { Pen, fill, highlight, ink, oval, placed, stroke }
@@ -12,34 +11,18 @@ import ./pencil { draw_crossed_cat, place_in_square }
 import ./point { Point, center_of }
 
 pub fn draw_hint(pen: Pen, game: Game, hint: Hint) {
-  box = game.puzzle.riddle.box
-  if hint.reason is :deduced([one]) and not one.consequences.is_empty() {
-    draw_frame(pen, center_of(box, one.square), highlight)
-    draw_consequences(pen, game, one)
-    return
-  }
-
-  for square, mark in hint.marks {
-    before = game.marks[square]
-    if mark == before { continue }
-
-    center = center_of(box, square)
-    draw_frame(pen, center, highlight)
-    if mark.cat is some(cat) {
-      placed(pen, center, scale: 0.55, () => draw_head(pen, coat_of(cat), Pose {}))
-    } else {
-      for cat in mark.crossed.without(before.crossed).list() { draw_ringed_cross(pen, cat, center) }
-    }
-  }
-}
-
-// The crosses that would follow from a what-if.
-fn draw_consequences(pen: Pen, game: Game, what_if: Deduction) {
   riddle = game.puzzle.riddle
-  notes = notes_from(riddle, game.marks)
-  for it in what_if.consequences {
-    for cat in it.ruled_out.within(notes[it.square]).list() {
-      draw_ringed_cross(pen, cat, center_of(riddle.box, it.square))
+  for remark in remarks_of(hint, riddle, game.marks) {
+    center = center_of(riddle.box, remark.square)
+
+    // A what-if's words speak of one marked square, which is the supposed one.
+    if remark.verdict is not :would_be_ruled_out(_) { draw_frame(pen, center, highlight) }
+    match remark.verdict {
+      :goes_to(cat) => placed(pen, center, scale: 0.55, () => draw_head(pen, coat_of(cat), Pose {}))
+      :ruled_out(cats) | :would_be_ruled_out(cats) => {
+        for cat in cats.list() { draw_ringed_cross(pen, cat, center) }
+      }
+      :supposed(_) | :wrong_paint(_) | :wrong_cross(_) => {}
     }
   }
 }

@@ -1,20 +1,44 @@
 // Puts a hint into words.
 import ../play/marks { Mark }
-import ../play/words { demand, parties }
+import ../play/words { capitalized, demand, parties, place_of }
+import ../rules/box { Box }
 import ../rules/cats { Cat, CatSet }
 import ../rules/deduction { Deduction }
 import ../rules/notes { Conflict }
 import ./hint { Hint }
+import ./remarks { Remark }
 
 // `notes` is what the player knew before the hint.
 pub fn explain(hint: Hint, notes: [CatSet]) -> Text {
+  if hint.what_if() is some(what_if) { return explain_what_if(what_if, notes) }
+
   match hint.reason {
     :wrong_paint(cat) => "The marked square isn't {cat.label}'s."
     :wrong_cross(cat) => "{cat.label} shouldn't be ruled out of the marked square."
     :last_cat(cat) => "Only {cat.label} is left for the marked square."
-    :deduced([one]) if not one.consequences.is_empty() => explain_what_if(one, notes)
     :deduced(step) => "{premise(step)}. {conclusion(step, notes, hint.marks)}"
   }
+}
+
+// What a screen reader is told in place of the picture.
+pub fn describe_remark(box: Box, remark: Remark) -> Text {
+  place = place_of(box, remark.square)
+  match remark.verdict {
+    :goes_to(cat) => "{capitalized(place)} goes to {cat.label}."
+    :ruled_out(cats) if cats.has_several() => "{all_names(cats)} are ruled out of {place}."
+    :ruled_out(cats) => "{all_names(cats)} is ruled out of {place}."
+    :wrong_paint(cat) => "{capitalized(place)} isn't {cat.label}'s."
+    :wrong_cross(cat) => "{cat.label} shouldn't be ruled out of {place}."
+    :supposed(cat) => "Suppose that {place} were {cat.label}'s."
+    :would_be_ruled_out(cats) => "{all_names(cats)} would be ruled out of {place}."
+  }
+}
+
+// "Mango", or "Mango, Soot and Tofu".
+fn all_names(cats: CatSet) -> Text {
+  var labels: List<Text> = cats.list().map(cat => Text(cat.label))
+  last = labels.pop() else panic("a remark names a cat")
+  if labels.is_empty() { last } else { "{labels.join(", ")} and {last}" }
 }
 
 fn premise(step: [Deduction]) -> Text {

@@ -1,5 +1,6 @@
 import ../rules/cats { all_but, only }
 import ../rules/contact { Clue }
+import ./remarks { Verdict }
 
 const clue = Clue { border: :between(:soot, :earl), length: 2 }
 
@@ -23,4 +24,21 @@ test "a hint gives the reason that its deduction has" {
   )
 
   expect premise([Deduction { square: 0, ruled_out, conflict }]) == words
+}
+
+test "a remark gives its row and then its column, and names each of its cats" {
+  (verdict, words) = each(
+    (Verdict.goes_to(:tofu), "Row 2, column 6 goes to Tofu."),
+    (Verdict.ruled_out(only(:earl)), "Earl is ruled out of row 2, column 6."),
+    (
+      Verdict.ruled_out(only(:soot).plus(:cocoa)),
+      "Soot and Cocoa are ruled out of row 2, column 6.",
+    ),
+    (Verdict.wrong_paint(:mango), "Row 2, column 6 isn't Mango's."),
+    (Verdict.wrong_cross(:soot), "Soot shouldn't be ruled out of row 2, column 6."),
+    (Verdict.supposed(:cocoa), "Suppose that row 2, column 6 were Cocoa's."),
+    (Verdict.would_be_ruled_out(only(:tofu)), "Tofu would be ruled out of row 2, column 6."),
+  )
+
+  expect describe_remark(Box(6, 5), Remark { square: 11, verdict }) == words
 }

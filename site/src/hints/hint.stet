@@ -96,6 +96,11 @@ spec fn corrects(puzzle: Puzzle, marks: [Mark], square: Int, hint: Hint) -> Bool
   }
 }
 
+// The hint's one deduction, if that tries a cat to see what would follow.
+pub fn Hint.what_if(self) -> Deduction? {
+  if @reason is :deduced([one]) and not one.consequences.is_empty() { one } else { none }
+}
+
 // The entry of the table that a hint rests on, if it's one.
 pub fn Hint.border(self) -> Border? {
   :deduced([first, ..]) = @reason else return none

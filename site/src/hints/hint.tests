@@ -5,12 +5,14 @@ import ../rules/cats { CatSet, all_but }
 import ../setter/levels { BoxNumber, Label, Level }
 import ../setter/setter { set_puzzle }
 import ./explain { explain }
+import ./remarks { Remark, remarks_of }
 
 // Takes hints until there are none, and returns what they said.
 fn follow_hints(puzzle: Puzzle, edit marks: List<Mark>) -> List<Text> {
   var said = List<Text>()
   while hint_for(puzzle, marks) is some(hint) {
     expect hint.marks != marks and said.size < 300
+    expect_true_remarks(puzzle, marks, hint)
     said.push(explain(hint, notes_from(puzzle.riddle, marks)))
     marks = hint.marks
   }
@@ -108,6 +110,50 @@ fn expect_true_words(puzzle: Puzzle, marks: [Mark], hint: Hint) {
   }
 }
 
+// What a hint says of each square has to be so in the answer, has to be what taking the hint does,
+// and has to fit its words.
+fn expect_true_remarks(puzzle: Puzzle, marks: [Mark], hint: Hint) {
+  notes = notes_from(puzzle.riddle, marks)
+  words = explain(hint, notes)
+  remarks = remarks_of(hint, puzzle.riddle, marks)
+  changed = puzzle.riddle.box.squares_where(square => hint.marks[square] != marks[square])
+  expect remarks.filter(it => it.verdict is not :would_be_ruled_out(_)).map(it => it.square)
+    == changed
+  expect Set.of(remarks.map(it => it.square)).size == remarks.size
+  expect words.contains("ringed crosses") == remarks.any(it => it.verdict is :would_be_ruled_out(_))
+
+  var rings = List<(Square, Cat)>()
+  for Remark { square, verdict } in remarks {
+    right = puzzle.answer[square] else panic("it's bare")
+    (before, after) = (marks[square], hint.marks[square])
+    match verdict {
+      :goes_to(cat) => expect cat == right and before.cat is none and after.cat == cat
+      :ruled_out(cats) => expect not cats.is_empty()
+        and not cats.has(right)
+        and after.cat is none
+        and cats == before.options().without(after.options())
+      :wrong_paint(cat) =>
+        expect cat != right and before.cat == cat and words.ends_with("isn't {cat.label}'s.")
+      :wrong_cross(cat) => expect cat == right
+        and before.crossed.has(cat)
+        and words.starts_with("{cat.label} shouldn't")
+      :supposed(cat) => expect cat != right
+        and square == remarks[0].square
+        and words.starts_with("What if the marked square were {cat.label}'s?")
+      :would_be_ruled_out(cats) => rings.append(cats.list().map(cat => (square, cat)))
+    }
+  }
+
+  // The ringed crosses are all that the argument uses, and none of them is there already.
+  steps = hint.what_if()?.consequences else []
+  for square, cats in notes {
+    for cat in Cat.all {
+      is_used = steps.any(it => it.square == square and it.ruled_out.has(cat))
+      expect rings.has((square, cat)) == (is_used and cats.has(cat))
+    }
+  }
+}
+
 test "from any right start in any box, hints tell the truth and lead to the answer" (
   level: Level,
   number: BoxNumber,
@@ -126,6 +172,7 @@ test "from any right start in any box, hints tell the truth and lead to the answ
   for _ in 0..Cat.all.size * marks.size {
     hint = hint_for(puzzle, marks) else break
     expect_true_words(puzzle, marks, hint)
+    expect_true_remarks(puzzle, marks, hint)
     marks = hint.marks
   }
 

@@ -1,5 +1,5 @@
 // The sentences that the page says about the table and the box.
-import ../rules/box { Square }
+import ../rules/box { Box, Square }
 import ../rules/cats { Cat }
 import ../rules/contact { Border }
 import ../rules/riddle { Riddle }
@@ -51,6 +51,12 @@ pub fn describe_progress(riddle: Riddle, painting: [Cat?]) -> Text {
   "The box is full, but {wrong.with_noun("entry is", "entries are")} off."
 }
 
+pub fn place_of(box: Box, square: Square) -> Text {
+  "row {box.row(square) + 1}, column {box.column(square) + 1}"
+}
+
+pub fn capitalized(words: Str) -> Text { words[..1].upper_ascii() + words[1..] }
+
 // What a screen reader says of the square that the cursor is on.
 pub fn describe_square(game: Game, square: Square) -> Text {
   riddle = game.puzzle.riddle
@@ -60,7 +66,7 @@ pub fn describe_square(game: Game, square: Square) -> Text {
     none => "bare" + game.marks[square].crossed.list().map(cat => ", not {cat.label}").join("")
   }
 
-  "Row {riddle.box.row(square) + 1}, column {riddle.box.column(square) + 1}: {contents}."
+  "{capitalized(place_of(riddle.box, square))}: {contents}."
 }
 
 // What a tool would do, with the cat that's chosen.

@@ -2,7 +2,8 @@
 import browser
 import icons { Icon }
 import widgets/toasts
-import ../hints/explain { explain }
+import ../hints/explain { describe_remark, explain }
+import ../hints/remarks { remarks_of }
 import ../play/game { Game }
 import ../play/marks { notes_from }
 import ../play/tally { entry_for }
@@ -24,6 +25,9 @@ pub view Note(game: Game) {
       <Congratulations/>
     } else if session.hint is some(hint) {
       <p>{explain(hint, notes_from(riddle, game.marks))}</p>
+      <span class="sr-only">
+        {remarks_of(hint, riddle, game.marks).map(it => describe_remark(riddle.box, it)).join(" ")}
+      </span>
       <div class="row">
         <button class="primary" on.click={session.take_hint()}>"Do it for me"</button>
         <button on.click={session.dismiss_hint()}>"Thanks"</button>

@@ -1,5 +1,7 @@
 import test_tabs { css, wait }
-import ../player { board, color_at, distance, drawn, note, open_first_box, point_to, sweep }
+import ../player {
+  board, color_at, distance, drawn, note, open_first_box, open_hint, point_to, spoken, sweep,
+}
 
 with test_tabs
 
@@ -85,4 +87,47 @@ test "Next box passes over those that are solved" {
   wait(200ms)
   tab.click("Next box")
   expect tab.address() == "/?box=tissues&number=3"
+}
+
+test "a hint tells a screen reader who is ruled out of each square, or who gets it" {
+  set_time_limit(120s)
+  tab = open_hint("/?box=shoebox&number=3", 4)
+  expect note(tab) == "Earl and the bottom never touch. So the marked squares can't be Earl's."
+  expect spoken(tab)
+    == "Earl is ruled out of row 5, column 1. Earl is ruled out of row 5, column 2. "
+      + "Earl is ruled out of row 5, column 4. Row 5, column 5 goes to Tofu."
+
+  // The buttons are as near to the words as the note's gap allows.
+  (words, buttons) = (tab.bounding_box(css(".note p")), tab.bounding_box(css(".note .row")))
+  expect buttons.y - (words.y + words.height) == 8.0
+  expect tab.bounding_box(css(".note .sr-only")).width <= 1.0
+}
+
+test "a hint tells a screen reader of both squares that it gives a cat" {
+  set_time_limit(120s)
+  expect spoken(open_hint("/", 2)) == "Row 1, column 1 goes to Soot. Row 3, column 1 goes to Soot."
+}
+
+test "a hint tells a screen reader where the mistake is" {
+  set_time_limit(120s)
+  tab = open_first_box()
+  sweep(tab, [0])
+  tab.click("Hint")
+  expect spoken(tab) == "Row 1, column 1 isn't Mango's."
+}
+
+test "a what-if tells a screen reader what's supposed, and then each ringed cross" {
+  set_time_limit(120s)
+  tab = open_hint("/?box=crate&number=7", 10)
+  expect spoken(tab)
+    == "Suppose that row 1, column 3 were Mango's. "
+      + "Mango, Soot, Tofu and Earl would be ruled out of row 1, column 4."
+
+  tab.click("Do it for me")
+  for key in ["up", "left"] {
+    for _ in 0..6 { tab.press_in(board(), key) }
+  }
+
+  for _ in 0..2 { tab.press_in(board(), "right") }
+  expect tab.texts(css("#cursor")) == ["Row 1, column 3: Soot."]
 }
