@@ -101,10 +101,10 @@ pub fn Hint.what_if(self) -> Deduction? {
   if @reason is :deduced([one]) and not one.consequences.is_empty() { one } else { none }
 }
 
-// The entry of the table that a hint rests on, if it's one.
-pub fn Hint.border(self) -> Border? {
-  :deduced([first, ..]) = @reason else return none
-  if first.conflict is :too_much(clue) | :too_little(clue) { clue.border } else { none }
+// Whether a hint rests on an entry of the table. A what-if can rest on several.
+pub fn Hint.cites(self, border: Border) -> Bool {
+  :deduced([first, ..]) = @reason else return false
+  first.conflict.border() == border or first.consequences.any(it => it.conflict.border() == border)
 }
 
 fn first_correction(puzzle: Puzzle, marks: [Mark]) -> Hint? {

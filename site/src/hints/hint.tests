@@ -1,7 +1,8 @@
 import random
 import ../play/marks { blank_marks }
-import ../play/words { demand }
+import ../play/words { demand, parties }
 import ../rules/cats { CatSet, all_but }
+import ../rules/contact { all_borders }
 import ../setter/levels { BoxNumber, Label, Level }
 import ../setter/setter { set_puzzle }
 import ./explain { explain }
@@ -103,10 +104,13 @@ fn expect_true_words(puzzle: Puzzle, marks: [Mark], hint: Hint) {
     expect words.contains("goes to") == marked.any(square => hint.marks[square].cat is not none)
   }
 
-  // The entry that lights up is one that's shown, and is the one that the hint quotes.
-  if hint.border() is some(border) and not words.starts_with("What if") {
-    expect puzzle.riddle.length_of(border) is some(length)
-      and words.starts_with(demand(border, length))
+  // The entries that light up are just those that the words cite, and each is one that's shown.
+  for border in all_borders() {
+    expect hint.cites(border) == words.contains(parties(border))
+    if hint.cites(border) {
+      length = puzzle.riddle.length_of(border) else panic("a hidden entry is lit")
+      expect words.starts_with(demand(border, length)) or words.starts_with("What if")
+    }
   }
 }
 

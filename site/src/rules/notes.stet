@@ -70,6 +70,11 @@ pub type Conflict =
   // No cat is left for this square.
   | deserted(Square)
 
+// The entry of the table that a conflict breaks, if it's one.
+pub fn Conflict.border(self) -> Border? {
+  if self is :too_much(clue) | :too_little(clue) { clue.border } else { none }
+}
+
 pub fn has_conflict(riddle: Riddle, notes: [CatSet], conflict: Conflict) -> Bool {
   require notes.size == riddle.box.size
   claim never panics

@@ -131,3 +131,12 @@ test "a what-if tells a screen reader what's supposed, and then each ringed cros
   for _ in 0..2 { tab.press_in(board(), "right") }
   expect tab.texts(css("#cursor")) == ["Row 1, column 3: Soot."]
 }
+
+test "a what-if lights each entry that it cites, and no other" {
+  set_time_limit(120s)
+  tab = open_hint("/?box=crate&number=7", 10)
+
+  // Mango with Soot has a cell in each of their rows.
+  for cell in ["mango-2", "soot-1", "soot-6"] { expect tab.count(css("#place-{cell}.lit")) == 1 }
+  expect tab.count(css(".lit")) == 3
+}
