@@ -2,7 +2,7 @@
 import browser
 import ../play/game { Game }
 import ../rules/cats { Cat }
-import ./coats { coat_of }
+import ./coats { Coat, coat_of }
 import ./pen { Pen, fill, ink, placed, stroke }
 import ./point { Point, center_of, point }
 
@@ -31,9 +31,14 @@ pub fn draw_crosses(pen: Pen, game: Game) {
 pub fn draw_crossed_cat(pen: Pen, cat: Cat, center: Point) {
   coat = coat_of(cat)
   placed(pen, center, scale: 0.01, () => {
-    head = Path2D("M-12 -13l7 5h10l7 -5q3 8 2 15q-2 10 -14 10t-14 -10q-1 -7 2 -15Z")
-    stroke(pen, head, ink, 2.5)
-    fill(pen, head, coat.fur)
+    draw_blank_head(pen, coat)
     stroke(pen, Path2D("M-5 -3l10 10M5 -3l-10 10"), coat.ink, 3.0)
   })
+}
+
+// A head with no face, about 28 units wide.
+pub fn draw_blank_head(pen: Pen, coat: Coat) {
+  head = Path2D("M-12 -13l7 5h10l7 -5q3 8 2 15q-2 10 -14 10t-14 -10q-1 -7 2 -15Z")
+  stroke(pen, head, ink, 2.5)
+  fill(pen, head, coat.fur)
 }
