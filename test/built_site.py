@@ -35,6 +35,19 @@ GONE_BACK = """(async () => {
   }
 })()"""
 
+# Each toast's kind, and the contrast of its text with its background, as WCAG measures that.
+TOASTS = """JSON.stringify([...document.querySelectorAll("[data-kind]")].map(toast => {
+  const pen = new OffscreenCanvas(1, 1).getContext("2d");
+  const {color, backgroundColor} = getComputedStyle(toast);
+  const [dark, light] = [color, backgroundColor].map(shade => {
+    pen.fillStyle = shade;
+    pen.fillRect(0, 0, 1, 1);
+    const [r, g, b] = [...pen.getImageData(0, 0, 1, 1).data].map(part => (part / 255) ** 2.2);
+    return 0.2126 * r + 0.7152 * g + 0.0722 * b + 0.05;
+  }).sort();
+  return [toast.dataset.kind, light / dark];
+}))"""
+
 
 class QuietHandler(http.server.SimpleHTTPRequestHandler):
     def log_message(self, *_):
@@ -225,6 +238,21 @@ def leave_for_a_slow_box(tab, site, doing):
     assert (tab.saved_marks(), tab.slip()) == before, f"After {doing}, it's back with: {tab.slip()}"
 
 
+def read_each_toast(tab, site):
+    """The warning of damage, and both answers to copying a link, stand out from their backgrounds."""
+    open_blank_box(tab, site)
+    tab.evaluate("localStorage['too-many-cats'] = 'damaged'")
+    tab.open_box(site)
+    tab.evaluate(PLAY)
+    for answer, kind in [("reject", "error"), ("resolve", "info")]:
+        tab.evaluate(f"navigator.clipboard.writeText = () => Promise.{answer}()")
+        tab.evaluate("document.querySelector('.note button:last-child').click()")
+        tab.wait_for(f"[data-kind={kind}]")
+
+    contrasts = dict(json.loads(tab.evaluate(TOASTS)))
+    assert len(contrasts) == 3 and min(contrasts.values()) >= 4.5, f"The toasts have {contrasts}"
+
+
 def crash_after_play(chromium, site):
     with new_profile() as profile:
         with browser(chromium, profile) as tab:
@@ -265,6 +293,7 @@ def main():
         try_the_mouse(tab, site)
         for doing in ["dragging the mouse", "dragging by the keys", "admiring a win", "thinking"]:
             leave_for_a_slow_box(tab, site, doing)
+        read_each_toast(tab, site)
 
     crash_after_play(chromium, site)
 
