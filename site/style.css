@@ -111,6 +111,8 @@ main[inert] { opacity: 0.25; transition: opacity 0.3s 0.2s }
 .note:focus { outline: none }
 .note { display: grid; align-content: start; gap: 0.5rem; min-height: min(9rem, 18dvh); padding-top: 0.75rem; border-top: 2px dashed var(--rule) }
 
+.messages { color: var(--ink) }
+
 .help { width: min(40rem, 100% - 1rem); color: var(--ink); background: var(--paper) }
 .help header { display: flex; align-items: center; justify-content: space-between }
 .help .shortcuts { display: block; columns: 12rem; column-gap: 2rem }

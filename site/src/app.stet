@@ -40,7 +40,7 @@ view Page() {
       </main>
     }
     if session.is_loading { <p class="loading" role="status">"Pouring in the cats…"</p> }
-    <ToastList/>
+    <ToastList class="messages light"/>
     <Tooltips/>
   </div>
 }
