@@ -14,17 +14,32 @@ pub data OldSave is Json {
 
 // As much of a save as can be read.
 pub fn OldSave.read(text: Str) -> OldSave {
-  var save = json.decode_saved<OldSave>(text) catch _ { salvage(text) }
+  var save = decode(text) else salvage(text)
   save.games.retain(game => game.marks.size == game.label.squares())
   save
 }
 
 // Whether `read` gets all of a save. The first release never named a box twice in one list.
 pub fn is_whole(text: Str) -> Bool {
-  save = json.decode_saved<OldSave>(text) catch _ { return false }
+  save = decode(text) else return false
   save == OldSave.read(text)
     and Set.of(save.solved).size == save.solved.size
     and Set.of(save.games.map(game => game.label)).size == save.games.size
+}
+
+const field_names: List<Text> = [
+  "latest", "solved", "games", "label", "marks", "level", "number", "cat", "crossed",
+]
+
+// The decoder would skip a field whose name is damaged. A strict one wouldn't, but it makes the
+// page a fifth larger.
+fn decode(text: Str) -> OldSave? {
+  pieces = text.split('"').list()
+  for at in 1..pieces.size {
+    if pieces[at].trim().starts_with(":") and not field_names.has(pieces[at - 1]) { return none }
+  }
+
+  json.try_decode<OldSave>(text)
 }
 
 // One lost quote or bracket stops a parser from finding any later entry. So this finds each entry
