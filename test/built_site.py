@@ -19,6 +19,10 @@ import time
 
 CTRL, SHIFT = 2, 8
 
+# Chromium writes a site's texts to disk within this many seconds of the first being stored, and
+# then only once a minute. A crash that's to lose anything has to let that first write go by.
+FIRST_WRITE = 6
+
 PLAY = """(async () => {
   const button = words => [...document.querySelectorAll("button")].find(it => it.innerText == words);
   for (let step = 0; step < 200 && !button("Next box"); step++) {
@@ -256,10 +260,8 @@ def read_each_toast(tab, site):
 def crash_after_play(chromium, site):
     with new_profile() as profile:
         with browser(chromium, profile) as tab:
-            # Chromium writes a site's texts to disk five seconds after the first is stored, and
-            # then only once a minute. This lets that first write go by.
             tab.open_box(site + "?box=tissues&number=2")
-            time.sleep(6)
+            time.sleep(FIRST_WRITE)
 
             for number in [1, 2, 3]:
                 tab.open_box(f"{site}?box=tissues&number={number}")
@@ -276,6 +278,28 @@ def crash_after_play(chromium, site):
             assert tab.evaluate("location.search") == "?box=shoebox&number=3", "It lost its place."
             found = (tab.text(".levels small"), [said == "bare, not Mango." for said in tab.read_row(5)])
             assert found == ("4×4 · 3 ✓", [True, True, False, True, True]), f"A crash left {found}"
+
+
+def crash_after_an_old_save(chromium, site):
+    """A crash brings back neither the old save's marks, nor the warning of its damage."""
+    old_save = json.dumps({
+        "solved": [{"level": "tissues", "number": number} for number in [1, 0, 3]],
+        "games": [{"label": {"level": "shoebox", "number": 3}, "marks": [{"crossed": 1}] * 25}]})
+    with new_profile() as profile:
+        with browser(chromium, profile) as tab:
+            tab.visit(site + "icon.svg")
+            tab.evaluate(f"localStorage['too-many-cats'] = '{old_save}'")
+            time.sleep(FIRST_WRITE)
+            tab.open_box(site + "?box=shoebox&number=3")
+            tab.wait_for("[data-kind=warning]")
+            assert "bare, not Mango." in tab.read_row(5), "The old save didn't open."
+            tab.click("Start over")
+            time.sleep(3)
+
+        with browser(chromium, profile) as tab:
+            tab.open_box(site + "?box=shoebox&number=3")
+            found = (tab.text(".levels small"), "bare, not Mango." in tab.read_row(5), tab.evaluate(TOASTS))
+            assert found == ("4×4 · 2 ✓", False, "[]"), f"A crash left {found}"
 
 
 def main():
@@ -296,6 +320,7 @@ def main():
         read_each_toast(tab, site)
 
     crash_after_play(chromium, site)
+    crash_after_an_old_save(chromium, site)
 
 
 if __name__ == "__main__":
