@@ -4,8 +4,9 @@ import ../play/marks { Mark, notes_from }
 import ../rules/box { Square }
 import ../rules/cats { Cat, CatSet }
 import ../rules/deduction { Deduction }
+import ../rules/puzzle { Puzzle }
 import ../rules/riddle { Riddle }
-import ./hint { Hint }
+import ./hint { Hint, hint_for }
 
 pub type Verdict =
   | goes_to(Cat)
@@ -21,6 +22,19 @@ pub data Remark { square: Square, verdict: Verdict }
 // `marks` are the player's, before the hint. The squares are in reading order, except that a
 // supposed one comes first.
 pub fn remarks_of(hint: Hint, riddle: Riddle, marks: [Mark]) -> List<Remark> {
+  require marks.size == riddle.box.size and hint.marks.size == marks.size
+
+  // Outside a what-if, it speaks of just the squares that taking the hint would change.
+  claim if hint.what_if() is none {
+    every remark in result { is_of_a_change(remark, hint, marks) }
+  }
+
+  claim if hint.what_if() is none {
+    every square, after in hint.marks {
+      after == marks[square] or any remark in result { remark.square == square }
+    }
+  }
+
   if hint.what_if() is some(what_if) { return suppose(what_if, notes_from(riddle, marks)) }
 
   var remarks = List<Remark>()
@@ -38,6 +52,35 @@ pub fn remarks_of(hint: Hint, riddle: Riddle, marks: [Mark]) -> List<Remark> {
   }
 
   remarks
+}
+
+spec fn is_of_a_change(remark: Remark, hint: Hint, marks: [Mark]) -> Bool {
+  (some(before), some(after)) =
+    (marks.get(remark.square), hint.marks.get(remark.square)) else return false
+  before != after and match remark.verdict {
+    :goes_to(cat) => after.cat == cat and hint.reason is :last_cat(_) | :deduced(_)
+    :ruled_out(cats) => after.cat is none
+      and hint.reason is :last_cat(_) | :deduced(_)
+      and cats == after.crossed.without(before.crossed)
+    :wrong_paint(cat) => hint.reason == :wrong_paint(cat)
+    :wrong_cross(cat) => hint.reason == :wrong_cross(cat)
+    :supposed(_) | :would_be_ruled_out(_) => false
+  }
+}
+
+// Outside a what-if, whatever a hint says of a square that has no face is so in the answer.
+pub proof fn remarks_are_true(puzzle: Puzzle, marks: [Mark], hint: Hint, remark: Remark) {
+  require marks.size == puzzle.riddle.box.size and hint_for(puzzle, marks) == hint
+  require hint.what_if() is none and remarks_of(hint, puzzle.riddle, marks).has(remark)
+  require puzzle.riddle.face_at(remark.square) is none
+  claim puzzle.answer.get(remark.square) is some(some(right)) and match remark.verdict {
+    :goes_to(cat) | :wrong_cross(cat) => cat == right
+    :wrong_paint(cat) => cat != right
+    :ruled_out(cats) => not cats.has(right)
+    :supposed(_) | :would_be_ruled_out(_) => false
+  }
+
+  prove is_of_a_change(remark, hint, marks)
 }
 
 fn suppose(what_if: Deduction, notes: [CatSet]) -> List<Remark> {

@@ -4,18 +4,41 @@ import ../setter/levels { Label, Level, first_label }
 import ./game { Game }
 import ./marks { Mark }
 import ./old_save { OldSave }
-import ./record { Key, Record, SavedGame }
+import ./record { Key, Record, SavedGame, name_reads_back }
 
 pub data Progress { records: Map<Key, Record> = Map() }
 
 // `stored` has the records' texts, by their keys' names. One that's damaged counts as empty.
 pub fn Progress.read(stored: Map<Text, Text>) -> Progress {
+  claim every key: Key { result.records.get(key) == record_in(stored, key) }
+
   var records = Map<Key, Record>()
+  prove every key: Key { Key.read(key.name()) == key } by { name_reads_back(key) }
   for name, text in stored {
+    invariant every key: Key {
+      records.get(key) == if _rest.has(key.name()) { none } else { record_in(stored, key) }
+    }
+
     if Key.read(name) is some(key) { records[key] = Record.read(name, text) else :empty }
   }
 
   Progress { records }
+}
+
+spec fn record_in(stored: Map<Text, Text>, key: Key) -> Record? {
+  Record.read(key.name(), try stored.get(key.name())) else Record.empty
+}
+
+// Whatever becomes of the text that's stored for one key, every other box keeps its work and tick.
+pub proof fn damage_costs_no_other_box(
+  sound: Map<Text, Text>,
+  damaged: Map<Text, Text>,
+  key: Key,
+  other: Label,
+) {
+  require every name: Text { name == key.name() or damaged.get(name) == sound.get(name) }
+  require key != :tick(other) and key != :game(other) and key != :old_game(other)
+  claim Progress.read(damaged).keeps(Progress.read(sound), other)
 }
 
 // The box that was open last.
@@ -95,13 +118,23 @@ pub fn Progress.take_in(edit self, save: OldSave) {
   }
 
   if not @records.has(:latest) { @open(save.latest) }
-  for label in save.solved {
+  for at, label in save.solved {
+    invariant every box: Label { @records.get(:game(box)) == (old @records).get(:game(box)) }
+    invariant every box: Label {
+      @has_solved(box) == (old @has_solved(box) or save.solved[..at].has(box))
+    }
+
     @records[:tick(label)] = :tick
     if @records.has(:old_game(label)) { @records[:old_game(label)] = :empty }
   }
 
   // Their turns are below zero, so that they all count as older than any newer play.
   for index, game in reverse save.games {
+    invariant every box: Label { @records.get(:game(box)) == (old @records).get(:game(box)) }
+    invariant every box: Label {
+      @has_solved(box) == (old @has_solved(box) or save.solved.has(box))
+    }
+
     saved = SavedGame { marks: game.marks, turn: index - save.games.size }
     @records[:old_game(game.label)] = :game(saved)
   }
@@ -110,9 +143,8 @@ pub fn Progress.take_in(edit self, save: OldSave) {
 // A box as it was left.
 pub fn Progress.game_for(self, label: Label, take puzzle: Puzzle) -> Game {
   // No box is given another's paint, or its answer before it's been solved.
-  claim if [Key.tick(label), :game(label), :old_game(label)].all(key => not @records.has(key)) {
-    result.is_blank()
-  }
+  spec keys = [Key.tick(label), :game(label), :old_game(label)]
+  claim if keys.all(key => @records.get(key) is none | some(:empty)) { result.is_blank() }
 
   if @marks_of(label) is some(marks) { return Game(puzzle, marks) }
   if @has_solved(label) { return Game(puzzle, puzzle.answer.map(cat => Mark { cat })) }

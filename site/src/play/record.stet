@@ -36,6 +36,8 @@ pub fn Key.read(name: Str) -> Key? {
   [Key.tick(label), :game(label), :old_game(label)].first_where(key => key.name() == name)
 }
 
+pub proof fn name_reads_back(key: Key) { claim Key.read(key.name()) == key }
+
 // This is none if the text is damaged, or isn't what belongs under that name.
 pub fn Record.read(name: Str, text: Str) -> Record? {
   record = try json.try_decode<Record>(text)
