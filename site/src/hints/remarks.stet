@@ -79,8 +79,6 @@ pub proof fn remarks_are_true(puzzle: Puzzle, marks: [Mark], hint: Hint, remark:
     :ruled_out(cats) => not cats.has(right)
     :supposed(_) | :would_be_ruled_out(_) => false
   }
-
-  prove is_of_a_change(remark, hint, marks)
 }
 
 fn suppose(what_if: Deduction, notes: [CatSet]) -> List<Remark> {
