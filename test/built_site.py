@@ -257,6 +257,18 @@ def read_each_toast(tab, site):
     assert len(contrasts) == 3 and min(contrasts.values()) >= 4.5, f"The toasts have {contrasts}"
 
 
+def play_without_a_database(tab, site):
+    """The game goes on if the browser's database refuses to open, or never answers."""
+    for body in ["throw new DOMException('', 'SecurityError')", "return new EventTarget()"]:
+        source = f"IDBFactory.prototype.open = () => {{ {body} }}"
+        script = tab.call("Page.addScriptToEvaluateOnNewDocument", source=source)
+        began = time.monotonic()
+        open_blank_box(tab, site)
+        assert time.monotonic() - began < 20, f"It's slow to start after: {source}"
+        assert tab.evaluate(PLAY).startswith("They fit!"), f"It can't be played after: {source}"
+        tab.call("Page.removeScriptToEvaluateOnNewDocument", **script)
+
+
 def crash_after_play(chromium, site):
     with new_profile() as profile:
         with browser(chromium, profile) as tab:
@@ -310,7 +322,7 @@ def main():
         return
 
     signal.signal(signal.SIGALRM, lambda *_: sys.exit("It took too long."))
-    signal.alarm(150)
+    signal.alarm(240)
     site = serve(os.environ["SITE"])
     with new_profile() as profile, browser(chromium, profile) as tab:
         solve_a_crate(tab, site)
@@ -318,6 +330,7 @@ def main():
         for doing in ["dragging the mouse", "dragging by the keys", "admiring a win", "thinking"]:
             leave_for_a_slow_box(tab, site, doing)
         read_each_toast(tab, site)
+        play_without_a_database(tab, site)
 
     crash_after_play(chromium, site)
     crash_after_an_old_save(chromium, site)

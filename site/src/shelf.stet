@@ -29,6 +29,19 @@ fn read_old_save(text: Str) -> OldSave? { OldSave.read(text) }
 
 task start {
   await vault.open()
+  begin()
+}
+
+// The browser's database may never answer. If it's only slow, what it puts back is heard later.
+task start_anyway {
+  run while not @is_ready
+
+  await sleep(3s)
+  begin()
+}
+
+fn begin() {
+  if @is_ready { return }
   @is_ready = true
   read_progress()
 }
