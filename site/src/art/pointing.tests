@@ -3,7 +3,7 @@ import test_tabs { BrowserTab, TestColor, wait }
 import ../hints/explain { describe_remark, explain }
 import ../hints/hint { hint_for }
 import ../hints/remarks { Remark, Verdict }
-import ../play/marks { Mark, blank_marks, notes_from, painting_from }
+import ../play/marks { Mark, blank_marks, painting_from }
 import ../play/record { Key, Record, SavedGame }
 import ../player { board, distance, note, open_box, open_hint, spoken }
 import ../rules/box { Box, Square }
@@ -102,7 +102,7 @@ fn check_hint(tab: BrowserTab, label: Label, puzzle: Puzzle, marks: [Mark]) -> L
   painting = painting_from(riddle, marks)
   expect picture(tab, riddle.box, square => painting[square] is none).sorted()
     == remarks.flat_map(it => picture_for(riddle.box, it)).sorted()
-  expect note(tab) == explain(hint, notes_from(riddle, marks))
+  expect note(tab) == explain(hint, riddle, marks)
   expect spoken(tab) == remarks.map(it => describe_remark(riddle.box, it)).join(" ")
   remarks
 }

@@ -1,22 +1,24 @@
 // Puts a hint into words.
-import ../play/marks { Mark }
+import ../play/marks { Mark, notes_from }
 import ../play/words { capitalized, demand, parties, place_of }
 import ../rules/box { Box }
 import ../rules/cats { Cat, CatSet }
 import ../rules/deduction { Deduction }
-import ../rules/notes { Conflict }
+import ../rules/notes { Conflict, most_contact }
+import ../rules/riddle { Riddle }
 import ./hint { Hint }
 import ./remarks { Remark }
 
-// `notes` is what the player knew before the hint.
-pub fn explain(hint: Hint, notes: [CatSet]) -> Text {
+// `marks` are the player's, before the hint.
+pub fn explain(hint: Hint, riddle: Riddle, marks: [Mark]) -> Text {
+  notes = notes_from(riddle, marks)
   if hint.what_if() is some(what_if) { return explain_what_if(what_if, notes) }
 
   match hint.reason {
     :wrong_paint(cat) => "The marked square isn't {cat.label}'s."
     :wrong_cross(cat) => "{cat.label} shouldn't be ruled out of the marked square."
     :last_cat(cat) => "Only {cat.label} is left for the marked square."
-    :deduced(step) => "{premise(step)}. {conclusion(step, notes, hint.marks)}"
+    :deduced(step) => "{premise(step, riddle, notes)}. {conclusion(step, notes, hint.marks)}"
   }
 }
 
@@ -41,11 +43,14 @@ fn all_names(cats: CatSet) -> Text {
   if labels.is_empty() { last } else { "{labels.join(", ")} and {last}" }
 }
 
-fn premise(step: [Deduction]) -> Text {
+fn premise(step: [Deduction], riddle: Riddle, notes: [CatSet]) -> Text {
   match step[0].conflict {
     :too_much(clue) if clue.length == 0 => demand(clue.border, 0)
     :too_much(clue) => "{demand(clue.border, clue.length)}, and no more"
-    :too_little(clue) => "{demand(clue.border, clue.length)}, and there's little room left for that"
+    :too_little(clue) => {
+      room = most_contact(riddle, notes, clue.border)
+      "{demand(clue.border, clue.length)}, and only {room} could still be theirs"
+    }
     :cut_off(cat, _) if step[0].ruled_out.has(cat) =>
       "{cat.label} is walled off from part of the box"
     :cut_off(cat, _) => "{cat.label} has no other way to join up"

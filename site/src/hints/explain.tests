@@ -1,5 +1,7 @@
 import ../rules/cats { all_but, only }
 import ../rules/contact { Clue }
+import ../rules/notes { first_notes }
+import ../rules/sketches { riddle_of }
 import ./remarks { Verdict }
 
 const clue = Clue { border: :between(:soot, :earl), length: 2 }
@@ -17,13 +19,16 @@ test "a hint gives the reason that its deduction has" {
     (
       only(:tofu),
       Conflict.too_little(clue),
-      "Soot and Earl share 2 edges, and there's little room left for that",
+      "Soot and Earl share 2 edges, and only 16 could still be theirs",
     ),
     (only(:tofu), Conflict.cut_off(:tofu, 0), "Tofu is walled off from part of the box"),
     (all_but(:tofu), Conflict.cut_off(:tofu, 1), "Tofu has no other way to join up"),
   )
 
-  expect premise([Deduction { square: 0, ruled_out, conflict }]) == words
+  // Of the 24 edges, 8 are beside the face of some other cat.
+  riddle = riddle_of("sEeM / Seem / sTtm / Cctm")
+  expect premise([Deduction { square: 0, ruled_out, conflict }], riddle, first_notes(riddle))
+    == words
 }
 
 test "a remark gives its row and then its column, and names each of its cats" {

@@ -1,6 +1,7 @@
 import random
 import ../play/marks { blank_marks }
 import ../play/words { demand, parties }
+import ../rules/box { Side }
 import ../rules/cats { CatSet, all_but }
 import ../rules/contact { all_borders }
 import ../setter/levels { BoxNumber, Label, Level }
@@ -14,7 +15,7 @@ fn follow_hints(puzzle: Puzzle, edit marks: List<Mark>) -> List<Text> {
   while hint_for(puzzle, marks) is some(hint) {
     expect hint.marks != marks and said.size < 300
     expect_true_remarks(puzzle, marks, hint)
-    said.push(explain(hint, notes_from(puzzle.riddle, marks)))
+    said.push(explain(hint, puzzle.riddle, marks))
     marks = hint.marks
   }
 
@@ -65,7 +66,7 @@ test "a hint doesn't rule out the cat that it gives a square to" {
   puzzle = set_puzzle(Label { level: :shoebox, number: 3 })
   var marks = blank_marks(puzzle.riddle)
   expect follow_hints(puzzle, edit marks)[24]
-    == "Soot and Earl share 6 edges, and there's little room left for that. "
+    == "Soot and Earl share 6 edges, and only 8 could still be theirs. "
       + "So the marked square must be Soot's."
 }
 
@@ -81,10 +82,29 @@ test "a wrong cross is pointed out, and so is a square with one cat left" {
   expect follow_hints(puzzle, edit marks)[0] == words
 }
 
+// How many edges could still be part of a border, counted square by square.
+fn room_for(puzzle: Puzzle, marks: [Mark], border: Border) -> Int {
+  (box, notes) = (puzzle.riddle.box, notes_from(puzzle.riddle, marks))
+  var edges = Set<(Int, Int)>()
+  for square in 0..box.size {
+    for side in Side.all {
+      match (border, box.beside(square, side)) {
+        (:along(cat, wall), none) if wall == side and notes[square].has(cat) =>
+          edges.add((square, square))
+        (:between(a, b), some(next)) if notes[square].has(a) and notes[next].has(b) =>
+          edges.add((min(square, next), max(square, next)))
+        else => {}
+      }
+    }
+  }
+
+  edges.size
+}
+
 // What a hint's last sentence says of the marked squares has to be so in the answer, and has to be
 // what taking the hint does.
 fn expect_true_words(puzzle: Puzzle, marks: [Mark], hint: Hint) {
-  words = explain(hint, notes_from(puzzle.riddle, marks))
+  words = explain(hint, puzzle.riddle, marks)
   marked = puzzle.riddle.box.squares_where(square => hint.marks[square] != marks[square])
   expect not marked.is_empty() and marked.all(square => puzzle.riddle.face_at(square) is none)
 
@@ -110,6 +130,9 @@ fn expect_true_words(puzzle: Puzzle, marks: [Mark], hint: Hint) {
     if hint.cites(border) {
       length = puzzle.riddle.length_of(border) else panic("a hidden entry is lit")
       expect words.starts_with(demand(border, length)) or words.starts_with("What if")
+      if words.contains("could still be") {
+        expect words.contains("only {room_for(puzzle, marks, border)} could still be theirs")
+      }
     }
   }
 }
@@ -118,7 +141,7 @@ fn expect_true_words(puzzle: Puzzle, marks: [Mark], hint: Hint) {
 // and has to fit its words.
 fn expect_true_remarks(puzzle: Puzzle, marks: [Mark], hint: Hint) {
   notes = notes_from(puzzle.riddle, marks)
-  words = explain(hint, notes)
+  words = explain(hint, puzzle.riddle, marks)
   remarks = remarks_of(hint, puzzle.riddle, marks)
   changed = puzzle.riddle.box.squares_where(square => hint.marks[square] != marks[square])
   expect remarks.filter(it => it.verdict is not :would_be_ruled_out(_)).map(it => it.square)

@@ -5,7 +5,6 @@ import widgets/toasts
 import ../hints/explain { describe_remark, explain }
 import ../hints/remarks { remarks_of }
 import ../play/game { Game }
-import ../play/marks { notes_from }
 import ../play/tally { entry_for }
 import ../play/words { describe_entry, describe_progress, describe_tool }
 import ../session
@@ -24,7 +23,7 @@ pub view Note(game: Game) {
     if game.is_solved() {
       <Congratulations/>
     } else if session.hint is some(hint) {
-      <p>{explain(hint, notes_from(riddle, game.marks))}</p>
+      <p>{explain(hint, riddle, game.marks)}</p>
       <span class="sr-only">
         {remarks_of(hint, riddle, game.marks).map(it => describe_remark(riddle.box, it)).join(" ")}
       </span>

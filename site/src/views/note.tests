@@ -10,7 +10,7 @@ test "a hint gives its reason, marks its squares and its entry, and can be taken
   tab = open_first_box()
   tab.click("Hint")
   expect tab.texts(css(".note p")) == [
-    "Mango and the right side share 4 edges, and there's little room left for that. "
+    "Mango and the right side share 4 edges, and only 4 could still be theirs. "
       + "So the marked squares must be Mango's.",
   ]
 
@@ -23,6 +23,13 @@ test "a hint gives its reason, marks its squares and its entry, and can be taken
   expect drawn(tab) == ".e.m / s..m / .t.m / c..m" and note(tab) == "8 squares left to fill."
   tab.click("Undo")
   expect drawn(tab) == ".e.m / s... / .t.. / c..."
+}
+
+test "a hint says how many edges could still be part of a border that's short of room" {
+  set_time_limit(120s)
+  expect note(open_hint("/", 2))
+    == "Soot and the left side share 3 edges, and only 3 could still be theirs. "
+      + "So the marked squares must be Soot's."
 }
 
 test "a hint points out a mistake first" {
