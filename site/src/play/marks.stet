@@ -35,6 +35,8 @@ pub fn Mark.options(self) -> CatSet {
   if @cat is some(cat) { only(cat) } else { every_cat.without(@crossed) }
 }
 
+pub fn Mark.is_open_to(self, cat: Cat) -> Bool { @cat is none and not @crossed.has(cat) }
+
 pub fn Mark.edited(self, change: Edit) -> Mark {
   match change {
     :paint(cat) => Mark { ..self, cat }

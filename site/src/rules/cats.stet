@@ -43,6 +43,12 @@ pub fn CatSet.single(self) -> Cat? {
 
 pub fn CatSet.plus(self, cat: Cat) -> CatSet { self | only(cat) }
 
+pub fn CatSet.along_with(self, others: CatSet) -> CatSet {
+  claim every cat: Cat { result.has(cat) == (@has(cat) or others.has(cat)) }
+
+  self | others
+}
+
 pub fn CatSet.within(self, others: CatSet) -> CatSet {
   claim every cat: Cat { result.has(cat) == (@has(cat) and others.has(cat)) }
 
