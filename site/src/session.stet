@@ -32,7 +32,7 @@ var upcoming: (Label, Puzzle)? = none
 
 // Taking a hint that was made for other marks would wipe out the player's later work.
 tested claim if @hint is some(offered) {
-  @current is some(shown) and hint_for(shown.puzzle, shown.marks) == offered
+  @current is some(shown) and hint_for(shown.puzzle, shown.work.marks) == offered
 }
 
 task load {
@@ -59,7 +59,7 @@ fn puzzle_for(label: Label) -> Puzzle {
   (await worker.run(() => set_puzzle(label))) else set_puzzle(label)
 }
 
-// If another tab has played this box, its marks replace these. The steps to undo go too, since
+// If another tab has played this box, its work replaces this one's. The steps to undo go too, since
 // they'd erase that tab's work.
 task follow_other_tabs {
   restart on shelf.readings
@@ -67,7 +67,7 @@ task follow_other_tabs {
   (some(label), some(shown)) = (@current_label, @current) else return
   var theirs = shelf.progress.game_for(label, shown.puzzle)
   theirs.choose(shown.chosen)
-  is_same = theirs.marks == shown.kept_marks() or (theirs.is_solved() and shown.is_solved())
+  is_same = theirs.work == shown.kept_work() or (theirs.is_solved() and shown.is_solved())
   if not is_same { (@current, @hint) = (theirs, none) }
 }
 
@@ -105,7 +105,7 @@ action purr() {
 pub fn ask_for_hint() {
   if @is_loading { return }
   cancel()
-  if @current is some(shown) { @hint = hint_for(shown.puzzle, shown.marks) }
+  if @current is some(shown) { @hint = hint_for(shown.puzzle, shown.work.marks) }
 }
 
 pub fn dismiss_hint() { @hint = none }
@@ -123,12 +123,12 @@ fn play(move: fn(edit Game)) {
   (some(label), some(before)) = (@current_label, @current) else return
   if @is_loading { return }
 
-  (marks, kept, painting) = (before.marks, before.kept_marks(), before.painting())
+  (work, kept, painting) = (before.work, before.kept_work(), before.painting())
   if edit @current is some(playing) { move(edit playing) }
 
   after = @current else return
-  if after.marks != marks { @hint = none }
-  if after.kept_marks() != kept { shelf.save(label, after) }
+  if after.work != work { @hint = none }
+  if after.kept_work() != kept { shelf.save(label, after) }
   if after.painting() != painting { make_a_sound(after, painting) }
 }
 

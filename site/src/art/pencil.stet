@@ -21,7 +21,7 @@ pub fn draw_crosses(pen: Pen, game: Game) {
   box = game.puzzle.riddle.box
   for square, owner in game.painting() {
     if owner is not none { continue }
-    for cat in game.marks[square].crossed.list() {
+    for cat in game.work.marks[square].crossed.list() {
       draw_crossed_cat(pen, cat, center_of(box, square) + place_in_square(cat))
     }
   }

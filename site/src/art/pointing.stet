@@ -15,7 +15,7 @@ const thought = "#d9f0ff"
 
 pub fn draw_hint(pen: Pen, game: Game, hint: Hint) {
   riddle = game.puzzle.riddle
-  for remark in remarks_of(hint, riddle, game.marks) {
+  for remark in remarks_of(hint, riddle, game.work.marks) {
     center = center_of(riddle.box, remark.square)
 
     // A what-if's words speak of one marked square, which is the supposed one.

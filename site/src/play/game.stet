@@ -1,10 +1,11 @@
-// One puzzle being played: the marks, the stroke that's under way, and the steps that can be
+// One puzzle being played: the work so far, the stroke that's under way, and the steps that can be
 // undone.
 import extra/undo { History }
 import ../rules/box { Box, Square }
 import ../rules/cats { Cat, Painting }
 import ../rules/puzzle { Puzzle }
 import ./marks { Edit, Mark, blank_marks, painting_from }
+import ./work { Work }
 
 pub table Tool | label: Str {
   paint        | "Paint"
@@ -19,44 +20,48 @@ data Stroke {
   tap: Edit,
   square: Square,
   has_moved: Bool = false,
-  before: List<Mark>,
+  before: Work,
 }
 
 pub type Game {
   pub readonly puzzle: Puzzle,
-  pub readonly marks: List<Mark>,
+  pub readonly work: Work,
   pub readonly chosen: Cat = :mango,
   stroke: Stroke? = none,
-  history: History<List<Mark>> = History<List<Mark>>.new(),
+  history: History<Work> = History<Work>.new(),
 }
-  claim @marks.size == @puzzle.riddle.box.size
-  claim if @stroke is some(stroke) { stroke.before.size == @marks.size }
+  claim @work.marks.size == @puzzle.riddle.box.size
+  claim if @stroke is some(stroke) { stroke.before.marks.size == @work.marks.size }
 
-// Saved marks that don't fit the box are dropped.
-pub fn Game.new(take puzzle: Puzzle, saved: [Mark] = []) -> Game {
+// Saved work that doesn't fit the box is dropped.
+pub fn Game.new(take puzzle: Puzzle, saved: Work = Work([])) -> Game {
   claim identical(result.puzzle, old puzzle)
-  claim if saved.size == result.marks.size { result.marks == saved } else { result.is_blank() }
-
-  marks: List<Mark> = if saved.size == puzzle.riddle.box.size {
-    saved
+  claim if saved.marks.size == result.work.marks.size {
+    result.work == saved
   } else {
-    blank_marks(puzzle.riddle)
+    result.is_blank()
   }
 
-  Game { puzzle, marks }
+  work = if saved.marks.size == puzzle.riddle.box.size {
+    saved
+  } else {
+    Work(blank_marks(puzzle.riddle))
+  }
+
+  Game { puzzle, work }
 }
 
 pub fn Game.painting(self) -> Painting {
   claim never panics
-  claim result.size == @marks.size
+  claim result.size == @work.marks.size
 
   // Each cat has its face, and every other square has what the player put there.
   claim every cat: Cat { result[@puzzle.riddle.face(cat)] == cat }
-  claim every square, mark in @marks {
+  claim every square, mark in @work.marks {
     result[square] == mark.cat or any cat: Cat { @puzzle.riddle.face(cat) == square }
   }
 
-  painting_from(@puzzle.riddle, @marks)
+  painting_from(@puzzle.riddle, @work.marks)
 }
 
 // The win is judged by the rules, and never by a peek at the answer.
@@ -68,10 +73,10 @@ pub fn Game.is_solved(self) -> Bool {
   @puzzle.riddle.is_solved_by(@painting())
 }
 
-// The marks without the stroke that's under way, which may yet be taken back.
-pub fn Game.kept_marks(self) -> List<Mark> { @stroke?.before else @marks }
+// The work without the stroke that's under way, which may yet be taken back.
+pub fn Game.kept_work(self) -> Work { @stroke?.before else @work }
 
-pub fn Game.is_blank(self) -> Bool { @marks.all(mark => mark == Mark {}) }
+pub fn Game.is_blank(self) -> Bool { @work.marks.all(mark => mark == Mark {}) }
 pub fn Game.can_undo(self) -> Bool { @history.can_undo() }
 pub fn Game.can_redo(self) -> Bool { @history.can_redo() }
 
@@ -82,7 +87,7 @@ pub fn Game.choose(edit self, cat: Cat) { @chosen = cat }
 pub fn Game.press(edit self, square: Square, tool: Tool) {
   // A win is never left in a stroke that could be taken back, and no press spoils one.
   claim if @is_solved() { @stroke is none }
-  claim if old (@is_solved() and @stroke is none) { @marks == old @marks }
+  claim if old (@is_solved() and @stroke is none) { @work == old @work }
 
   @release()
   if @is_solved() { return }
@@ -92,12 +97,13 @@ pub fn Game.press(edit self, square: Square, tool: Tool) {
   (change, tap): (Edit, Edit) = match (tool, owner) {
     (:paint, some(cat)) => (:paint(cat), if cat == @chosen { :lift } else { :paint(@chosen) })
     (:paint, none) => (:paint(@chosen), :paint(@chosen))
-    (:cross, none) if @marks[square].crossed.has(@chosen) => (:uncross(@chosen), :uncross(@chosen))
+    (:cross, none) if @work.marks[square].crossed.has(@chosen) =>
+      (:uncross(@chosen), :uncross(@chosen))
     (:cross, _) => (:cross(@chosen), :cross(@chosen))
     (:erase, _) => (:erase, :erase)
   }
 
-  @stroke = Stroke { change, tap, square, before: @marks }
+  @stroke = Stroke { change, tap, square, before: @work }
   @mark(square, change)
   if @is_solved() { @release() }
 }
@@ -106,7 +112,7 @@ pub fn Game.press(edit self, square: Square, tool: Tool) {
 pub fn Game.drag_to(edit self, goal: Square) {
   // Nothing that a drag does is kept until the stroke ends, which a win makes it do.
   claim if @is_solved() { @stroke is none }
-  claim @stroke is none or @kept_marks() == old @kept_marks()
+  claim @stroke is none or @kept_work() == old @kept_work()
 
   var stroke = @stroke else return
   while stroke.square != goal and not @is_solved() {
@@ -124,52 +130,53 @@ pub fn Game.drag_to(edit self, goal: Square) {
 pub fn Game.release(edit self) {
   stroke = @stroke.take() else return
   if not stroke.has_moved { @mark(stroke.square, stroke.tap) }
-  if @marks != stroke.before { @history.record(stroke.before) }
+  if @work != stroke.before { @history.record(stroke.before) }
 }
 
 // Takes back a stroke that was interrupted, and returns whether there was one.
 pub fn Game.cancel(edit self) -> ignorable Bool {
-  claim @marks == old @kept_marks() and @stroke is none
+  claim @work == old @kept_work() and @stroke is none
 
   stroke = @stroke.take() else return false
-  @marks = stroke.before
+  @work = stroke.before
   true
 }
 
 pub fn Game.undo(edit self) {
   if @cancel() { return }
-  var marks = copy @marks
-  @history.undo(edit marks)
-  @restore(marks)
+  var work = copy @work
+  @history.undo(edit work)
+  @restore(work)
 }
 
 pub fn Game.redo(edit self) {
   @cancel()
-  var marks = copy @marks
-  @history.redo(edit marks)
-  @restore(marks)
+  var work = copy @work
+  @history.redo(edit work)
+  @restore(work)
 }
 
 // No proof can see what the history holds, so the size of what it gives back is checked here.
-fn Game.restore(edit self, take marks: List<Mark>) {
-  require marks.size == @marks.size
+fn Game.restore(edit self, take work: Work) {
+  require work.marks.size == @work.marks.size
 
-  @marks = marks
+  @work = work
 }
 
-// Puts other marks in place of these, as one step.
+// Puts other marks in place of these and any trial, as one step.
 pub fn Game.replace_marks(edit self, take marks: List<Mark>) {
   require marks.size == @puzzle.riddle.box.size
-  claim @marks == old marks and @kept_marks() == @marks
+  claim @work == Work(old marks) and @kept_work() == @work
 
   @cancel()
-  if marks != @marks { @history.record(replace(edit @marks, marks)) }
+  work = Work(marks)
+  if work != @work { @history.record(replace(edit @work, work)) }
 }
 
 pub fn Game.start_over(edit self) { @replace_marks(blank_marks(@puzzle.riddle)) }
 
 fn Game.mark(edit self, square: Square, change: Edit) {
-  if @puzzle.riddle.face_at(square) is none { @marks[square] = @marks[square].edited(change) }
+  if @puzzle.riddle.face_at(square) is none { @work.mark(square, change) }
 }
 
 // One step along a row or a column, so that what a stroke paints is joined by edges.

@@ -53,11 +53,11 @@ test "crosses go on bare squares, come off the same way, and last under paint" {
   sweep(edit game, [6])
   game.choose(:soot)
   sweep(edit game, [5, 7], tool: :cross)
-  expect game.marks[5..8].map(mark => mark.crossed) == [only(:soot), 0, only(:soot)]
+  expect game.work.marks[5..8].map(mark => mark.crossed) == [only(:soot), 0, only(:soot)]
   sweep(edit game, [7], tool: :cross)
   sweep(edit game, [5])
   sweep(edit game, [5])
-  expect game.marks[5..8].map(mark => mark.crossed) == [only(:soot), 0, 0]
+  expect game.work.marks[5..8].map(mark => mark.crossed) == [only(:soot), 0, 0]
   sweep(edit game, [5, 7], tool: :erase)
   expect game.is_blank()
 }
@@ -119,10 +119,10 @@ test "after any moves, undoing them all leaves the box as it began" (moves: List
   expect game.is_blank()
 }
 
-// The model is every version of the marks that a finished move has left, and a place among them.
+// The model is every version of the work that a finished move has left, and a place among them.
 test "Undo and Redo go through the finished moves one at a time" (moves: List<Move>) {
   var game = new_game()
-  var versions: List<List<Mark>> = [game.marks], at = 0, is_held = false
+  var versions: List<Work> = [game.work], at = 0, is_held = false
   for move in moves {
     // A press ends the stroke before it, which is a step of its own.
     steps: List<Move> = if move is :press(_, _) { [:release, move] } else { [move] }
@@ -137,13 +137,13 @@ test "Undo and Redo go through the finished moves one at a time" (moves: List<Mo
         else => false
       }
 
-      if not is_held and step is not (:undo | :redo | :cancel) and game.marks != versions[at] {
+      if not is_held and step is not (:undo | :redo | :cancel) and game.work != versions[at] {
         versions.truncate(at + 1)
-        versions.push(game.marks)
+        versions.push(game.work)
         at += 1
       }
 
-      expect game.kept_marks() == versions[at] and (is_held or game.marks == versions[at])
+      expect game.kept_work() == versions[at] and (is_held or game.work == versions[at])
       expect (game.can_undo(), game.can_redo()) == (at > 0, at < versions.size - 1)
     }
   }
@@ -152,13 +152,13 @@ test "Undo and Redo go through the finished moves one at a time" (moves: List<Mo
 test "a tap that solves the box is kept, however its stroke ends" {
   var game = new_game()
   game.replace_marks(game.puzzle.answer.map(cat => Mark { cat }))
-  game.replace_marks(game.marks[..15] + [Mark {}])
+  game.replace_marks(game.work.marks[..15] + [Mark {}])
   game.press(15, :paint)
   make(
     edit game,
     each(Move.release, :cancel, :drag(14), :press(15, :paint), :press(0, :erase), :redo),
   )
-  expect shown(game) == answer and game.kept_marks() == game.marks
+  expect shown(game) == answer and game.kept_work() == game.work
   game.undo()
   expect shown(game) == "sEeM / Seem / sTtm / Cct."
 }

@@ -5,6 +5,7 @@ import ./game { Game }
 import ./marks { Mark }
 import ./old_save { OldSave }
 import ./record { Key, Record, SavedGame, name_reads_back }
+import ./work { Work }
 
 pub data Progress { records: Map<Key, Record> = Map() }
 
@@ -48,9 +49,9 @@ pub fn Progress.latest(self) -> Label {
 
 pub fn Progress.has_solved(self, label: Label) -> Bool { @records.get(:tick(label)) == :tick }
 
-fn Progress.marks_of(self, label: Label) -> List<Mark>? {
+fn Progress.work_of(self, label: Label) -> Work? {
   record = @records.get(:game(label)) else try @records.get(:old_game(label))
-  if record is :game(saved) { saved.marks } else { none }
+  if record is :game(saved) { saved.work() } else { none }
 }
 
 pub fn Progress.open(edit self, label: Label) {
@@ -60,9 +61,9 @@ pub fn Progress.open(edit self, label: Label) {
   if label != @latest() { @records[:latest] = :latest(label) }
 }
 
-// Whether a box has the same paint, crosses and tick as it has in some other progress.
+// Whether a box has the same paint, crosses, trial and tick as it has in some other progress.
 spec fn Progress.keeps(self, other: Progress, label: Label) -> Bool {
-  @marks_of(label) == other.marks_of(label) and @has_solved(label) == other.has_solved(label)
+  @work_of(label) == other.work_of(label) and @has_solved(label) == other.has_solved(label)
 }
 
 // A solved box needs no marks saved, since it can only be filled in one way.
@@ -71,7 +72,7 @@ pub fn Progress.record(edit self, label: Label, game: Game) {
   claim if game.is_solved() {
     @game_for(label, game.puzzle).is_solved()
   } else {
-    @game_for(label, game.puzzle).marks == game.kept_marks()
+    @game_for(label, game.puzzle).work == game.kept_work()
   }
 
   // Playing one box never loses the work in another, or the credit for any.
@@ -85,7 +86,7 @@ pub fn Progress.record(edit self, label: Label, game: Game) {
     @records[:tick(label)] = :tick
     @records[:game(label)] = :empty
   } else {
-    @records[:game(label)] = :game(SavedGame { marks: game.kept_marks(), turn: @next_turn() })
+    @records[:game(label)] = :game(SavedGame(game.kept_work(), @next_turn()))
   }
 }
 
@@ -103,7 +104,7 @@ fn Progress.next_turn(self) -> Int {
 pub fn Progress.take_in(edit self, save: OldSave) {
   // It never comes back over newer play, and costs no tick.
   claim every label: Label {
-    if old @records.has(:game(label)) { @marks_of(label) == old @marks_of(label) }
+    if old @records.has(:game(label)) { @work_of(label) == old @work_of(label) }
   }
 
   claim every label: Label {
@@ -113,7 +114,7 @@ pub fn Progress.take_in(edit self, save: OldSave) {
   // Each of its games opens as it was left, in a box that hasn't been played since.
   claim every label: Label {
     if save.games.first_where(game => game.label == label) is some(game) {
-      @records.has(:game(label)) or @marks_of(label) == game.marks
+      @records.has(:game(label)) or @work_of(label) == Work(game.marks)
     }
   }
 
@@ -146,8 +147,11 @@ pub fn Progress.game_for(self, label: Label, take puzzle: Puzzle) -> Game {
   spec keys = [Key.tick(label), :game(label), :old_game(label)]
   claim if keys.all(key => @records.get(key) is none | some(:empty)) { result.is_blank() }
 
-  if @marks_of(label) is some(marks) { return Game(puzzle, marks) }
-  if @has_solved(label) { return Game(puzzle, puzzle.answer.map(cat => Mark { cat })) }
+  if @work_of(label) is some(work) { return Game(puzzle, work) }
+  if @has_solved(label) {
+    return Game(puzzle, Work(puzzle.answer.map(cat => Mark { cat })))
+  }
+
   Game(puzzle)
 }
 
@@ -166,7 +170,7 @@ pub fn Progress.resume(self, level: Level) -> Label {
   var unfinished = List<(Label, Int)>()
   for key, record in @records {
     (:game(label) | :old_game(label), :game(saved)) = (key, record) else continue
-    if label.level == level and not @has_solved(label) and @marks_of(label) is not none {
+    if label.level == level and not @has_solved(label) and @work_of(label) is not none {
       unfinished.push((label, saved.turn))
     }
   }

@@ -5,7 +5,7 @@ import ../setter/setter { set_puzzle }
 
 const sample = set_puzzle(Label { level: :tissues, number: 1 })
 
-fn solved_game() -> Game { Game(sample, sample.answer.map(cat => Mark { cat })) }
+fn solved_game() -> Game { Game(sample, Work(sample.answer.map(cat => Mark { cat }))) }
 
 fn shoebox(number: Int) -> Label { Label { level: :shoebox, number } }
 
@@ -27,7 +27,8 @@ test "the search for an unsolved box stops at the last number" {
 
 test "a level picks up at the old save's latest game, until another is played" {
   var progress = Progress {}
-  games = [8, 5, 6].map(number => OldGame { label: shoebox(number), marks: Game(sample).marks })
+  games =
+    [8, 5, 6].map(number => OldGame { label: shoebox(number), marks: Game(sample).work.marks })
   save = OldSave { latest: shoebox(6), solved: [shoebox(6)], games }
   progress.take_in(save)
   expect progress.resume(:shoebox) == shoebox(5) and progress.latest() == shoebox(6)
@@ -40,7 +41,10 @@ test "a level picks up at the old save's latest game, until another is played" {
 
 test "a box that the first release goes on to solve opens solved" {
   var progress = Progress {}
-  progress.take_in(OldSave { games: [OldGame { label: first_label, marks: Game(sample).marks }] })
+  progress.take_in(OldSave {
+    games: [OldGame { label: first_label, marks: Game(sample).work.marks }],
+  })
+
   progress.take_in(OldSave { solved: [first_label] })
   expect progress.game_for(first_label, sample).is_solved()
 }
@@ -52,7 +56,7 @@ test "progress reads back as it was written" (moves: List<(Label, Mark?)>) {
     progress.open(box)
     progress.record(
       label,
-      if mark is some(it) { Game(sample, List.filled(16, it)) } else { solved_game() },
+      if mark is some(it) { Game(sample, Work(List.filled(16, it))) } else { solved_game() },
     )
     progress.take_in(OldSave {
       games: [OldGame { label: box, marks: List.filled(box.squares(), mark else Mark {}) }],
@@ -73,13 +77,13 @@ test "a save from the first release means what it did" {
   progress.take_in(json.decode<OldSave>(text))
   expect progress.latest() == Label { level: :crate, number: 7 } and progress.has_solved(shoebox(2))
   expect Level.all.map(level => progress.solved_count(level)) == [0, 1, 0, 0]
-  expect progress.marks_of(Label { level: :parcel, number: 3 }) == [
+  expect progress.work_of(Label { level: :parcel, number: 3 }) == Work([
     Mark { cat: :earl, crossed: only(:mango) },
     Mark { crossed: only(:soot) },
     Mark { crossed: only(:tofu) },
     Mark { crossed: only(:earl) },
     Mark { crossed: only(:cocoa) },
-  ]
+  ])
 }
 
 // Players have these in their browsers too.
@@ -99,7 +103,45 @@ test "records mean what they did" {
     )
   )
 
-  earl = List.filled(25, Mark { cat: :earl, crossed: only(:mango) })
+  earl = Work(List.filled(25, Mark { cat: :earl, crossed: only(:mango) }))
   expect progress.latest() == Label { level: :crate, number: 7 } and progress.has_solved(shoebox(2))
-  expect [3, 4, 5].map(number => progress.marks_of(shoebox(number)) == earl) == [true, true, false]
+  expect [3, 4, 5].map(number => progress.work_of(shoebox(number)) == earl) == [true, true, false]
+}
+
+// Soot was painted in the corner, and then Earl was supposed in the next square but one.
+fn trial_text() -> Text {
+  rest = List.filled(13, `,{"crossed":0}`).join("")
+  `{"game":{"marks":[{"cat":"soot","crossed":0},{"crossed":0},{"crossed":1}`
+    + rest
+    + `],"turn":1,"trial":{"square":2,"cat":"earl",`
+    + `"marks":[{"cat":"soot","crossed":0},{"crossed":0},{"cat":"earl","crossed":1}`
+    + rest
+    + "]}}}"
+}
+
+test "a trial is saved beside the marks from before it, and opens as it was left" {
+  var work =
+    Work([Mark { cat: :soot }, Mark {}, Mark { crossed: only(:mango) }] + List.filled(13, Mark {}))
+  work.suppose(2, :earl)
+  var progress = Progress {}
+  progress.record(first_label, Game(sample, work))
+  expect progress.records.values().map(record => json.encode(record)) == [trial_text()]
+
+  stored = Map.of([trial_text()], text => (Text("game-tissues-1"), text))
+  expect Progress.read(stored).game_for(first_label, sample).work == work
+}
+
+test "a trial that doesn't fit the marks from before it is damage" {
+  (from, to) = each(
+    (`"square":2`, `"square":3`),
+    (`"square":2`, `"square":16`),
+    (`"square":2`, `"squire":2`),
+    (`"cat":"earl","marks"`, `"cat":"tofu","marks"`),
+    (`"earl","marks":[{"cat":"soot",`, `"earl","marks":[{`),
+    (`{"cat":"earl","crossed":1}`, `{"cat":"earl","crossed":0}`),
+    (`,{"crossed":0}]}}}`, "]}}}"),
+  )
+
+  expect Record.read("game-tissues-1", trial_text()) is not none
+  expect Record.read("game-tissues-1", trial_text().replace(from, to)) is none
 }

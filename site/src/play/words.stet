@@ -63,7 +63,7 @@ pub fn describe_square(game: Game, square: Square) -> Text {
   contents = match game.painting()[square] {
     some(cat) if riddle.face(cat) == square => "{cat.label}'s face"
     some(cat) => "{cat.label}"
-    none => "bare" + game.marks[square].crossed.list().map(cat => ", not {cat.label}").join("")
+    none => "bare" + game.work.marks[square].crossed.list().map(cat => ", not {cat.label}").join("")
   }
 
   "{capitalized(place_of(riddle.box, square))}: {contents}."

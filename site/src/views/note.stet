@@ -23,9 +23,11 @@ pub view Note(game: Game) {
     if game.is_solved() {
       <Congratulations/>
     } else if session.hint is some(hint) {
-      <p>{explain(hint, riddle, game.marks)}</p>
+      <p>{explain(hint, riddle, game.work.marks)}</p>
       <span class="sr-only">
-        {remarks_of(hint, riddle, game.marks).map(it => describe_remark(riddle.box, it)).join(" ")}
+        {remarks_of(hint, riddle, game.work.marks)
+          .map(it => describe_remark(riddle.box, it))
+          .join(" ")}
       </span>
       <div class="row">
         <button class="primary" on.click={session.take_hint()}>"Do it for me"</button>
