@@ -111,6 +111,9 @@ main[inert] { opacity: 0.25; transition: opacity 0.3s 0.2s }
 .note:focus { outline: none }
 .note { display: grid; align-content: start; gap: 0.5rem; min-height: min(9rem, 18dvh); padding-top: 0.75rem; border-top: 2px dashed var(--rule) }
 
+/* There's room for two lines, so that a trial's buttons stay put as its words change. */
+.note .finding { min-height: 2lh }
+
 .messages { color: var(--ink) }
 
 .help { width: min(40rem, 100% - 1rem); color: var(--ink); background: var(--paper) }

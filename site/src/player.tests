@@ -106,3 +106,35 @@ pub fn open_hint(address: Str, number: Int) -> BrowserTab {
 
 // What the note tells a screen reader alone.
 pub fn spoken(tab: BrowserTab) -> Text { tab.texts(css(".note[role=status] .sr-only")).join("") }
+
+// Taps a square of a 4 by 4 box with a tool and a cat.
+pub fn use_tool(tab: BrowserTab, tool: Str, cat: Cat, square: Int) {
+  tab.click(cat.label)
+  tab.click(tool)
+  sweep(tab, [square])
+}
+
+pub fn tool_in_hand(tab: BrowserTab) -> Text {
+  tab.texts(css(".segmented [aria-pressed=true]")).join("")
+}
+
+pub fn is_in_trial(tab: BrowserTab) -> Bool {
+  wait(200ms)
+  tab.is_visible("Take it back")
+}
+
+pub fn press_all(tab: BrowserTab, keys: Str) {
+  for key in keys.split(' ') { tab.press(key) }
+}
+
+pub fn cursor(tab: BrowserTab) -> Text { tab.texts(css("#cursor")).join("") }
+
+// What a screen reader is told of a square, once the keys have gone there.
+pub fn read_square(tab: BrowserTab, row: Int, column: Int) -> Text {
+  tab.press_in(board(), "up")
+  while not cursor(tab).starts_with("Row 1,") { tab.press("up") }
+  while not cursor(tab).contains("column 1:") { tab.press("left") }
+  for _ in 1..row { tab.press("down") }
+  for _ in 1..column { tab.press("right") }
+  cursor(tab).strip_prefix("Row {row}, column {column}: ") else panic("it's at {cursor(tab)}")
+}

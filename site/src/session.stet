@@ -1,7 +1,8 @@
 // The game that's on screen, and all that changes it.
 import worker
 import ./hints/hint { Hint, hint_for }
-import ./play/game { Game, Tool }
+import ./play/game { Game, Refusal, Tool }
+import ./play/work { Ending }
 import ./rules/box { Square }
 import ./rules/cats { Cat }
 import ./rules/contact { Border }
@@ -21,8 +22,11 @@ pub var tool = Tool.paint
 // The entry of the table that the pointer is on.
 pub var spotlight: Border? = none
 
-// The hint on show. It's put away whenever the marks change, since it was made for the old ones.
+// The hint on show. It's put away whenever the work changes, since it was made for the old marks.
 pub var hint: Hint? = none
+
+// Why the last press started no trial. It stays until the player does something else.
+pub var refusal: Refusal? = none
 
 // The cat that's being stroked, in a box that's solved.
 pub var petted: Cat? = none
@@ -30,9 +34,12 @@ pub var petted: Cat? = none
 // A crate can take a second to set, so the next box is set while this one is played.
 var upcoming: (Label, Puzzle)? = none
 
-// Taking a hint that was made for other marks would wipe out the player's later work.
+// Taking a hint that was made for other marks would wipe out the player's later work, and a hint in
+// a trial would give the answer away.
 tested claim if @hint is some(offered) {
-  @current is some(shown) and hint_for(shown.puzzle, shown.work.marks) == offered
+  @current is some(shown)
+    and shown.work.trial is none
+    and hint_for(shown.puzzle, shown.work.marks) == offered
 }
 
 task load {
@@ -46,7 +53,7 @@ task load {
 
     puzzle = await puzzle_for(label)
     @current = shelf.progress.game_for(label, puzzle)
-    (@current_label, @spotlight, @hint, @petted) = (label, none, none, none)
+    (@current_label, @spotlight, @hint, @refusal, @petted) = (label, none, none, none, none)
   }
 
   next = shelf.progress.first_unsolved(label.moved(1) else return)
@@ -68,13 +75,18 @@ task follow_other_tabs {
   var theirs = shelf.progress.game_for(label, shown.puzzle)
   theirs.choose(shown.chosen)
   is_same = theirs.work == shown.kept_work() or (theirs.is_solved() and shown.is_solved())
-  if not is_same { (@current, @hint) = (theirs, none) }
+  if not is_same { (@current, @hint, @refusal) = (theirs, none, none) }
 }
 
-pub fn pick_up(new_tool: Tool) { @tool = new_tool }
+pub fn pick_up(new_tool: Tool) { (@tool, @refusal) = (new_tool, none) }
 pub fn point_out(border: Border?) { @spotlight = border }
 
-pub fn choose(cat: Cat) { play(it => it.choose(cat)) }
+pub fn choose(cat: Cat) {
+  @refusal = none
+  play(it => it.choose(cat))
+}
+
+pub fn end_trial(ending: Ending) { play(it => it.end_trial(ending)) }
 pub fn undo() { play(it => it.undo()) }
 pub fn redo() { play(it => it.redo()) }
 pub fn start_over() { play(it => it.start_over()) }
@@ -84,7 +96,12 @@ pub fn cancel() { play(it => it.cancel()) }
 
 pub fn press(square: Square, with_tool: Tool) {
   pet(square)
-  play(it => it.press(square, with_tool))
+  var refused: Refusal? = none
+  play(it => refused = it.press(square, with_tool))
+  @refusal = refused
+
+  // Either of these would hide the reason.
+  if refused is not none { (@hint, @spotlight) = (none, none) }
 }
 
 pub fn pet(square: Square) {
@@ -103,8 +120,9 @@ action purr() {
 }
 
 pub fn ask_for_hint() {
-  if @is_loading { return }
+  if @is_loading or @current?.work.trial is not none { return }
   cancel()
+  @refusal = none
   if @current is some(shown) { @hint = hint_for(shown.puzzle, shown.work.marks) }
 }
 
@@ -127,8 +145,12 @@ fn play(move: fn(edit Game)) {
   if edit @current is some(playing) { move(edit playing) }
 
   after = @current else return
-  if after.work != work { @hint = none }
-  if after.kept_work() != kept { shelf.save(label, after) }
+  if after.work != work { (@hint, @refusal) = (none, none) }
+  if after.kept_work() != kept {
+    shelf.save(label, after)
+    if @tool == :suppose and (after.work.trial is not none or after.is_solved()) { @tool = :paint }
+  }
+
   if after.painting() != painting { make_a_sound(after, painting) }
 }
 

@@ -1,6 +1,7 @@
 import test_tabs { BrowserTab, css, open_blank_tab, wait }
 import ./player {
-  board, drawn, note, open_box, open_first_box, point_to, solve_first_box, sweep, table_shown,
+  board, drawn, is_in_trial, note, open_box, open_first_box, point_to, solve_first_box, sweep,
+  table_shown, read_square, use_tool,
 }
 import ./setter/known { first_box }
 
@@ -448,4 +449,52 @@ test "however an entry is damaged, in either kind of save, only it is lost, and 
   expect warnings(tab).is_empty() and is_kept_aside(tab, text)
   expect tab.is_disabled("Start over") == (name == "game-tissues-4")
   expect ticks(tab) == if name == "tick-tissues-2" { "4×4 · 2 ✓" } else { "4×4 · 3 ✓" }
+}
+
+test "a trial outlasts a reload, a crash or another box, and either of two tabs can end it" {
+  set_time_limit(120s)
+  tab = open_first_box()
+  use_tool(tab, "Paint", :soot, 0)
+  use_tool(tab, "Suppose", :earl, 5)
+  sweep(tab, [6])
+  absence = each("reload", "crash", "another box")
+  match absence {
+    "reload" => tab.reload()
+    "crash" => crash(tab, Map())
+    else => {
+      tab.click("Next number")
+      expect not is_in_trial(tab)
+      tab.click("Previous number")
+    }
+  }
+
+  other = open_first_box()
+  for it in [tab, other] {
+    expect note(it) == "Supposing Earl at row 2, column 2."
+    expect read_square(it, 2, 3).starts_with("Earl")
+  }
+
+  (if absence == "crash" { other } else { tab }).click("Take it back")
+  for it in [tab, other] {
+    expect not is_in_trial(it) and drawn(it) == "se.m / s... / .t.. / c..."
+  }
+}
+
+test "keeping a trial changes no mark, and is still saved and heard in the middle of a stroke" {
+  set_time_limit(120s)
+  (first, second) = (open_first_box(), open_first_box())
+  second.click("Hint")
+  use_tool(first, "Suppose", :earl, 5)
+  expect is_in_trial(second) and second.count(css(".lit")) == 0
+
+  point_to(second, 3)
+  second.pointer_down()
+  point_to(second, 7)
+  first.click("Keep it")
+  wait(200ms)
+  second.pointer_up()
+  first.reload()
+  for tab in [first, second] {
+    expect not is_in_trial(tab) and drawn(tab) == ".e.m / se.. / .t.. / c..."
+  }
 }

@@ -5,13 +5,17 @@ import ../rules/box { Box, Square }
 import ../rules/cats { Cat, Painting }
 import ../rules/puzzle { Puzzle }
 import ./marks { Edit, Mark, blank_marks, painting_from }
-import ./work { Work }
+import ./work { Ending, Work }
 
 pub table Tool | label: Str {
   paint        | "Paint"
   cross        | "Rule out"
   erase        | "Erase"
+  suppose      | "Suppose"
 }
+
+// Why a trial couldn't start.
+pub type Refusal = taken(Square, Cat) | crossed_out(Square, Cat) | in_trial
 
 data Stroke {
   // What it does to each square that it enters.
@@ -83,14 +87,15 @@ pub fn Game.can_redo(self) -> Bool { @history.can_redo() }
 pub fn Game.choose(edit self, cat: Cat) { @chosen = cat }
 
 // Begins a stroke, which ends by itself if it solves the box. Pressing a face chooses its cat, and
-// a stroke that's dragged out of any part of a cat spreads that cat.
-pub fn Game.press(edit self, square: Square, tool: Tool) {
+// a stroke that's dragged out of any part of a cat spreads that cat. Suppose acts on this one
+// square, or says why it can't.
+pub fn Game.press(edit self, square: Square, tool: Tool) -> ignorable Refusal? {
   // A win is never left in a stroke that could be taken back, and no press spoils one.
   claim if @is_solved() { @stroke is none }
   claim if old (@is_solved() and @stroke is none) { @work == old @work }
 
   @release()
-  if @is_solved() { return }
+  if @is_solved() { return none }
   if @puzzle.riddle.face_at(square) is some(cat) { @chosen = cat }
 
   owner = @painting()[square]
@@ -101,11 +106,17 @@ pub fn Game.press(edit self, square: Square, tool: Tool) {
       (:uncross(@chosen), :uncross(@chosen))
     (:cross, _) => (:cross(@chosen), :cross(@chosen))
     (:erase, _) => (:erase, :erase)
+    (:suppose, _) if @work.trial is not none => return :in_trial
+    (:suppose, some(cat)) => return :taken(square, cat)
+    (:suppose, none) if @work.marks[square].crossed.has(@chosen) =>
+      return :crossed_out(square, @chosen)
+    (:suppose, none) => (:leave, :leave)
   }
 
   @stroke = Stroke { change, tap, square, before: @work }
-  @mark(square, change)
+  if tool == :suppose { @work.suppose(square, @chosen) } else { @mark(square, change) }
   if @is_solved() { @release() }
+  none
 }
 
 // Carries the stroke on to a square, through those on the way, since a fast pointer skips some.
@@ -126,10 +137,11 @@ pub fn Game.drag_to(edit self, goal: Square) {
   if @is_solved() { @release() }
 }
 
-// Ends the stroke, which becomes one step to undo.
+// Ends the stroke, which becomes one step to undo. If it has solved the box, any trial is kept.
 pub fn Game.release(edit self) {
   stroke = @stroke.take() else return
   if not stroke.has_moved { @mark(stroke.square, stroke.tap) }
+  if @is_solved() { @work.end_trial(:keep) }
   if @work != stroke.before { @history.record(stroke.before) }
 }
 
@@ -168,8 +180,19 @@ pub fn Game.replace_marks(edit self, take marks: List<Mark>) {
   require marks.size == @puzzle.riddle.box.size
   claim @work == Work(old marks) and @kept_work() == @work
 
+  @step_to(Work(marks))
+}
+
+pub fn Game.end_trial(edit self, ending: Ending) {
+  var work = @kept_work()
+  work.end_trial(ending)
+  @step_to(work)
+}
+
+fn Game.step_to(edit self, take work: Work) {
+  require work.marks.size == @work.marks.size
+
   @cancel()
-  work = Work(marks)
   if work != @work { @history.record(replace(edit @work, work)) }
 }
 

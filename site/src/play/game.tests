@@ -92,7 +92,17 @@ test "the stroke that solves the box stops there, and no other can spoil it" {
 }
 
 type Place = Int where 0 <= it < 16
-type Move = press(Place, Tool) | drag(Place) | release | cancel | undo | redo | choose(Cat) | clear
+
+type Move =
+  | press(Place, Tool)
+  | drag(Place)
+  | release
+  | cancel
+  | undo
+  | redo
+  | choose(Cat)
+  | clear
+  | end(Ending)
 
 fn make(edit game: Game, move: Move) {
   match move {
@@ -104,6 +114,7 @@ fn make(edit game: Game, move: Move) {
     :redo => game.redo()
     :choose(cat) => game.choose(cat)
     :clear => game.start_over()
+    :end(ending) => game.end_trial(ending)
   }
 }
 
@@ -127,12 +138,18 @@ test "Undo and Redo go through the finished moves one at a time" (moves: List<Mo
     // A press ends the stroke before it, which is a step of its own.
     steps: List<Move> = if move is :press(_, _) { [:release, move] } else { [move] }
     for step in steps {
-      make(edit game, step)
+      var is_refused = false
+      if step is :press(square, tool) {
+        is_refused = game.press(square, tool) is not none
+      } else {
+        make(edit game, step)
+      }
+
       if step == :undo and not is_held { at = max(at - 1, 0) }
       if step == :redo { at = min(at + 1, versions.size - 1) }
 
       is_held = not game.is_solved() and match step {
-        :press(_, _) => true
+        :press(_, _) => not is_refused
         :drag(_) | :choose(_) => is_held
         else => false
       }
@@ -170,4 +187,105 @@ test "a press in the middle of a stroke ends that stroke, as a step of its own" 
   game.release()
   game.undo()
   expect shown(game) == ".E.M / Sm.. / .T.. / C..."
+}
+
+fn suppose(edit game: Game, square: Square, cat: Cat) {
+  game.choose(cat)
+  sweep(edit game, [square], tool: :suppose)
+}
+
+test "Suppose says why it can't start a trial, and then changes nothing" {
+  var game = new_game()
+  sweep(edit game, [4, 0])
+  game.choose(:earl)
+  sweep(edit game, [8], tool: :cross)
+  (square, refusal) = each(
+    (8, Refusal.crossed_out(8, :earl)),
+    (0, Refusal.taken(0, :soot)),
+    (9, Refusal.taken(9, :tofu)),
+    (6, Refusal.in_trial),
+  )
+
+  if refusal == :in_trial { suppose(edit game, 5, :earl) }
+  before = copy game.work
+  expect game.press(square, :suppose) == refusal
+  game.drag_to(10)
+  game.release()
+  expect game.work == before
+}
+
+test "Suppose places just one cat however it's dragged, and none if it's interrupted" {
+  var game = new_game()
+  game.press(5, :suppose)
+  game.cancel()
+  expect game.work == new_game().work and not game.can_undo()
+  sweep(edit game, [5, 6, 10], tool: :suppose)
+  expect shown(game) == ".E.M / Sm.. / .T.. / C..." and game.work.trial?.square == 5
+}
+
+test "whatever happens in a trial, each ending gives what it should, and Undo reopens it" (
+  earlier: List<(Place, Cat, Bool)>,
+  moves: List<Move>,
+  ending: Ending,
+) {
+  var game = new_game()
+  for (square, cat, is_paint) in earlier {
+    game.choose(cat)
+    if square != 6 {
+      sweep(edit game, [square], tool: if is_paint { :paint } else { :cross })
+    }
+  }
+
+  before = copy game.work.marks
+  suppose(edit game, 6, :tofu)
+  for move in moves {
+    var next = copy game
+    make(edit next, move)
+
+    // A move that would end the trial is left out, so that the rest all happen in it.
+    if next.kept_work().trial is none { continue }
+    game = next
+    expect game.painting()[6] == :tofu
+    for square, mark in before {
+      expect mark.cat is none or game.work.marks[square] == mark
+      expect mark.crossed.without(game.work.marks[square].crossed).is_empty()
+    }
+  }
+
+  during = game.kept_work()
+  after = Work(match ending {
+    :keep => during.marks
+    :take_back => before
+    :rule_out => before[..6] + [Mark { crossed: only(:tofu) }] + before[7..]
+  })
+
+  game.end_trial(ending)
+  expect game.work == after
+  game.undo()
+  expect game.work == during
+  game.redo()
+  expect game.work == after
+}
+
+test "a trial is kept by whichever move solves the box, even its first" {
+  var game = new_game()
+  solved = Work(game.puzzle.answer.map(cat => Mark { cat }))
+  last_move = each("suppose", "tap", "drag", "tap over another cat")
+  game.replace_marks(
+    solved.marks[..14] + [if last_move == "suppose" { solved.marks[14] } else { Mark {} }, Mark {}]
+  )
+  if last_move != "suppose" { suppose(edit game, 14, :tofu) }
+  if last_move == "tap over another cat" { sweep(edit game, [15]) }
+
+  before = copy game.work
+  game.choose(:mango)
+  match last_move {
+    "suppose" => suppose(edit game, 15, :mango)
+    "drag" => sweep(edit game, [11, 15])
+    else => sweep(edit game, [15])
+  }
+
+  expect game.work == solved
+  game.undo()
+  expect game.work == before
 }

@@ -7,7 +7,7 @@ import ../rules/riddle { Riddle }
 // A square keeps its crosses under the paint, so that lifting a cat brings them back.
 pub data Mark is Json { cat: Cat? = none, crossed: CatSet = 0 }
 
-pub type Edit = paint(Cat) | lift | cross(Cat) | uncross(Cat) | erase
+pub type Edit = paint(Cat) | lift | cross(Cat) | uncross(Cat) | erase | leave
 
 pub fn blank_marks(riddle: Riddle) -> List<Mark> { List.filled(riddle.box.size, Mark {}) }
 
@@ -45,5 +45,6 @@ pub fn Mark.edited(self, change: Edit) -> Mark {
     :cross(cat) => Mark { crossed: @crossed.plus(cat) }
     :uncross(cat) => Mark { crossed: @crossed.without(only(cat)) }
     :erase => Mark {}
+    :leave => self
   }
 }

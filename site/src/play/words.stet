@@ -3,7 +3,7 @@ import ../rules/box { Box, Square }
 import ../rules/cats { Cat }
 import ../rules/contact { Border }
 import ../rules/riddle { Riddle }
-import ./game { Game, Tool }
+import ./game { Game, Refusal, Tool }
 import ./tally { Entry }
 
 pub fn edges(count: Int) -> Text { count.with_noun("edge", "edges") }
@@ -75,5 +75,14 @@ pub fn describe_tool(tool: Tool, cat: Cat) -> Text {
     :paint => "Drag out from any cat to spread it, or tap a square to give it to {cat.label}."
     :cross => "Tap or drag over bare squares to note that {cat.label} can't have them."
     :erase => "Tap or drag over squares to clear their paint and crosses."
+    :suppose => "Tap a bare square to try {cat.label} there. You can take it all back."
+  }
+}
+
+pub fn describe_refusal(box: Box, refusal: Refusal) -> Text {
+  match refusal {
+    :taken(square, cat) => "{capitalized(place_of(box, square))} is already taken by {cat.label}."
+    :crossed_out(square, cat) => "{cat.label} is already crossed out of {place_of(box, square)}."
+    :in_trial => "One trial at a time, so end this one first."
   }
 }

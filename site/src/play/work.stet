@@ -66,17 +66,10 @@ pub fn Work.mark(edit self, square: Square, change: Edit) {
   @marks[square] = mark
 }
 
-pub fn Work.ended(self, ending: Ending) -> Work {
-  claim result.trial is none
+pub fn Work.end_trial(edit self, ending: Ending) {
+  claim @trial is none
 
-  trial = @trial else return self
-  match ending {
-    :keep => Work(@marks)
-    :take_back => Work(trial.before)
-    :rule_out => {
-      var work = Work(trial.before)
-      work.mark(trial.square, :cross(trial.cat))
-      work
-    }
-  }
+  trial = @trial.take() else return
+  if ending != :keep { @marks = trial.before }
+  if ending == :rule_out { @mark(trial.square, :cross(trial.cat)) }
 }

@@ -16,6 +16,11 @@ fn supposing_mango() -> Work {
   work
 }
 
+fn ended(take work: Work, ending: Ending) -> Work {
+  work.end_trial(ending)
+  work
+}
+
 test "no edits change the supposed square or an earlier mark, or what an ending gives" (
   edits: List<(Place, Edit)>,
 ) {
@@ -29,8 +34,8 @@ test "no edits change the supposed square or an earlier mark, or what an ending 
   expect work.marks[2] == Mark { ..outside.marks[2], crossed: outside.marks[2].crossed.plus(:earl) }
   expect work.marks[3] == outside.marks[3]
 
-  expect work.ended(:keep) == Work(work.marks) and work.ended(:take_back) == Work(earlier)
-  expect work.ended(:rule_out)
+  expect ended(work, :keep) == Work(work.marks) and ended(work, :take_back) == Work(earlier)
+  expect ended(work, :rule_out)
     == Work([earlier[0], Mark { crossed: only(:earl).plus(:mango) }, earlier[2], earlier[3]])
 }
 

@@ -1,15 +1,11 @@
 import random
-import test_tabs { BrowserTab, css, open_tab, role, wait }
-import ../player { board, drawn, note, open_first_box, point_to, sweep }
+import test_tabs { open_tab, role, wait }
+import ../player {
+  board, cursor, drawn, is_in_trial, note, open_first_box, point_to, press_all, sweep,
+}
 import ../rules/box { Box, Side }
 
 with test_tabs
-
-fn press_all(tab: BrowserTab, keys: Str) {
-  for key in keys.split(' ') { tab.press(key) }
-}
-
-fn cursor(tab: BrowserTab) -> Text { tab.texts(css("#cursor")).join("") }
 
 test "a box can be solved with the keys alone" {
   set_time_limit(120s)
@@ -104,4 +100,15 @@ test "the help opens and closes, and keeps the keys from the game" {
   expect tab.count(role(:dialog)) == 0 and not tab.is_visible("Do it for me")
   tab.press("h")
   expect tab.is_visible("Do it for me")
+}
+
+test "a trial can be started, and ended in each way, with the keys alone" {
+  set_time_limit(120s)
+  tab = open_first_box()
+  tab.focus(board())
+  press_all(tab, "down down left 4 s space")
+  expect note(tab) == "Supposing Earl at row 2, column 3."
+  (key, words) = each(("k", "Earl"), ("b", "bare"), ("n", "bare, not Earl"))
+  tab.press(key)
+  expect not is_in_trial(tab) and cursor(tab) == "Row 2, column 3: {words}."
 }

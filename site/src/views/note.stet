@@ -6,7 +6,10 @@ import ../hints/explain { describe_remark, explain }
 import ../hints/remarks { remarks_of }
 import ../play/game { Game }
 import ../play/tally { entry_for }
-import ../play/words { describe_entry, describe_progress, describe_tool }
+import ../play/words {
+  describe_entry, describe_progress, describe_refusal, describe_tool, place_of,
+}
+import ../play/work { Ending, Trial }
 import ../session
 import ../shelf
 
@@ -16,12 +19,20 @@ pub view Note(game: Game) {
 
   <div
     class="note"
-    class.urgent={is_newcomer or game.is_solved() or session.hint is not none}
+    class.urgent={
+      is_newcomer
+        or game.is_solved()
+        or game.work.trial is not none
+        or session.hint is not none
+        or session.refusal is not none
+    }
     role="status"
     tabindex="-1"
   >
     if game.is_solved() {
       <Congratulations/>
+    } else if game.work.trial is some(trial) {
+      <OpenTrial game={game} trial={trial}/>
     } else if session.hint is some(hint) {
       <p>{explain(hint, riddle, game.work.marks)}</p>
       <span class="sr-only">
@@ -35,6 +46,9 @@ pub view Note(game: Game) {
       </div>
     } else if session.spotlight is some(border) {
       <p>{describe_entry(border, entry_for(riddle, game.painting(), border))}</p>
+    } else if session.refusal is some(refusal) {
+      <p>{describe_refusal(riddle.box, refusal)}</p>
+      <small>{describe_tool(session.tool, game.chosen)}</small>
     } else if is_newcomer {
       <p>
         <b>"Drag out from a face to pour that cat. "</b>
@@ -44,6 +58,30 @@ pub view Note(game: Game) {
     } else {
       <p>{describe_progress(riddle, game.painting())}</p>
       <small>{describe_tool(session.tool, game.chosen)}</small>
+    }
+  </div>
+}
+
+view OpenTrial(game: Game, trial: Trial) {
+  riddle = game.puzzle.riddle
+
+  <p>
+    if session.refusal is some(refusal) {
+      {describe_refusal(riddle.box, refusal)}
+    } else {
+      <b>"Supposing {trial.cat.label} at {place_of(riddle.box, trial.square)}."</b>
+    }
+  </p>
+  <p class="finding">
+    if session.spotlight is some(border) {
+      {describe_entry(border, entry_for(riddle, game.painting(), border))}
+    } else {
+      "Mark what would follow."
+    }
+  </p>
+  <div class="row">
+    for ending in Ending.all {
+      <button on.click={session.end_trial(ending)}>{ending.label}</button>
     }
   </div>
 }

@@ -11,6 +11,7 @@ pub view Toolbar(game: Game) {
             :paint => <Icon name={icons.paintbrush}/>
             :cross => <Icon name={icons.x}/>
             :erase => <Icon name={icons.eraser}/>
+            :suppose => <Icon name={icons.cloud}/>
           }
           <span>{tool.label}</span>
         </button>
@@ -19,7 +20,7 @@ pub view Toolbar(game: Game) {
     <button
       class="ghost"
       aria-label="Hint"
-      disabled={game.is_solved()}
+      disabled={game.is_solved() or game.work.trial is not none}
       on.click={session.ask_for_hint()}
     >
       <Icon name={icons.lightbulb}/>

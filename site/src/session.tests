@@ -1,0 +1,80 @@
+// Trials, as they're played on the page.
+import test_tabs { css }
+import ./player {
+  board, drawn, is_in_trial, middle, note, open_first_box, read_square, sweep, tool_in_hand,
+  use_tool,
+}
+import ./rules/sketches { painting_of }
+
+with test_tabs
+
+test "a trial starts only where it can, and leaves the earlier marks alone" {
+  set_time_limit(120s)
+  tab = open_first_box()
+  use_tool(tab, "Paint", :soot, 0)
+  use_tool(tab, "Rule out", :earl, 8)
+  use_tool(tab, "Suppose", :earl, 8)
+  expect note(tab) == "Earl is already crossed out of row 3, column 1." and not is_in_trial(tab)
+  sweep(tab, [0])
+  expect note(tab) == "Row 1, column 1 is already taken by Soot." and tool_in_hand(tab) == "Suppose"
+
+  sweep(tab, [5])
+  expect note(tab) == "Supposing Earl at row 2, column 2." and tool_in_hand(tab) == "Paint"
+  use_tool(tab, "Suppose", :earl, 6)
+  expect note(tab) == "One trial at a time, so end this one first."
+
+  use_tool(tab, "Paint", :soot, 8)
+  expect read_square(tab, 3, 1).starts_with("Soot")
+  tab.click("Erase")
+  sweep(tab, [0, 3, 7, 4, 8, 11, 15, 12])
+  for square in [0, 5] { use_tool(tab, "Paint", :mango, square) }
+  expect read_square(tab, 1, 1).starts_with("Soot") and read_square(tab, 2, 2).starts_with("Earl")
+  expect read_square(tab, 3, 1).starts_with("bare, not Earl")
+}
+
+test "a touch that's interrupted starts no trial, and leaves Suppose in hand" {
+  set_time_limit(120s)
+  tab = open_first_box()
+  tab.click("Suppose")
+  tab.finger_down(board(), middle(tab, 5).0, middle(tab, 5).1)
+  tab.cancel_touch()
+  expect not is_in_trial(tab) and tool_in_hand(tab) == "Suppose" and tab.is_disabled("Undo")
+}
+
+test "a hint goes when Undo reopens a trial, though no mark changes" {
+  set_time_limit(120s)
+  tab = open_first_box()
+  use_tool(tab, "Suppose", :earl, 6)
+  for target in ["Keep it", "Hint", "Undo"] { tab.click(target) }
+  expect is_in_trial(tab) and tab.is_disabled("Hint") and tab.count(css(".lit")) == 0
+}
+
+test "solving the box keeps the trial and earns the tick" {
+  set_time_limit(120s)
+  tab = open_first_box()
+  use_tool(tab, "Suppose", :earl, 5)
+  answer = painting_of("seem / seem / sttm / cctm")
+  for square in [0, 2, 6, 7, 8, 10, 11, 13, 14, 15] {
+    expect is_in_trial(tab)
+    use_tool(tab, "Paint", answer[square] else panic("it's bare"), square)
+  }
+
+  for _ in 0..2 {
+    expect not is_in_trial(tab) and note(tab) == "They fit!"
+    expect tab.texts(css(".box-number")) == ["No. 1 ✓"]
+    tab.reload()
+  }
+}
+
+test "Start over ends a trial, and Undo brings it back" {
+  set_time_limit(120s)
+  tab = open_first_box()
+  use_tool(tab, "Paint", :soot, 0)
+  use_tool(tab, "Suppose", :tofu, 8)
+  tab.click("Start over")
+  expect not is_in_trial(tab) and drawn(tab) == ".e.m / s... / .t.. / c..."
+  tab.click("Undo")
+  expect note(tab) == "Supposing Tofu at row 3, column 1."
+  tab.click("Take it back")
+  expect not is_in_trial(tab) and drawn(tab) == "se.m / s... / .t.. / c..."
+}
