@@ -24,12 +24,13 @@ test "a trial starts only where it can, and leaves the earlier marks alone" {
   expect note(tab) == "One trial at a time, so end this one first."
 
   use_tool(tab, "Paint", :soot, 8)
-  expect read_square(tab, 3, 1).starts_with("Soot")
+  expect read_square(tab, 3, 1) == "Soot, in this trial."
   tab.click("Erase")
   sweep(tab, [0, 3, 7, 4, 8, 11, 15, 12])
   for square in [0, 5] { use_tool(tab, "Paint", :mango, square) }
-  expect read_square(tab, 1, 1).starts_with("Soot") and read_square(tab, 2, 2).starts_with("Earl")
-  expect read_square(tab, 3, 1).starts_with("bare, not Earl")
+  expect read_square(tab, 1, 1) == "Soot, from before the trial."
+  expect read_square(tab, 2, 2) == "Earl, supposed."
+  expect read_square(tab, 3, 1) == "bare, not Earl from before the trial."
 }
 
 test "a touch that's interrupted starts no trial, and leaves Suppose in hand" {

@@ -471,7 +471,7 @@ test "a trial outlasts a reload, a crash or another box, and either of two tabs 
   other = open_first_box()
   for it in [tab, other] {
     expect note(it) == "Supposing Earl at row 2, column 2."
-    expect read_square(it, 2, 3).starts_with("Earl")
+    expect read_square(it, 2, 3) == "Earl, in this trial."
   }
 
   (if absence == "crash" { other } else { tab }).click("Take it back")

@@ -1,17 +1,15 @@
 // Shows a hint in the box.
 import browser
-import math { tau }
 import ../hints/hint { Hint }
 import ../hints/remarks { remarks_of }
 import ../play/game { Game }
 import ../rules/cats { Cat }
+import ./bubbles { draw_supposed_cat }
 import ./coats { coat_of }
 import ./face { Pose, draw_head }
-import ./pen { Pen, fill, highlight, ink, oval, placed, stroke, write }
-import ./pencil { draw_blank_head, draw_crossed_cat, place_in_square }
-import ./point { Point, center_of, heading, point }
-
-const thought = "#d9f0ff"
+import ./pen { Pen, fill, highlight, ink, oval, placed, stroke }
+import ./pencil { draw_crossed_cat, place_in_square }
+import ./point { Point, center_of }
 
 pub fn draw_hint(pen: Pen, game: Game, hint: Hint) {
   riddle = game.puzzle.riddle
@@ -29,20 +27,6 @@ pub fn draw_hint(pen: Pen, game: Game, hint: Hint) {
       :wrong_paint(_) | :wrong_cross(_) => {}
     }
   }
-}
-
-// A cat that's only supposed is in a thought bubble, with a question mark for a face.
-fn draw_supposed_cat(pen: Pen, cat: Cat, center: Point) {
-  coat = coat_of(cat)
-  placed(pen, center, scale: 0.01, () => {
-    puffs = List.filled_by(9, index => heading(tau * F64(index) / 9.0) * 22.0)
-    bubble = puffs.map(at => oval(at.x, at.y, 10.0, 10.0)) + [oval(0.0, 0.0, 22.0, 22.0)]
-    for part in bubble { stroke(pen, part, ink, 3.5) }
-    for part in bubble { fill(pen, part, thought) }
-  })
-
-  placed(pen, center, scale: 0.014, () => draw_blank_head(pen, coat))
-  write(pen, "?", center + point(0.0, 0.025), 0.3, coat.ink)
 }
 
 fn draw_ringed_cross(pen: Pen, cat: Cat, center: Point) {

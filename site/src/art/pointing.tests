@@ -11,6 +11,8 @@ import ../rules/cats { all_but, only }
 import ../rules/puzzle { Puzzle }
 import ../setter/levels { Label, Level, first_label }
 import ../setter/setter { set_puzzle }
+import ./bubbles { thought }
+import ./point { point }
 
 with test_tabs
 

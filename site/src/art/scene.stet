@@ -7,6 +7,7 @@ import ../rules/cats { Cat }
 import ../rules/contact { Border }
 import ./body { draw_body, draw_strays }
 import ./borders { draw_quarrels, draw_spotlight }
+import ./bubbles { draw_trial }
 import ./carton { draw_carton }
 import ./coats { coat_of }
 import ./dreams { draw_hearts, draw_snore }
@@ -52,6 +53,7 @@ pub fn draw_scene(canvas: HTMLCanvasElement, game: Game, stage: Stage, attention
     }
   }
 
+  draw_trial(pen, game)
   draw_quarrels(pen, game.puzzle.riddle, game.painting())
   if attention.hint is some(hint) { draw_hint(pen, game, hint) }
   if attention.cursor is some(square) { draw_frame(pen, center_of(box, square), "white") }

@@ -60,14 +60,21 @@ pub fn capitalized(words: Str) -> Text { words[..1].upper_ascii() + words[1..] }
 // What a screen reader says of the square that the cursor is on.
 pub fn describe_square(game: Game, square: Square) -> Text {
   riddle = game.puzzle.riddle
+  (trial, added) = (game.work.trial, game.work.added_by_trial(square))
   contents = match game.painting()[square] {
     some(cat) if riddle.face(cat) == square => "{cat.label}'s face"
-    some(cat) => "{cat.label}"
-    none => "bare" + game.work.marks[square].crossed.list().map(cat => ", not {cat.label}").join("")
+    some(cat) if trial is none => "{cat.label}"
+    some(cat) if trial?.square == square => "{cat.label}, supposed"
+    some(cat) => "{cat.label}, {origin(added.cat == cat)}"
+    none => "bare" + game.work.marks[square].crossed.list().map(cat => {
+      if trial is none { ", not {cat.label}" } else { ", not {cat.label} {origin(added.crossed.has(cat))}" }
+    }).join("")
   }
 
   "{capitalized(place_of(riddle.box, square))}: {contents}."
 }
+
+fn origin(is_added: Bool) -> Str { if is_added { "in this trial" } else { "from before the trial" } }
 
 // What a tool would do, with the cat that's chosen.
 pub fn describe_tool(tool: Tool, cat: Cat) -> Text {

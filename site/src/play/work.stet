@@ -41,6 +41,13 @@ pub fn Work.in_trial(take marks: List<Mark>, take trial: Trial) -> Work? {
 // The marks that belong to no trial.
 pub fn Work.sure_marks(self) -> List<Mark> { @trial?.before else @marks }
 
+// The paint and the crosses in a square that belong to the trial.
+pub fn Work.added_by_trial(self, square: Square) -> Mark {
+  trial = @trial else return Mark {}
+  (mark, earlier) = (@marks[square], trial.before[square])
+  if earlier.cat is none { Mark { ..mark, crossed: mark.crossed.without(earlier.crossed) } } else { Mark {} }
+}
+
 pub fn Work.suppose(edit self, square: Square, cat: Cat) {
   require @trial is none and square < @marks.size and @marks[square].is_open_to(cat)
   claim @trial == Trial { square, cat, before: old @marks }

@@ -76,7 +76,7 @@ view OpenTrial(game: Game, trial: Trial) {
     if session.spotlight is some(border) {
       {describe_entry(border, entry_for(riddle, game.painting(), border))}
     } else {
-      "Mark what would follow."
+      "Mark what would follow. Whatever has a thought bubble is part of the trial."
     }
   </p>
   <div class="row">
