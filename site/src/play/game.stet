@@ -3,7 +3,9 @@
 import extra/undo { History }
 import ../rules/box { Box, Square }
 import ../rules/cats { Cat, Painting }
+import ../rules/notes { Conflict }
 import ../rules/puzzle { Puzzle }
+import ./dead_end { first_dead_end }
 import ./marks { Edit, Mark, blank_marks, painting_from }
 import ./work { Ending, Work }
 
@@ -75,6 +77,11 @@ pub fn Game.is_solved(self) -> Bool {
   claim result == (@painting() == @puzzle.answer)
 
   @puzzle.riddle.is_solved_by(@painting())
+}
+
+// Outside a trial, the player isn't told.
+pub fn Game.dead_end(self) -> Conflict? {
+  if @work.trial is none { none } else { first_dead_end(@puzzle.riddle, @work.marks) }
 }
 
 // The work without the stroke that's under way, which may yet be taken back.

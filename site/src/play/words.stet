@@ -2,8 +2,10 @@
 import ../rules/box { Box, Square }
 import ../rules/cats { Cat }
 import ../rules/contact { Border }
+import ../rules/notes { Conflict, least_contact, most_contact }
 import ../rules/riddle { Riddle }
 import ./game { Game, Refusal, Tool }
+import ./marks { Mark, notes_from }
 import ./tally { Entry }
 
 pub fn edges(count: Int) -> Text { count.with_noun("edge", "edges") }
@@ -91,5 +93,21 @@ pub fn describe_refusal(box: Box, refusal: Refusal) -> Text {
     :taken(square, cat) => "{capitalized(place_of(box, square))} is already taken by {cat.label}."
     :crossed_out(square, cat) => "{cat.label} is already crossed out of {place_of(box, square)}."
     :in_trial => "One trial at a time, so end this one first."
+  }
+}
+
+pub fn describe_dead_end(riddle: Riddle, marks: [Mark], dead_end: Conflict) -> Text {
+  notes = notes_from(riddle, marks)
+  match dead_end {
+    :deserted(square) => "{capitalized(place_of(riddle.box, square))} has no cat left."
+    :too_much(clue) => {
+      made = least_contact(riddle, notes, clue.border)
+      "{parties(clue.border)} have {edges(made)} where the entry is {clue.length}."
+    }
+    :too_little(clue) => {
+      room = most_contact(riddle, notes, clue.border)
+      "{parties(clue.border)} need {edges(clue.length)} and can have only {room}."
+    }
+    :cut_off(cat, square) => "{cat.label} is cut off at {place_of(riddle.box, square)}."
   }
 }
