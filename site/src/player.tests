@@ -138,3 +138,16 @@ pub fn read_square(tab: BrowserTab, row: Int, column: Int) -> Text {
   for _ in 1..column { tab.press("right") }
   cursor(tab).strip_prefix("Row {row}, column {column}: ") else panic("it's at {cursor(tab)}")
 }
+
+// What the note says is wrong with a trial, if anything.
+pub fn dead_end(tab: BrowserTab) -> Text? {
+  words = try tab.texts(css(".note[role=status] .finding")).first()
+  Text(try words.strip_prefix("Dead end: "))
+}
+
+// The cells that are lit, each as its row's cat and its column's number.
+pub fn lit_cells(tab: BrowserTab) -> List<Text> {
+  if tab.count(css(".lit")) == 0 { return [] }
+  cells = Cat.all.flat_map(cat => List.filled_by(9, at => "{cat.name}-{at + 1}"))
+  cells.filter(cell => tab.count(css("#place-{cell}.lit")) == 1)
+}

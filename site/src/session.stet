@@ -28,6 +28,8 @@ pub var hint: Hint? = none
 // Why the last press started no trial. It stays until the player does something else.
 pub var refusal: Refusal? = none
 
+pub live dead_end = @current?.dead_end()
+
 // The cat that's being stroked, in a box that's solved.
 pub var petted: Cat? = none
 

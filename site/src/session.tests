@@ -1,8 +1,8 @@
 // Trials, as they're played on the page.
-import test_tabs { css }
+import test_tabs { BrowserTab, css, wait }
 import ./player {
-  board, drawn, is_in_trial, middle, note, open_first_box, read_square, sweep, tool_in_hand,
-  use_tool,
+  board, color_at, dead_end, distance, lit_cells, drawn, is_in_trial, middle, note, open_first_box,
+  read_square, sweep, tool_in_hand, use_tool,
 }
 import ./rules/sketches { painting_of }
 
@@ -56,7 +56,7 @@ test "solving the box keeps the trial and earns the tick" {
   use_tool(tab, "Suppose", :earl, 5)
   answer = painting_of("seem / seem / sttm / cctm")
   for square in [0, 2, 6, 7, 8, 10, 11, 13, 14, 15] {
-    expect is_in_trial(tab)
+    expect is_in_trial(tab) and dead_end(tab) is none
     use_tool(tab, "Paint", answer[square] else panic("it's bare"), square)
   }
 
@@ -72,10 +72,59 @@ test "Start over ends a trial, and Undo brings it back" {
   tab = open_first_box()
   use_tool(tab, "Paint", :soot, 0)
   use_tool(tab, "Suppose", :tofu, 8)
+  expect dead_end(tab) == "Tofu and the left side have 1 edge where the entry is 0."
+  expect lit_cells(tab) == ["tofu-9"]
   tab.click("Start over")
   expect not is_in_trial(tab) and drawn(tab) == ".e.m / s... / .t.. / c..."
   tab.click("Undo")
   expect note(tab) == "Supposing Tofu at row 3, column 1."
   tab.click("Take it back")
   expect not is_in_trial(tab) and drawn(tab) == "se.m / s... / .t.. / c..."
+}
+
+test "a dead end lights its entry and goes with its cause, and a trial gives no hints" {
+  set_time_limit(120s)
+  tab = open_first_box()
+  use_tool(tab, "Suppose", :tofu, 6)
+  before = tab.screen()
+  tab.press("h")
+  expect tab.is_disabled("Hint") and tab.screen() == before and lit_cells(tab).is_empty()
+  expect tab.texts(css(".finding"))
+    == ["Mark what would follow. The cat may be wrong even if no dead end shows."]
+
+  sweep(tab, [7])
+  expect dead_end(tab) == "Mango and the right side need 4 edges and can have only 3."
+  expect lit_cells(tab) == ["mango-7"] and framed_squares(tab).is_empty()
+  use_tool(tab, "Erase", :tofu, 7)
+  expect dead_end(tab) is none and lit_cells(tab).is_empty()
+  tab.click("Take it back")
+  expect tab.is_disabled("Start over") and drawn(tab) == ".e.m / s... / .t.. / c..."
+}
+
+// The squares that have a dead end's frame, which is looked for just inside the cursor's.
+fn framed_squares(tab: BrowserTab) -> List<Int> {
+  wait(200ms)
+  List.filled_by(16, square => square).filter(square => {
+    distance(color_at(tab, F64(square % 4) + 0.5, F64(square / 4) + 0.095), "#d62f22") < 20
+  })
+}
+
+test "a dead end's square is marked only while its trial is open" {
+  set_time_limit(120s)
+  tab = open_first_box()
+  use_tool(tab, "Suppose", :cocoa, 10)
+  use_tool(tab, "Rule out", :cocoa, 13)
+  expect dead_end(tab) == "Cocoa is cut off at row 3, column 3." and framed_squares(tab) == [10]
+
+  tab.click("Keep it")
+  expect dead_end(tab) is none and framed_squares(tab).is_empty()
+  expect read_square(tab, 4, 2) == "bare, not Cocoa." and read_square(tab, 3, 3) == "Cocoa."
+  tab.click("Hint")
+  expect note(tab) == "The marked square isn't Cocoa's."
+
+  tab.click("Undo")
+  expect read_square(tab, 3, 3) == "Cocoa, supposed."
+  expect dead_end(tab) == "Cocoa is cut off at row 3, column 3." and framed_squares(tab) == [10]
+  for _ in 0..2 { tab.click("Undo") }
+  expect not is_in_trial(tab) and tab.is_disabled("Start over") and tab.is_disabled("Undo")
 }

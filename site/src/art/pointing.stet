@@ -1,4 +1,4 @@
-// Shows a hint in the box.
+// Shows a hint or a dead end in the box.
 import browser
 import ../hints/hint { Hint }
 import ../hints/remarks { remarks_of }
@@ -35,9 +35,20 @@ fn draw_ringed_cross(pen: Pen, cat: Cat, center: Point) {
   draw_crossed_cat(pen, cat, place)
 }
 
-pub fn draw_frame(pen: Pen, center: Point, color: Str) {
+// This frame is wide enough to show on both sides of the cursor's.
+pub fn draw_dead_end(pen: Pen, center: Point) {
+  stroke(pen, frame_round(center), "#fff3df", 0.22)
+  stroke(pen, frame_round(center), "#d62f22", 0.17)
+}
+
+fn frame_round(center: Point) -> Path2D {
   frame = Path2D()
   frame.round_rect(center.x - 0.47, center.y - 0.47, 0.94, 0.94, 0.12)
+  frame
+}
+
+pub fn draw_frame(pen: Pen, center: Point, color: Str) {
+  frame = frame_round(center)
   stroke(pen, frame, ink, 0.085)
   stroke(pen, frame, color, 0.05)
 }

@@ -17,7 +17,7 @@ import ./frame { margin_of, span_of }
 import ./pen { Pen, clean_pen, faded, placed, write }
 import ./pencil { draw_crosses }
 import ./point { Point, center_of, point }
-import ./pointing { draw_frame, draw_hint }
+import ./pointing { draw_dead_end, draw_frame, draw_hint }
 import ./stage { Stage }
 
 // What the player is attending to.
@@ -25,6 +25,7 @@ pub data Attention {
   pointer: Point?,
   spotlight: Border?,
   hint: Hint?,
+  dead_end: Square?,
   cursor: Square?,
   petted: Cat?,
 }
@@ -53,6 +54,7 @@ pub fn draw_scene(canvas: HTMLCanvasElement, game: Game, stage: Stage, attention
     }
   }
 
+  if attention.dead_end is some(square) { draw_dead_end(pen, center_of(box, square)) }
   draw_trial(pen, game)
   draw_quarrels(pen, game.puzzle.riddle, game.painting())
   if attention.hint is some(hint) { draw_hint(pen, game, hint) }

@@ -75,6 +75,11 @@ pub fn Conflict.border(self) -> Border? {
   if self is :too_much(clue) | :too_little(clue) { clue.border } else { none }
 }
 
+// The square that a conflict is in, if it's in one.
+pub fn Conflict.square(self) -> Square? {
+  if self is :cut_off(_, square) | :deserted(square) { square } else { none }
+}
+
 pub fn has_conflict(riddle: Riddle, notes: [CatSet], conflict: Conflict) -> Bool {
   require notes.size == riddle.box.size
   claim never panics

@@ -65,6 +65,7 @@ fn animate(canvas: HTMLCanvasElement) {
       pointer: @pointer,
       spotlight: session.spotlight,
       hint: session.hint,
+      dead_end: session.dead_end?.square(),
       cursor: @cursor,
       petted: session.petted,
     })

@@ -7,7 +7,7 @@ import ../hints/remarks { remarks_of }
 import ../play/game { Game }
 import ../play/tally { entry_for }
 import ../play/words {
-  describe_entry, describe_progress, describe_refusal, describe_tool, place_of,
+  describe_dead_end, describe_entry, describe_progress, describe_refusal, describe_tool, place_of,
 }
 import ../play/work { Ending, Trial }
 import ../session
@@ -73,10 +73,13 @@ view OpenTrial(game: Game, trial: Trial) {
     }
   </p>
   <p class="finding">
-    if session.spotlight is some(border) {
+    if session.dead_end is some(dead_end) {
+      <b class="dead-end">"Dead end: "</b>
+      {describe_dead_end(riddle, game.work.marks, dead_end)}
+    } else if session.spotlight is some(border) {
       {describe_entry(border, entry_for(riddle, game.painting(), border))}
     } else {
-      "Mark what would follow. Whatever has a thought bubble is part of the trial."
+      "Mark what would follow. The cat may be wrong even if no dead end shows."
     }
   </p>
   <div class="row">
