@@ -138,6 +138,15 @@ pub fn take_hint() {
   if taken.reason is :deduced(_) and @current?.painting() == before { ask_for_hint() }
 }
 
+// Starts a what-if's trial, just as the player would with Suppose.
+pub fn try_what_if() {
+  what_if = @hint?.what_if() else return
+  choose(what_if.ruled_out.single() else panic("a what-if tries one cat"))
+  pick_up(:suppose)
+  press(what_if.square, :suppose)
+  release()
+}
+
 // Every move goes through here, and is saved once its stroke has ended.
 fn play(move: fn(edit Game)) {
   (some(label), some(before)) = (@current_label, @current) else return

@@ -2,8 +2,11 @@
 import test_tabs { BrowserTab, css, wait }
 import ./player {
   board, color_at, dead_end, distance, lit_cells, drawn, is_in_trial, middle, note, open_first_box,
-  read_square, sweep, tool_in_hand, use_tool,
+  open_hint, row_of, spoken, read_square, sweep, tool_in_hand, use_tool,
 }
+import json
+import ./play/marks { Mark }
+import ./play/record { Record, SavedGame }
 import ./rules/sketches { painting_of }
 
 with test_tabs
@@ -127,4 +130,41 @@ test "a dead end's square is marked only while its trial is open" {
   expect dead_end(tab) == "Cocoa is cut off at row 3, column 3." and framed_squares(tab) == [10]
   for _ in 0..2 { tab.click("Undo") }
   expect not is_in_trial(tab) and tab.is_disabled("Start over") and tab.is_disabled("Undo")
+}
+
+fn saved_crate(tab: BrowserTab) -> SavedGame {
+  text = tab.stored(:unsent, "too-many-cats/game-crate-7") else panic("nothing is saved")
+  some(:game(saved)) = json.try_decode<Record>(text) else panic("{text} is no game")
+  saved
+}
+
+test "a what-if can be tried, followed to its dead end, and ruled out" {
+  set_time_limit(120s)
+  tab = open_hint("/?box=crate&number=7", 10)
+  var marks = saved_crate(tab).marks
+  for target in ["Soot", "Erase", "Let me try it"] { tab.click(target) }
+  expect note(tab) == "Supposing Mango at row 1, column 3." and tool_in_hand(tab) == "Paint"
+  expect saved_crate(tab).trial?.marks
+    == marks[..2] + [Mark { ..marks[2], cat: :mango }] + marks[3..]
+  expect row_of(tab, :mango).starts_with(" | 2/2 ✓ | ") and dead_end(tab) is none
+
+  _ = read_square(tab, 1, 4)
+  var told = List<Text?>()
+  for key in ["1", "2", "3", "4"] {
+    for it in ["x", key, "space"] { tab.press(it) }
+    told.push(dead_end(tab))
+  }
+
+  expect told == [
+    none,
+    "Soot and the top need 3 edges and can have only 2.",
+    "Mango and Earl have 1 edge where the entry is 0.",
+    "Row 1, column 4 has no cat left.",
+  ]
+
+  tab.click("It can't be")
+  marks[2] = Mark { crossed: marks[2].crossed.plus(:mango) }
+  expect saved_crate(tab).marks == marks and saved_crate(tab).trial is none
+  tab.click("Hint")
+  expect spoken(tab) == "Row 1, column 3 goes to Soot."
 }

@@ -5,7 +5,7 @@ import ../play/work { Ending }
 import ../rules/cats { Cat }
 import ../session
 
-pub type Order = choose(Cat) | pick_up(Tool) | end_trial(Ending) | hint | undo | redo
+pub type Order = choose(Cat) | pick_up(Tool) | end_trial(Ending) | hint | try_what_if | undo | redo
 
 pub const commands: List<Command<Order>> = Cat.all.map(cat => Command {
   id: Order.choose(cat),
@@ -21,6 +21,7 @@ pub const commands: List<Command<Order>> = Cat.all.map(cat => Command {
     Command { id: Order.end_trial(:take_back), label: Ending.take_back.label, keys: "b" },
     Command { id: Order.end_trial(:rule_out), label: Ending.rule_out.label, keys: "n" },
     Command { id: Order.hint, label: "Hint", keys: "h" },
+    Command { id: Order.try_what_if, label: "Let me try it", keys: "t" },
     Command { id: Order.undo, label: "Undo", keys: "mod+z" },
     Command { id: Order.redo, label: "Redo", keys: "mod+shift+z" },
   ]
@@ -34,7 +35,14 @@ pub fn hear_key(event: KeyEvent) {
     :pick_up(tool) => session.pick_up(tool)
     :end_trial(ending) => session.end_trial(ending)
     :hint => session.ask_for_hint()
+    :try_what_if => try_what_if()
     :undo => session.undo()
     :redo => session.redo()
   }
+}
+
+// The focus goes to the box, since that's where the trial is played.
+pub fn try_what_if() {
+  if session.hint?.what_if() is not none { Window.focus("board") }
+  session.try_what_if()
 }

@@ -1,7 +1,7 @@
 import random
 import test_tabs { open_tab, role, wait }
 import ../player {
-  board, cursor, drawn, is_in_trial, note, open_first_box, point_to, press_all, sweep,
+  board, cursor, drawn, is_in_trial, note, open_first_box, open_hint, point_to, press_all, sweep,
 }
 import ../rules/box { Box, Side }
 
@@ -96,6 +96,7 @@ test "the help opens and closes, and keeps the keys from the game" {
   tab = open_first_box()
   tab.click("How to play")
   expect tab.has_text(role(:dialog), "Corners never count")
+  expect tab.has_text(role(:dialog), "Keep it makes the trial's marks ordinary.")
   press_all(tab, "h escape")
   expect tab.count(role(:dialog)) == 0 and not tab.is_visible("Do it for me")
   tab.press("h")
@@ -111,4 +112,15 @@ test "a trial can be started, and ended in each way, with the keys alone" {
   (key, words) = each(("k", "Earl"), ("b", "bare"), ("n", "bare, not Earl"))
   tab.press(key)
   expect not is_in_trial(tab) and cursor(tab) == "Row 2, column 3: {words}."
+}
+
+test "the key for Let me try it works on a what-if, and on no other hint" {
+  set_time_limit(120s)
+  tab = open_hint("/?box=crate&number=7", 9)
+  tab.press("t")
+  expect not is_in_trial(tab)
+  tab.click("Do it for me")
+  if not tab.is_visible("Do it for me") { tab.press("h") }
+  tab.press("t")
+  expect note(tab) == "Supposing Mango at row 1, column 3." and tab.is_focused(board())
 }

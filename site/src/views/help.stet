@@ -48,6 +48,26 @@ view Rules() {
   </p>
 }
 
+view Trials() {
+  <h3>"Trials"</h3>
+  <ul>
+    <li>
+      <b>"Suppose "</b>"tries the chosen cat in a bare square, and so does a what-if's "
+      <b>"Let me try it. "</b>"Then mark what would follow. The trial's marks have thought bubbles, "
+      "your earlier marks can't be lost, and there are no hints."
+    </li>
+    <li>
+      <b>"A dead end "</b>"means that the marks can't all be right. It goes only by what's on "
+      "screen, so a wrong cat may show none."
+    </li>
+    <li>
+      <b>"Keep it "</b>"makes the trial's marks ordinary. "
+      <b>"Take it back "</b>"removes them all. "
+      <b>"It can't be "</b>"does that too, and crosses the supposed cat out of its square."
+    </li>
+  </ul>
+}
+
 view Controls() {
   <h3>"Painting"</h3>
   <ul>
@@ -61,6 +81,7 @@ view Controls() {
     </li>
     <li>"From a name in the table, the arrows point at its entries."</li>
   </ul>
+  <Trials/>
   <h3>"Keys"</h3>
   <shortcuts.Sheet commands={commands}/>
 }

@@ -12,6 +12,7 @@ import ../play/words {
 import ../play/work { Ending, Trial }
 import ../session
 import ../shelf
+import ./commands { try_what_if }
 
 pub view Note(game: Game) {
   riddle = game.puzzle.riddle
@@ -42,6 +43,9 @@ pub view Note(game: Game) {
       </span>
       <div class="row">
         <button class="primary" on.click={session.take_hint()}>"Do it for me"</button>
+        if hint.what_if() is not none {
+          <button on.click={try_what_if()}>"Let me try it"</button>
+        }
         <button on.click={session.dismiss_hint()}>"Thanks"</button>
       </div>
     } else if session.spotlight is some(border) {

@@ -14,6 +14,7 @@ test "a hint gives its reason, marks its squares and its entry, and can be taken
       + "So the marked squares must be Mango's.",
   ]
 
+  expect tab.texts(css(".note button")) == ["Do it for me", "Thanks"]
   expect tab.texts(css(".lit")).map(cell => cell.words().list().join(" ")) == ["1/4 3 owed"]
   wait(200ms)
   expect [0.5, 1.5, 3.5].map(y => distance(color_at(tab, 3.03, y), "#ffe45c") < 20)
