@@ -106,6 +106,7 @@ main[inert] { opacity: 0.25; transition: opacity 0.3s 0.2s }
 
 .toolbar { display: flex; align-items: center; gap: 0.25rem }
 .toolbar .segmented { margin-inline-end: auto }
+.toolbar .segmented button { padding-inline: 0.5rem }
 
 .note > * { margin: 0 }
 .note:focus { outline: none }
@@ -115,6 +116,8 @@ main[inert] { opacity: 0.25; transition: opacity 0.3s 0.2s }
 .note .finding { min-height: 2lh }
 .note .dead-end { color: #b3261c }
 
+#note-end { display: none; position: absolute; bottom: 0 }
+
 .messages { color: var(--ink) }
 
 .help { width: min(40rem, 100% - 1rem); color: var(--ink); background: var(--paper) }
@@ -123,27 +126,50 @@ main[inert] { opacity: 0.25; transition: opacity 0.3s 0.2s }
 .help .shortcuts > * { break-inside: avoid }
 .help li + li { margin-top: 0.3rem }
 
-@container (max-width: 31rem) {
+@container (max-width: 33.9rem) {
   .toolbar { gap: 0 }
   .toolbar .segmented button { gap: 0.2rem; padding-inline: 0.4rem; font-size: 0.8rem }
   .toolbar > button { width: 2.1rem; min-width: 0; padding: 0 }
   .toolbar > button span { display: none }
 }
 
-@container (max-width: 22rem) {
+@container (max-width: 28rem) {
   .toolbar { flex-wrap: wrap }
   .toolbar .segmented svg { display: none }
+  .toolbar .segmented button { padding-inline: 0.3rem; font-size: 0.75rem }
+  .toolbar > button { width: 2rem }
 }
 
 @media (max-width: 44rem), (orientation: portrait) {
   .page { padding: 0.25rem 0.5rem 0.5rem }
   .masthead { gap: 0.25rem }
   main { grid-template-columns: minmax(0, 36rem); gap: 0.5rem }
-  #board { max-width: max(18rem, 100dvh - 26rem); margin: 0 auto }
+  #board { max-width: max(16rem, 100dvh - 26rem); margin: 0 auto }
   .slip { gap: 0.5rem; margin: 0; padding: 0.5rem 0.375rem }
   .slip::before { display: none }
   .note { min-height: 4rem; padding: 0.5rem 0.25rem; font-size: 0.85rem; background: var(--paper) }
 
   /* On a phone the note is below the fold, so one that needs reading comes up into view. */
   .note.urgent { position: sticky; bottom: 0; z-index: 1; border-top: 2px solid var(--ink) }
+}
+
+/* The page scrolls to the end of a note that would cover something. The padding keeps it from
+   springing back, and moving the box under a finger, when a stroke puts that note away. */
+@media (orientation: portrait) {
+  #note-end { display: block }
+  main { padding-bottom: 6rem }
+}
+
+/* A phone has to show the box, the table and the note at once. */
+@media (max-width: 33rem) {
+  .page { gap: 0; padding-top: 0.125rem }
+  .masthead { row-gap: 0.125rem }
+  .masthead .round { height: 1.875rem }
+  main { gap: 0 }
+  .slip { gap: 0.125rem; padding-block: 0.125rem 0 }
+  .note { gap: 0.25rem; padding-block: 0.25rem; font-size: 0.78rem; line-height: 1.25 }
+  .note .row { gap: 0.25rem }
+  .toolbar button, .note button { height: 2rem; min-height: 0 }
+  .toolbar .segmented button { height: 1.75rem }
+  .note button { padding-inline: 0.6rem; font-size: 0.8rem }
 }

@@ -156,10 +156,19 @@ test "a button that's only a picture tells the keyboard its name, as it does the
   expect tab.count(css("[title]")) == 0
 }
 
-test "the page fits a phone, upright or on its side" {
+test "the page fits a phone, upright or on its side, and larger windows" {
   set_time_limit(120s)
   tab = open_first_box()
-  (width, height) = each((320, 600), (390, 760), (800, 380))
+  (width, height) = each(
+    (320, 600),
+    (375, 667),
+    (390, 760),
+    (500, 716),
+    (560, 800),
+    (800, 380),
+    (1200, 700),
+    (1280, 800),
+  )
   tab.resize(width, height)
   tab.click("Hint")
   expect not tab.overflows_horizontally(css("html"))

@@ -96,12 +96,15 @@ pub fn solve_first_box(tab: BrowserTab) {
 // Shows a blank box's hint of some number, after taking each of those before it.
 pub fn open_hint(address: Str, number: Int) -> BrowserTab {
   tab = open_box(address)
+  reach_hint(tab, number)
+  tab
+}
+
+pub fn reach_hint(tab: BrowserTab, number: Int) {
   for step in 1..=number {
     if step > 1 { tab.click("Do it for me") }
     if not tab.is_visible("Do it for me") { tab.click("Hint") }
   }
-
-  tab
 }
 
 // What the note tells a screen reader alone.

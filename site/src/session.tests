@@ -104,11 +104,14 @@ test "a dead end lights its entry and goes with its cause, and a trial gives no 
   expect tab.is_disabled("Start over") and drawn(tab) == ".e.m / s... / .t.. / c..."
 }
 
-// The squares that have a dead end's frame, which is looked for just inside the cursor's.
+// The squares that have a dead end's frame, which is looked for just outside the cursor's, on two
+// sides.
 fn framed_squares(tab: BrowserTab) -> List<Int> {
   wait(200ms)
   List.filled_by(16, square => square).filter(square => {
-    distance(color_at(tab, F64(square % 4) + 0.5, F64(square / 4) + 0.095), "#d62f22") < 20
+    [-0.05, 1.05].all(down => {
+      distance(color_at(tab, F64(square % 4) + 0.5, F64(square / 4) + down), "#d62f22") < 20
+    })
   })
 }
 

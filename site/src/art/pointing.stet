@@ -35,20 +35,17 @@ fn draw_ringed_cross(pen: Pen, cat: Cat, center: Point) {
   draw_crossed_cat(pen, cat, place)
 }
 
-// This frame is wide enough to show on both sides of the cursor's.
+// This is mostly outside the square, so that it hides no cross, and the cursor doesn't hide it.
 pub fn draw_dead_end(pen: Pen, center: Point) {
-  stroke(pen, frame_round(center), "#fff3df", 0.22)
-  stroke(pen, frame_round(center), "#d62f22", 0.17)
-}
-
-fn frame_round(center: Point) -> Path2D {
   frame = Path2D()
-  frame.round_rect(center.x - 0.47, center.y - 0.47, 0.94, 0.94, 0.12)
-  frame
+  frame.round_rect(center.x - 0.52, center.y - 0.52, 1.04, 1.04, 0.16)
+  stroke(pen, frame, "#fff3df", 0.17)
+  stroke(pen, frame, "#d62f22", 0.125)
 }
 
 pub fn draw_frame(pen: Pen, center: Point, color: Str) {
-  frame = frame_round(center)
+  frame = Path2D()
+  frame.round_rect(center.x - 0.47, center.y - 0.47, 0.94, 0.94, 0.12)
   stroke(pen, frame, ink, 0.085)
   stroke(pen, frame, color, 0.05)
 }

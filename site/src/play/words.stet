@@ -68,15 +68,24 @@ pub fn describe_square(game: Game, square: Square) -> Text {
     some(cat) if trial is none => "{cat.label}"
     some(cat) if trial?.square == square => "{cat.label}, supposed"
     some(cat) => "{cat.label}, {origin(added.cat == cat)}"
-    none => "bare" + game.work.marks[square].crossed.list().map(cat => {
-      if trial is none { ", not {cat.label}" } else { ", not {cat.label} {origin(added.crossed.has(cat))}" }
-    }).join("")
+    none => "bare"
+      + game.work.marks[square].crossed.list()
+        .map(cat => {
+          if trial is none {
+            ", not {cat.label}"
+          } else {
+            ", not {cat.label} {origin(added.crossed.has(cat))}"
+          }
+        })
+        .join("")
   }
 
   "{capitalized(place_of(riddle.box, square))}: {contents}."
 }
 
-fn origin(is_added: Bool) -> Str { if is_added { "in this trial" } else { "from before the trial" } }
+fn origin(is_added: Bool) -> Str {
+  if is_added { "in this trial" } else { "from before the trial" }
+}
 
 // What a tool would do, with the cat that's chosen.
 pub fn describe_tool(tool: Tool, cat: Cat) -> Text {

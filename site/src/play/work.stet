@@ -45,7 +45,11 @@ pub fn Work.sure_marks(self) -> List<Mark> { @trial?.before else @marks }
 pub fn Work.added_by_trial(self, square: Square) -> Mark {
   trial = @trial else return Mark {}
   (mark, earlier) = (@marks[square], trial.before[square])
-  if earlier.cat is none { Mark { ..mark, crossed: mark.crossed.without(earlier.crossed) } } else { Mark {} }
+  if earlier.cat is none {
+    Mark { ..mark, crossed: mark.crossed.without(earlier.crossed) }
+  } else {
+    Mark {}
+  }
 }
 
 pub fn Work.suppose(edit self, square: Square, cat: Cat) {

@@ -53,7 +53,8 @@ view Trials() {
   <ul>
     <li>
       <b>"Suppose "</b>"tries the chosen cat in a bare square, and so does a what-if's "
-      <b>"Let me try it. "</b>"Then mark what would follow. The trial's marks have thought bubbles, "
+      <b>"Let me try it. "</b>
+      "Then mark what would follow. The trial's marks have thought bubbles, "
       "your earlier marks can't be lost, and there are no hints."
     </li>
     <li>

@@ -18,6 +18,15 @@ pub view Note(game: Game) {
   riddle = game.puzzle.riddle
   is_newcomer = game.is_blank() and not shelf.progress.has_solved_any()
 
+  // This goes by the kept work, so that nothing scrolls until the finger is up.
+  live is_in_trial = game.kept_work().trial is not none
+
+  task scroll_clear {
+    restart on session.hint, @is_in_trial
+
+    if session.hint is not none or @is_in_trial { Window.scroll_into_view("note-end") }
+  }
+
   <div
     class="note"
     class.urgent={
@@ -64,6 +73,7 @@ pub view Note(game: Game) {
       <small>{describe_tool(session.tool, game.chosen)}</small>
     }
   </div>
+  <div id="note-end"></div>
 }
 
 view OpenTrial(game: Game, trial: Trial) {

@@ -1,6 +1,7 @@
-import test_tabs { css, wait }
+import test_tabs { BoundingBox, BrowserTab, css, open_blank_tab, wait }
 import ../player {
-  board, color_at, distance, drawn, note, open_first_box, open_hint, point_to, spoken, sweep,
+  board, color_at, dead_end, distance, reach_hint, use_tool, drawn, note, open_first_box, open_hint,
+  point_to, spoken, sweep,
 }
 
 with test_tabs
@@ -147,4 +148,65 @@ test "a what-if lights each entry that it cites, and no other" {
   // Mango with Soot has a cell in each of their rows.
   for cell in ["mango-2", "soot-1", "soot-6"] { expect tab.count(css("#place-{cell}.lit")) == 1 }
   expect tab.count(css(".lit")) == 3
+}
+
+fn open_on_phone(address: Str) -> BrowserTab {
+  tab = open_blank_tab()
+  tab.add_touch_screen()
+  tab.resize(375, 667)
+  tab.visit(address)
+  tab.set_frame_rate(5)
+  wait(200ms)
+  tab
+}
+
+// The squares, the table, the tools and the note are each wholly below the last, in the window.
+fn expect_all_in_view(tab: BrowserTab) {
+  wait(200ms)
+  canvas = tab.bounding_box(board())
+  squares = BoundingBox {
+    ..canvas,
+    y: canvas.y + 0.11 * canvas.height,
+    height: 0.78 * canvas.height,
+  }
+
+  var bottom = 0.0
+  for part in [squares] + tab.bounding_boxes(css(".contacts, .toolbar, .note p, .note .row")) {
+    expect bottom <= part.y and 0.0 <= part.x and part.x + part.width <= 375.0
+    bottom = part.y + part.height
+  }
+
+  expect bottom <= 667.0 and not tab.overflows_horizontally(css("html, .note"))
+}
+
+// The second of these is the longest hint in the first 2,000 crates.
+test "a small phone shows a what-if, and then its trial, along with the box and the table" {
+  set_time_limit(120s)
+  (number, hint, is_scrolled) = each((7, 10, false), (693, 8, true))
+  tab = open_on_phone("/?box=crate&number={number}")
+  reach_hint(tab, hint)
+  expect tab.texts(css(".note button")) == ["Do it for me", "Let me try it", "Thanks"]
+  expect_all_in_view(tab)
+  expect (tab.bounding_box(css("html")).y < 0.0) == is_scrolled
+
+  // The box doesn't move under a finger that puts the hint away.
+  before = tab.bounding_box(board())
+  tab.finger_down(board(), before.width * 0.82, before.width * 0.82)
+  expect not tab.is_visible("Thanks") and tab.bounding_box(board()) == before
+  tab.cancel_touch()
+
+  for target in ["Hint", "Let me try it"] { tab.click(target) }
+  expect_all_in_view(tab)
+}
+
+test "a small phone shows a dead end along with the box and the table, without scrolling" {
+  set_time_limit(120s)
+  tab = open_on_phone("/")
+  before = tab.bounding_box(board())
+  use_tool(tab, "Suppose", :tofu, 6)
+  sweep(tab, [7])
+  expect dead_end(tab) is not none and tab.bounding_box(board()) == before
+  expect_all_in_view(tab)
+  use_tool(tab, "Suppose", :tofu, 0)
+  expect_all_in_view(tab)
 }

@@ -47,7 +47,7 @@ th button[aria-pressed="true"] { color: white; background: var(--primary) }
 .over { color: white; background: #c9372c }
 
 @container (max-width: 31rem) {
-  .contacts { border-spacing: 1px }
+  .contacts { margin: 0; border-spacing: 1px }
   .contacts :global(.portrait) { width: 1.7rem }
   .corner { width: 2.4rem; font-size: 0.55rem }
   thead th { font-size: 2.25cqi }
@@ -55,4 +55,12 @@ th button[aria-pressed="true"] { color: white; background: var(--primary) }
   th button { flex-direction: column; justify-content: center; gap: 0; height: 2.5rem; padding: 0; font-size: 0.58rem; line-height: 1 }
   .entry b { font-size: 1rem }
   .entry small { font-size: 2.25cqi }
+}
+
+/* On a short phone, the table gives up some height to the note. */
+@media (max-width: 33rem) and (max-height: 52rem) {
+  .contacts :global(.portrait) { width: 1.2rem }
+  .cardboard i { width: 1.1rem; height: 1.1rem; margin-block: 0.05rem }
+  thead th, .corner { line-height: 1.2 }
+  th button { height: 1.85rem; min-height: 0 }
 }

@@ -92,7 +92,11 @@ view Cell(place: Place, border: Border, entry: Entry) {
     class.owing={standing is :owing(_)}
     class.met={standing is :met and entry.made > 0}
     class.over={standing is :over(_)}
-    class.lit={session.spotlight == border or session.dead_end?.border() == border or (session.hint is some(hint) and hint.cites(border))}
+    class.lit={
+      session.spotlight == border
+        or session.dead_end?.border() == border
+        or (session.hint is some(hint) and hint.cites(border))
+    }
     style.--filled="{100 * entry.made / max(entry.wanted else 1, 1)}%"
     aria-label={describe_entry(border, entry)}
     on.pointerenter={session.point_out(border)}
