@@ -7,7 +7,7 @@ import ../rules/notes { Conflict }
 import ../rules/puzzle { Puzzle }
 import ./dead_end { first_dead_end }
 import ./marks { Edit, Mark, blank_marks, painting_from }
-import ./work { Ending, Work }
+import ./work { Ending, Trial, Work }
 
 pub table Tool | label: Str {
   paint        | "Paint"
@@ -101,6 +101,24 @@ pub fn Game.press(edit self, square: Square, tool: Tool) -> ignorable Refusal? {
   claim if @is_solved() { @stroke is none }
   claim if old (@is_solved() and @stroke is none) { @work == old @work }
 
+  // An open trial stays as it is, and there's never a second. A new one has the marks from before.
+  claim if @is_solved() {
+    old @is_solved() or @work.trial is none
+  } else if old @work.trial is not none {
+    @work.trial == old @work.trial
+  }
+
+  claim if old @stroke is none and result is not none { @work == old @work }
+  claim if old (@stroke is none and @work.trial is none) and not @is_solved() {
+    @work.trial
+      == if tool == :suppose
+          and old (@painting()[square] is none and @work.marks[square].is_open_to(@chosen)) {
+            some(Trial { square, cat: old @chosen, before: old @work.marks })
+          } else {
+            none
+          }
+  }
+
   @release()
   if @is_solved() { return none }
   if @puzzle.riddle.face_at(square) is some(cat) { @chosen = cat }
@@ -131,6 +149,7 @@ pub fn Game.drag_to(edit self, goal: Square) {
   // Nothing that a drag does is kept until the stroke ends, which a win makes it do.
   claim if @is_solved() { @stroke is none }
   claim @stroke is none or @kept_work() == old @kept_work()
+  claim @is_solved() or @work.trial == old @work.trial
 
   var stroke = @stroke else return
   while stroke.square != goal and not @is_solved() {
@@ -146,6 +165,8 @@ pub fn Game.drag_to(edit self, goal: Square) {
 
 // Ends the stroke, which becomes one step to undo. If it has solved the box, any trial is kept.
 pub fn Game.release(edit self) {
+  claim @work.trial == if @is_solved() and old @stroke is not none { none } else { old @work.trial }
+
   stroke = @stroke.take() else return
   if not stroke.has_moved { @mark(stroke.square, stroke.tap) }
   if @is_solved() { @work.end_trial(:keep) }
@@ -191,6 +212,13 @@ pub fn Game.replace_marks(edit self, take marks: List<Mark>) {
 }
 
 pub fn Game.end_trial(edit self, ending: Ending) {
+  claim @work.trial is none and @stroke is none
+  claim if ending == :take_back and old @kept_work().trial is some(trial) {
+    @work.marks == trial.before
+  }
+
+  claim if ending == :keep { @work.marks == old @kept_work().marks }
+
   var work = @kept_work()
   work.end_trial(ending)
   @step_to(work)

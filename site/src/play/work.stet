@@ -67,6 +67,16 @@ pub fn Work.mark(edit self, square: Square, change: Edit) {
   claim @trial == old @trial
   claim @marks == (old @marks).with_item_at(square, @marks[square])
 
+  // Apart from that, an edit does what it would outside a trial.
+  spec usual = (old @marks)[square].edited(change)
+  claim match @trial {
+    none => @marks[square] == usual
+    some(it) => square == it.square
+      or it.before[square].cat is not none
+      or @marks[square]
+        == Mark { ..usual, crossed: usual.crossed.along_with(it.before[square].crossed) }
+  }
+
   var mark = @marks[square].edited(change)
   if @trial is some(trial) {
     earlier = trial.before[square]
@@ -79,6 +89,12 @@ pub fn Work.mark(edit self, square: Square, change: Edit) {
 
 pub fn Work.end_trial(edit self, ending: Ending) {
   claim @trial is none
+  claim @marks == match (old @trial, ending) {
+    (none, _) | (_, :keep) => old @marks
+    (some(it), :take_back) => it.before
+    (some(it), :rule_out) =>
+      it.before.with_item_at(it.square, Mark { crossed: it.before[it.square].crossed.plus(it.cat) })
+  }
 
   trial = @trial.take() else return
   if ending != :keep { @marks = trial.before }

@@ -16,10 +16,21 @@ pub spec fn Border.has_cell(self) -> Bool {
   if self is :between(a, b) { Int(a) < Int(b) } else { true }
 }
 
+// Where a border first comes in the table, whose rows have a cell for each cat and then each side.
+pub spec fn Border.first_cell(self) -> Int {
+  match self {
+    :between(a, b) => 9 * min(Int(a), Int(b)) + max(Int(a), Int(b))
+    :along(cat, side) => 9 * Int(cat) + 5 + Int(side)
+  }
+}
+
 // Every border once: ten between two cats, and twenty between a cat and a side.
 pub fn all_borders() -> List<Border> {
   claim every border: Border { result.has(border) == border.has_cell() }
   claim result.all_distinct(border => border)
+  claim every later in 0..result.size {
+    every earlier in 0..later { result[earlier].first_cell() < result[later].first_cell() }
+  }
 
   var borders = List<Border>()
   for cat in Cat.all {
