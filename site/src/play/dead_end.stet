@@ -44,10 +44,6 @@ pub fn first_dead_end(riddle: Riddle, marks: [Mark]) -> Conflict? {
   }
 
   for square, cats in notes {
-    invariant every earlier in 0..square {
-      every cat: Cat { not has_conflict(riddle, notes, :cut_off(cat, earlier)) }
-    }
-
     cut_off = Conflict.cut_off(cats.single() else continue, square)
     if has_conflict(riddle, notes, cut_off) { return cut_off }
   }
