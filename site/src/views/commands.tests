@@ -48,9 +48,9 @@ test "a drag with the keys saves just what the same drag with the mouse does, an
   by_keys.set_frame_rate(5)
   wait(200ms)
   by_keys.press_in(board(), "down")
-  box = Box(4, 4)
+  (box, record) = (Box(4, 4), "too-many-cats/game-tissues-1")
   var rng = random.new(1), at = 3
-  for key in "x p x 2 x e p 4 x ctrl+z p x p ctrl+z".split(' ') {
+  for key in "x p x 2 x e p 4 x ctrl+z p x p ctrl+z e s s x".split(' ') {
     for tab in [by_mouse, by_keys] { tab.press(key) }
 
     var path: List<Int> = [at]
@@ -64,8 +64,10 @@ test "a drag with the keys saves just what the same drag with the mouse does, an
 
     by_keys.key_up("shift")
     sweep(by_mouse, path)
-    expect by_keys.stored(:local, "too-many-cats") == by_mouse.stored(:local, "too-many-cats")
+    expect by_keys.stored(:unsent, record) == by_mouse.stored(:unsent, record)
   }
+
+  expect by_keys.stored(:unsent, record) is some(text) and text.contains("trial")
 }
 
 test "a drag with the keys is kept if the focus leaves before Shift comes up" {
