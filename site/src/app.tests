@@ -146,7 +146,7 @@ test "a button that's only a picture tells the keyboard its name, as it does the
   tab.hover(css("h1"))
   tab.focus("Next number")
   var named = List<Text>()
-  for _ in 0..15 {
+  for _ in 0..16 {
     tab.press("tab")
     wait(400ms)
     named.append(tab.texts(role(:tooltip)))
