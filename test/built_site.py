@@ -68,9 +68,17 @@ class Tab:
              f"--user-data-dir={profile}"],
             stdin=subprocess.PIPE, stdout=subprocess.PIPE, start_new_session=True)
         self.last_id = 0
+        self.open_another()
+
+    def open_another(self):
+        """Opens a tab in the same browser, and drives that one from now on."""
         self.session = {}
         target = self.call("Target.createTarget", url="about:blank")
         self.session = self.call("Target.attachToTarget", flatten=True, **target)
+
+    def switch_to(self, session):
+        self.session = session
+        self.call("Page.bringToFront")
 
     def call(self, method, **params):
         self.last_id += 1
@@ -314,6 +322,39 @@ def crash_after_an_old_save(chromium, site):
             assert found == ("4×4 · 2 ✓", False, "[]"), f"A crash left {found}"
 
 
+def crash_in_a_trial(chromium, site):
+    """A trial is still open after a crash, in a second tab too, and ending it there ends it in both."""
+    address = site + "?box=tissues&number=1"
+    with new_profile() as profile:
+        with browser(chromium, profile) as tab:
+            tab.open_box(address)
+            time.sleep(FIRST_WRITE)
+            for keys, square in [("2", 0), ("4s", 5), ("", 6)]:
+                for key in keys:
+                    tab.press(key)
+                tab.tap(square)
+            time.sleep(3)
+
+        with browser(chromium, profile) as tab:
+            tab.open_box(address)
+            first = tab.session
+            tab.open_another()
+            tab.open_box(address)
+            tabs = [first, tab.session]
+            for session in tabs:
+                tab.switch_to(session)
+                found = (tab.read_row(1)[0], tab.read_row(2)[1:3])
+                expected = ("Soot, from before the trial.", ["Earl, supposed.", "Earl, in this trial."])
+                assert found == expected, f"A crash left {found}"
+
+            tab.press("b")
+            for session in tabs:
+                tab.switch_to(session)
+                tab.wait_for(".note:not(:has(.finding))", seconds=20)
+                found = (tab.read_row(1)[0], tab.read_row(2)[1:3])
+                assert found == ("Soot.", ["bare.", "bare."]), f"Taking it back left {found}"
+
+
 def main():
     chromium = os.environ.get("CHROME_PATH") or shutil.which("chromium")
     if not chromium:
@@ -334,6 +375,7 @@ def main():
 
     crash_after_play(chromium, site)
     crash_after_an_old_save(chromium, site)
+    crash_in_a_trial(chromium, site)
 
 
 if __name__ == "__main__":
