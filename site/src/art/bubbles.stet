@@ -4,7 +4,7 @@ import math { tau }
 import ../play/game { Game }
 import ../rules/cats { Cat }
 import ./coats { coat_of }
-import ./pen { Pen, fill, ink, oval, placed, stroke, write }
+import ./pen { Pen, fill, ink, placed, stroke, write }
 import ./pencil { draw_blank_head, draw_crossed_cat, place_in_square }
 import ./point { Point, center_of, heading, point }
 
@@ -35,11 +35,16 @@ pub fn draw_supposed_cat(pen: Pen, cat: Cat, center: Point) {
   write(pen, "?", center + point(0.0, 0.025), 0.3, coat.ink)
 }
 
+// This is one path of nine puffs, since a trial can have over a hundred bubbles.
 fn draw_bubble(pen: Pen, center: Point, radius: F64) {
-  placed(pen, center, scale: radius / 32.0, () => {
-    puffs = List.filled_by(9, index => heading(tau * F64(index) / 9.0) * 22.0)
-    bubble = puffs.map(at => oval(at.x, at.y, 10.0, 10.0)) + [oval(0.0, 0.0, 22.0, 22.0)]
-    for part in bubble { stroke(pen, part, ink, 1.12 / radius) }
-    for part in bubble { fill(pen, part, thought) }
-  })
+  bubble = Path2D()
+  for puff in 0..9 {
+    angle = tau * F64(puff) / 9.0
+    at = center + heading(angle) * (radius * 22.0 / 32.0)
+    bubble.arc(at.x, at.y, radius * 10.0 / 32.0, angle - 1.2, angle + 1.2)
+  }
+
+  bubble.close_path()
+  stroke(pen, bubble, ink, 0.035)
+  fill(pen, bubble, thought)
 }
