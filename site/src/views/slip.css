@@ -37,7 +37,7 @@ th button[aria-pressed="true"] { color: white; background: var(--primary) }
 .entry .made { font-size: 0.75em; font-weight: 500 }
 .entry small { display: block; color: inherit; font-size: 0.66rem; white-space: nowrap }
 .chosen { border-radius: 6px; outline: 2px solid var(--primary) }
-.entry.lit { outline: 2px solid var(--ink) }
+.entry.lit { position: relative; outline: 2px solid var(--ink) }
 .entry:focus-visible { outline: 3px solid var(--primary) }
 
 .unknown { color: var(--faint-ink); background: none; outline: 1px dashed var(--rule); outline-offset: -1px }
