@@ -115,6 +115,7 @@ main[inert] { opacity: 0.25; transition: opacity 0.3s 0.2s }
 /* There's room for two lines, so that a trial's buttons stay put as its words change. */
 .note .finding { min-height: 2lh }
 .note .dead-end { color: #b3261c }
+.note .link-news { font-weight: 700 }
 
 #note-end { display: none; position: absolute; bottom: 0 }
 

@@ -1,5 +1,6 @@
 import icons { Icon }
 import site
+import widgets/dialog { ConfirmDialog }
 import widgets/toasts { ToastList }
 import widgets/tooltips { Tooltips }
 import ./session
@@ -40,6 +41,7 @@ view Page() {
       </main>
     }
     if session.is_loading { <p class="loading" role="status">"Pouring in the cats…"</p> }
+    <ConfirmDialog/>
     <ToastList class="messages light"/>
     <Tooltips/>
   </div>

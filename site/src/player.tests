@@ -154,3 +154,9 @@ pub fn lit_cells(tab: BrowserTab) -> List<Text> {
   cells = Cat.all.flat_map(cat => List.filled_by(9, at => "{cat.name}-{at + 1}"))
   cells.filter(cell => tab.count(css("#place-{cell}.lit")) == 1)
 }
+
+// What the note says became of a link's marks, if anything.
+pub fn link_news(tab: BrowserTab) -> Text? {
+  wait(200ms)
+  Text(try tab.texts(css(".note[role=status] .link-news")).first())
+}

@@ -1,8 +1,11 @@
 // The game that's on screen, and all that changes it.
 import worker
+import widgets/dialog
 import ./hints/hint { Hint, hint_for }
 import ./play/game { Game, Refusal, Tool }
-import ./play/work { Ending }
+import ./play/link { read_marks }
+import ./play/words { describe_loss }
+import ./play/work { Ending, Work }
 import ./rules/box { Square }
 import ./rules/cats { Cat }
 import ./rules/contact { Border }
@@ -27,6 +30,14 @@ pub var hint: Hint? = none
 
 // Why the last press started no trial. It stays until the player does something else.
 pub var refusal: Refusal? = none
+
+pub table LinkNews | words: Str {
+  used             | "These marks came from a link."
+  unreadable       | "The link's marks couldn't be read."
+}
+
+// What became of a link's marks. It stays until the work changes, or a hint needs the room.
+pub var link_news: LinkNews? = none
 
 pub live dead_end = @current?.dead_end()
 
@@ -56,6 +67,7 @@ task load {
     puzzle = await puzzle_for(label)
     @current = shelf.progress.game_for(label, puzzle)
     (@current_label, @spotlight, @hint, @refusal, @petted) = (label, none, none, none, none)
+    @link_news = none
   }
 
   next = shelf.progress.first_unsolved(label.moved(1) else return)
@@ -77,7 +89,38 @@ task follow_other_tabs {
   var theirs = shelf.progress.game_for(label, shown.puzzle)
   theirs.choose(shown.chosen)
   is_same = theirs.work == shown.kept_work() or (theirs.is_solved() and shown.is_solved())
-  if not is_same { (@current, @hint, @refusal) = (theirs, none, none) }
+  if not is_same {
+    (@current, @hint, @refusal, @link_news) = (theirs, none, none, none)
+  }
+}
+
+// Undo doesn't outlast a reload, so a link only replaces the player's own work if they agree.
+task follow_link {
+  run while not @is_loading
+  restart on shelf.linked_marks, @current_label
+
+  text = shelf.linked_marks else return
+  (some(label), some(shown)) = (@current_label, @current) else return
+  if read_marks(label, shown.puzzle.riddle, text) is some(marks) {
+    if shown.is_blank() or shown.work == Work(marks) or await may_replace(shown) {
+      play(it => it.replace_marks(marks))
+      @link_news = :used
+    }
+  } else {
+    @link_news = :unreadable
+  }
+
+  shelf.drop_linked_marks()
+}
+
+fn may_replace(game: Game) -> Bool {
+  await dialog.confirm(
+    "Use the link's marks?",
+    detail: describe_loss(game),
+    accept: "Use the link's",
+    decline: "Keep mine",
+    is_destructive: true,
+  )
 }
 
 pub fn pick_up(new_tool: Tool) { (@tool, @refusal) = (new_tool, none) }
@@ -124,7 +167,7 @@ action purr() {
 pub fn ask_for_hint() {
   if @is_loading or @current?.work.trial is not none { return }
   cancel()
-  @refusal = none
+  (@refusal, @link_news) = (none, none)
   if @current is some(shown) { @hint = hint_for(shown.puzzle, shown.work.marks) }
 }
 
@@ -156,7 +199,7 @@ fn play(move: fn(edit Game)) {
   if edit @current is some(playing) { move(edit playing) }
 
   after = @current else return
-  if after.work != work { (@hint, @refusal) = (none, none) }
+  if after.work != work { (@hint, @refusal, @link_news) = (none, none, none) }
   if after.kept_work() != kept {
     shelf.save(label, after)
     if @tool == :suppose and (after.work.trial is not none or after.is_solved()) { @tool = :paint }

@@ -97,17 +97,26 @@ live addressed = Label.read(router.query("box") else "", router.query("number") 
 // The box that the address names, or else the one that was open last.
 pub live wanted = @addressed else @progress.latest()
 
+// The marks that the address carries, until they've been used or refused.
+pub live linked_marks = router.query("marks")
+
 // The address always names the box, so that it can be shared, and no other tab can change it.
 task follow_address {
   run while @is_ready
   restart on @addressed
 
   label = @wanted
-  if @addressed is none { router.replace(address_of(label)) }
+  if @addressed is none { router.replace(address_of(label, marks: @linked_marks)) }
   change(it => it.open(label))
 }
 
-pub fn address_of(label: Label) -> Href { "?box={label.level.name}&number={label.number}" }
+pub fn address_of(label: Label, marks: Str? = none) -> Href {
+  text = marks else return "?box={label.level.name}&number={label.number}"
+  "?box={label.level.name}&number={label.number}&marks={text}"
+}
+
+// A reload or Back would otherwise bring them back over later moves.
+pub fn drop_linked_marks() { router.replace(address_of(@wanted)) }
 
 pub fn open(label: Label) {
   if label != @wanted { router.push(address_of(label)) }

@@ -105,6 +105,16 @@ pub fn describe_refusal(box: Box, refusal: Refusal) -> Text {
   }
 }
 
+// What the player would give up for a link's marks.
+pub fn describe_loss(game: Game) -> Text {
+  if game.is_solved() {
+    return "You've solved this box. They would replace your answer, and you'd keep its tick."
+  }
+
+  work = if game.work.trial is none { "your own marks" } else { "your own marks and your trial" }
+  "They would replace {work} in this box. Undo can bring yours back, until you reload or leave it."
+}
+
 pub fn describe_dead_end(riddle: Riddle, marks: [Mark], dead_end: Conflict) -> Text {
   notes = notes_from(riddle, marks)
   match dead_end {

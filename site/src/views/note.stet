@@ -22,7 +22,7 @@ pub view Note(game: Game) {
   live is_in_trial = game.kept_work().trial is not none
 
   task scroll_clear {
-    restart on session.hint, @is_in_trial
+    restart on session.hint, @is_in_trial, session.link_news
 
     if session.hint is not none or @is_in_trial { Window.scroll_into_view("note-end") }
   }
@@ -35,10 +35,12 @@ pub view Note(game: Game) {
         or game.work.trial is not none
         or session.hint is not none
         or session.refusal is not none
+        or session.link_news is not none
     }
     role="status"
     tabindex="-1"
   >
+    if session.link_news is some(news) { <p class="link-news">{news.words}</p> }
     if game.is_solved() {
       <Congratulations/>
     } else if game.work.trial is some(trial) {

@@ -1,0 +1,175 @@
+// Links with marks, as they're opened on the page.
+import test_tabs { BrowserTab, css, wait }
+import ./player {
+  drawn, is_in_trial, link_news, open_box, open_first_box, read_square, solve_first_box, sweep,
+  use_tool,
+}
+
+with test_tabs
+
+const plain = "/?box=tissues&number=1"
+const blank_box = ".e.m / s... / .t.. / c..."
+
+// Soot is painted at (1, 1), and Tofu and Earl are crossed out of (3, 1).
+const marks = "40000000000000000c000000000000007b321962"
+const link = plain + "&marks=" + marks
+const linked_box = "se.m / s... / .t.. / c..."
+
+const came_from_a_link = "These marks came from a link."
+const unreadable = "The link's marks couldn't be read."
+
+fn is_asking(tab: BrowserTab) -> Bool {
+  wait(200ms)
+  tab.is_visible("Use the link's marks?")
+}
+
+test "a link's marks are saved like any others, and never come back over later moves" {
+  set_time_limit(120s)
+  tab = open_box(link)
+  expect link_news(tab) == came_from_a_link and tab.address() == plain and not is_asking(tab)
+  expect drawn(open_first_box()) == linked_box
+
+  use_tool(tab, "Erase", :soot, 0)
+  expect link_news(tab) is none
+  tab.click("Next number")
+  tab.back()
+  expect drawn(tab) == blank_box and not is_asking(tab)
+  tab.reload()
+  expect drawn(tab) == blank_box and not is_asking(tab) and link_news(tab) is none
+  expect read_square(tab, 3, 1) == "bare, not Tofu, not Earl."
+}
+
+test "a trial takes a link's marks for earlier ones" {
+  set_time_limit(120s)
+  tab = open_box(link)
+  use_tool(tab, "Suppose", :tofu, 8)
+  expect tab.is_visible("Tofu is already crossed out of row 3, column 1.")
+  sweep(tab, [10])
+  expect read_square(tab, 1, 1) == "Soot, from before the trial."
+  tab.click("Take it back")
+  expect drawn(tab) == linked_box
+}
+
+test "the word about a link goes with a hint, another box or another tab's move" {
+  set_time_limit(120s)
+  tab = open_box(link)
+  expect link_news(tab) == came_from_a_link
+  match each("hint", "box", "tab") {
+    "hint" => tab.click("Hint")
+    "box" => tab.click("Next number")
+    else => sweep(open_first_box(), [5])
+  }
+
+  expect link_news(tab) is none
+}
+
+test "a link that's cut short gives a blank box, and says so" {
+  set_time_limit(120s)
+  tab = open_box(link[..link.size - each(1, 2, 8, marks.size, marks.size + 1)])
+  expect link_news(tab) == unreadable and tab.address() == plain
+  expect drawn(tab) == blank_box and tab.is_disabled("Start over") and tab.is_disabled("Undo")
+}
+
+test "marks that don't fit the address's box aren't used in it, or in the one that was open last" {
+  set_time_limit(120s)
+  tab = open_box("/?box=parcel&number=3")
+  (box, opened) = each(
+    ("box=tissues&number=2", "box=tissues&number=2"),
+    ("box=crate&number=1", "box=crate&number=1"),
+    ("box=bathtub", "box=parcel&number=3"),
+  )
+
+  tab.visit("/?{box}&marks={marks}")
+  expect link_news(tab) == unreadable and tab.address() == "/?{opened}"
+  expect tab.is_disabled("Start over")
+}
+
+// The first box, with some kind of work in it.
+fn open_own(work: Str) -> BrowserTab {
+  tab = open_first_box()
+  match work {
+    "paint" => sweep(tab, [3, 15])
+    "a cross" => use_tool(tab, "Rule out", :soot, 5)
+    "a trial" => use_tool(tab, "Suppose", :earl, 5)
+    else => solve_first_box(tab)
+  }
+
+  tab
+}
+
+fn saved(tab: BrowserTab) -> List<(Text, Text?)> {
+  wait(200ms)
+  tab.stored_keys(:unsent).sorted().map(key => (key, tab.stored(:unsent, key)))
+}
+
+// This goes by the table, since a solved box's tails swing over the squares.
+fn work_shown(tab: BrowserTab) -> (Bool, List<Text>) {
+  (is_in_trial(tab), tab.texts(css(".entry")))
+}
+
+test "a link that's refused or can't be read leaves the opener's own work as it was" {
+  set_time_limit(120s)
+  tab = open_own(each("paint", "a cross", "a trial", "a win"))
+  before = (saved(tab), work_shown(tab))
+  for answer in ["Keep mine", "escape"] {
+    tab.visit(link)
+    expect is_asking(tab) and saved(tab) == before.0
+    if answer == "escape" { tab.press(answer) } else { tab.click(answer) }
+    expect not is_asking(tab) and link_news(tab) is none and tab.address() == plain
+    expect (saved(tab), work_shown(tab)) == before
+  }
+
+  tab.visit(link[..link.size - 1])
+  expect not is_asking(tab)
+    and link_news(tab) == unreadable
+    and (saved(tab), work_shown(tab)) == before
+}
+
+test "a link that's accepted replaces the opener's work as one step to undo, and costs no tick" {
+  set_time_limit(120s)
+  (work, warning) = each(
+    ("paint", "They would replace your own marks in this box."),
+    ("a trial", "They would replace your own marks and your trial in this box."),
+    ("a win", "They would replace your answer, and you'd keep its tick."),
+  )
+
+  tab = open_own(work)
+  before = work_shown(tab)
+  tab.visit(link)
+
+  // The question isn't lost to a reload.
+  tab.reload()
+  expect is_asking(tab) and tab.has_text(css("dialog"), warning)
+  tab.click("Use the link's")
+  expect drawn(tab) == linked_box and link_news(tab) == came_from_a_link and tab.address() == plain
+  expect not is_in_trial(tab)
+  expect tab.texts(css(".box-number")) == [if work == "a win" { "No. 1 ✓" } else { "No. 1" }]
+
+  tab.click("Undo")
+  tab.reload()
+  expect work_shown(tab) == before
+}
+
+test "a link that's opened twice has nothing to ask" {
+  set_time_limit(120s)
+  tab = open_box(link)
+  tab.visit(link)
+  expect not is_asking(tab) and link_news(tab) == came_from_a_link and drawn(tab) == linked_box
+}
+
+test "a move that another tab makes during the question is kept, or comes back with Undo" {
+  set_time_limit(120s)
+  first = open_own("paint")
+  second = open_box(link)
+  sweep(first, [9, 10])
+  expect is_asking(second)
+  if each(true, false) {
+    second.click("Use the link's")
+    expect drawn(first) == linked_box
+    second.click("Undo")
+  } else {
+    second.click("Keep mine")
+  }
+
+  for tab in [first, second] { expect drawn(tab) == ".e.m / s..m / .ttm / c..m" }
+}
