@@ -86,7 +86,7 @@ main[inert] { opacity: 0.25; transition: opacity 0.3s 0.2s }
   display: grid;
   grid-template-columns: minmax(0, 1fr);
   gap: 0.75rem;
-  margin-top: max(0.75rem, (var(--room) - 33rem) / 2);
+  margin-top: max(0.75rem, (var(--room) - 36rem) / 2);
   padding: 1.25rem 1rem 1rem;
   border-radius: 4px;
   color: var(--ink);
@@ -117,7 +117,14 @@ main[inert] { opacity: 0.25; transition: opacity 0.3s 0.2s }
 .note .dead-end { color: #b3261c }
 .note .link-news { font-weight: 700 }
 
-#note-end { display: none; position: absolute; bottom: 0 }
+#note-end { display: none }
+
+.share { display: flex; align-items: center; gap: 0.5rem }
+.share button { flex: none; padding-inline: 0.5rem }
+.share small { color: var(--ink); font-weight: 700; line-height: 1.2 }
+
+.by-hand { width: min(30rem, 100% - 1rem); color: var(--ink); background: var(--paper) }
+.by-hand textarea { word-break: break-all; resize: none }
 
 .messages { color: var(--ink) }
 
@@ -170,7 +177,9 @@ main[inert] { opacity: 0.25; transition: opacity 0.3s 0.2s }
   .slip { gap: 0.125rem; padding-block: 0.125rem 0 }
   .note { gap: 0.25rem; padding-block: 0.25rem; font-size: 0.78rem; line-height: 1.25 }
   .note .row { gap: 0.25rem }
-  .toolbar button, .note button { height: 2rem; min-height: 0 }
+  .toolbar button, .note button, .share button { height: 2rem; min-height: 0 }
   .toolbar .segmented button { height: 1.75rem }
   .note button { padding-inline: 0.6rem; font-size: 0.8rem }
+  .share { gap: 0.25rem }
+  .share button, .share small { font-size: 0.75rem }
 }

@@ -1,8 +1,8 @@
 #!/usr/bin/env python3
 """Tries the built site in Chromium, in real time, for what the page tests can't reach.
 
-Their stand-in for the worker answers at once, their mouse has only two buttons, and their browser
-can't be killed.
+Their stand-in for the worker answers at once, their mouse has only two buttons, their clipboard
+never refuses, and their browser can't be killed.
 """
 import contextlib
 import functools
@@ -265,6 +265,43 @@ def read_each_toast(tab, site):
     assert len(contrasts) == 3 and min(contrasts.values()) >= 4.5, f"The toasts have {contrasts}"
 
 
+def send_a_crate_by_hand(chromium, site):
+    """A refused link is shown, and gives a new browser all 155 crosses, from a site in a folder."""
+    plain = site + "?box=crate&number=99999"
+    with new_profile() as profile, browser(chromium, profile) as tab:
+        tab.open_box(plain)
+        tab.read_row(1)
+        for cat in "12345":
+            for key in ["ArrowUp"] * 5 + ["ArrowLeft"] * 5 + ["x", cat]:
+                tab.press(key)
+            for across in ["ArrowRight", "ArrowLeft"] * 3:
+                for key in [across] * 5 + ["ArrowDown"]:
+                    tab.press(key, SHIFT)
+        tab.press("Shift")
+
+        tab.evaluate("navigator.clipboard.writeText = async text => { window.copied = text }")
+        tab.evaluate("document.querySelector('.share button').click()")
+        tab.wait_for(".share small:not(:empty)")
+        link = tab.evaluate("copied")
+        assert link.startswith(plain) and len(link) <= len(plain) + 120, f"It copied {link}"
+
+        for refusal in ["navigator.clipboard.writeText = () => Promise.reject()",
+                        "delete Navigator.prototype.clipboard; document.execCommand = () => false"]:
+            tab.evaluate(f"{refusal}; document.querySelector('.share button').click()")
+            tab.wait_for("dialog textarea:focus", seconds=20)
+            found = (tab.evaluate("getSelection().toString()"), tab.text(".share small"))
+            assert found == (link, ""), f"After {refusal}, it has {found}"
+            tab.evaluate("document.querySelector('dialog button').click()")
+            tab.wait_for("body:not(:has(dialog))", seconds=20)
+
+    with new_profile() as profile, browser(chromium, profile) as tab:
+        tab.visit(link)
+        tab.wait_for(".link-news")
+        crosses = sum(said.count(", not ") for row in range(1, 7) for said in tab.read_row(row))
+        found = (tab.text(".link-news"), crosses, tab.evaluate("location.href"))
+        assert found == ("These marks came from a link.", 155, plain), f"The friend has {found}"
+
+
 def play_without_a_database(tab, site):
     """The game goes on if the browser's database refuses to open, or never answers."""
     for body in ["throw new DOMException('', 'SecurityError')", "return new EventTarget()"]:
@@ -373,6 +410,8 @@ def main():
         read_each_toast(tab, site)
         play_without_a_database(tab, site)
 
+    folder, name = os.path.split(os.path.abspath(os.environ["SITE"]))
+    send_a_crate_by_hand(chromium, f"{serve(folder)}{name}/")
     crash_after_play(chromium, site)
     crash_after_an_old_save(chromium, site)
     crash_in_a_trial(chromium, site)

@@ -10,6 +10,7 @@ import ./views/commands { hear_key }
 import ./views/help { Help }
 import ./views/note { Note }
 import ./views/picker { Picker }
+import ./views/share { Share }
 import ./views/slip { Slip }
 import ./views/toolbar { Toolbar }
 
@@ -37,6 +38,7 @@ view Page() {
           <Slip game={game}/>
           <Toolbar game={game}/>
           <Note game={game}/>
+          <Share key={session.current_label} game={game}/>
         </section>
       </main>
     }

@@ -5,7 +5,29 @@ import crc
 import ../rules/cats { Cat }
 import ../rules/riddle { Riddle }
 import ../setter/levels { Label }
+import ./game { Game }
 import ./marks { Mark }
+
+// What a link to a game would carry. This is none if that's nothing, or the box is solved.
+pub fn marks_to_send(game: Game) -> List<Mark>? {
+  // No trial's guess and no half-made stroke is sent, and every other mark that's on show is.
+  spec kept = game.kept_work()
+  spec sure = kept.trial?.before else kept.marks
+  claim if result is some(marks) {
+    fits(game.puzzle.riddle, marks) and every square, mark in sure {
+      game.puzzle.riddle.faces.has(square) or marks[square] == mark
+    }
+  }
+
+  claim (result is none)
+    == (game.is_solved()
+      or every square, mark in sure { game.puzzle.riddle.faces.has(square) or mark == Mark {} })
+
+  // Only a damaged save has a mark under a face, but a link with one would be refused.
+  var marks = game.kept_work().sure_marks()
+  for face in game.puzzle.riddle.faces { marks[face] = Mark {} }
+  if game.is_solved() or marks.all(mark => mark == Mark {}) { none } else { marks }
+}
 
 pub fn write_marks(label: Label, marks: [Mark]) -> Text {
   // A chat message leaves letters and digits alone.

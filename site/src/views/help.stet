@@ -83,6 +83,12 @@ view Controls() {
     <li>"From a name in the table, the arrows point at its entries."</li>
   </ul>
   <Trials/>
+  <h3>"Showing a friend"</h3>
+  <p>
+    <b>"Copy a link with my marks "</b>
+    "lets a friend, or you on another device, carry on from your paint and crosses as they are now. "
+    "An open trial is left out."
+  </p>
   <h3>"Keys"</h3>
   <shortcuts.Sheet commands={commands}/>
 }

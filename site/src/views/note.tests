@@ -199,6 +199,27 @@ test "a small phone shows a what-if, and then its trial, along with the box and 
   expect_all_in_view(tab)
 }
 
+test "a small phone copies a link at a tap, and what it says of that covers none of a trial" {
+  set_time_limit(120s)
+  tab = open_on_phone("/")
+  use_tool(tab, "Paint", :soot, 0)
+  use_tool(tab, "Suppose", :earl, 5)
+  tab.tap("Copy a link with my marks")
+  expect_all_in_view(tab)
+  expect tab.is_visible("Link copied. Your trial was left out.")
+  (buttons, words) = (tab.bounding_box(css(".note .row")), tab.bounding_box(css(".share small")))
+  expect buttons.y + buttons.height <= words.y and words.y + words.height <= 667.0
+}
+
+test "a small phone shows a trial under the word that a link couldn't be read" {
+  set_time_limit(120s)
+  tab = open_on_phone("/")
+  use_tool(tab, "Suppose", :earl, 5)
+  tab.visit("/?box=tissues&number=1&marks=40")
+  expect_all_in_view(tab)
+  expect note(tab) == "The link's marks couldn't be read." and tab.is_visible("Take it back")
+}
+
 test "a small phone shows a dead end along with the box and the table, without scrolling" {
   set_time_limit(120s)
   tab = open_on_phone("/")

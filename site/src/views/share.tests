@@ -1,0 +1,179 @@
+// A link is copied in one browser, and opened in a new one.
+import test_tabs { BrowserTab, css, open_tab, role, wait }
+import ../player {
+  drawn, is_in_trial, link_news, note, open_first_box, open_hint, point_to, read_square, row_of,
+  solve_first_box, spoken, sweep, use_tool,
+}
+import json
+import random
+import ../play/marks { Mark }
+import ../play/record { Record, SavedGame }
+import ../rules/cats { Cat, only }
+import ../setter/levels { Label, Level }
+import ../setter/setter { set_puzzle }
+
+with test_tabs
+
+const button = "Copy a link with my marks"
+
+fn told(tab: BrowserTab) -> Text { tab.texts(css(".share [role=status]")).join("") }
+
+// The copied link without its host, since each browser in a test may have its own.
+fn copied(tab: BrowserTab) -> Text {
+  wait(200ms)
+  link = tab.copied() else panic("no link was copied")
+  Text(link.cut_text("page.test").1 else panic("{link} is on another site"))
+}
+
+fn copy_link(tab: BrowserTab) -> Text {
+  tab.click(button)
+  copied(tab)
+}
+
+fn open_as_friend(link: Str) -> BrowserTab {
+  tab = open_tab(link, browser: "friend")
+  tab.set_frame_rate(5)
+  wait(200ms)
+  tab
+}
+
+// Each square that has any mark, in a box that's saved with no trial.
+fn marks_saved(tab: BrowserTab, box: Str) -> List<(Int, Mark)> {
+  text = tab.stored(:unsent, "too-many-cats/game-{box}") else panic("nothing is saved")
+  some(:game(saved)) = json.try_decode<Record>(text) else panic("{text} is no game")
+  expect saved.trial is none
+  List.filled_by(saved.marks.size, at => (at, saved.marks[at])).filter(it => it.1 != Mark {})
+}
+
+test "a friend gets the marks as they were copied, and can finish the box" {
+  set_time_limit(120s)
+  tab = open_first_box()
+  use_tool(tab, "Paint", :soot, 0)
+  for cat in [Cat.tofu, :earl] { use_tool(tab, "Rule out", cat, 8) }
+  link = copy_link(tab)
+  expect told(tab) == "Link copied." and tab.address() == "/?box=tissues&number=1"
+  use_tool(tab, "Paint", :mango, 7)
+  expect told(tab) == ""
+
+  friend = open_as_friend(link)
+  expect link_news(friend) == "These marks came from a link."
+  expect marks_saved(friend, "tissues-1")
+    == [(0, Mark { cat: :soot }), (8, Mark { crossed: only(:tofu).plus(:earl) })]
+  expect row_of(friend, :soot).ends_with("| 1/1 ✓ | 0 | ? | 2/3 1 owed")
+
+  solve_first_box(friend)
+  expect note(friend) == "They fit!" and friend.texts(css(".box-number")) == ["No. 1 ✓"]
+  expect copy_plain_link(friend) == "/?box=tissues&number=1"
+}
+
+fn copy_plain_link(tab: BrowserTab) -> Text {
+  tab.click("Copy a link to this box")
+  copied(tab)
+}
+
+test "wrong paint is sent, and so is a cross under it" {
+  set_time_limit(120s)
+  tab = open_first_box()
+  use_tool(tab, "Rule out", :mango, 6)
+  use_tool(tab, "Paint", :tofu, 6)
+  friend = open_as_friend(copy_link(tab))
+  expect drawn(friend) == ".e.m / s.t. / .t.. / c..."
+  friend.click("Hint")
+  expect note(friend) == "The marked square isn't Tofu's."
+  friend.click("Do it for me")
+  expect read_square(friend, 2, 3) == "bare, not Mango."
+}
+
+test "a trial is left out, and stays open as it was, with its steps to undo and redo" {
+  set_time_limit(120s)
+  tab = open_first_box()
+  use_tool(tab, "Paint", :soot, 0)
+  use_tool(tab, "Suppose", :earl, 5)
+  for square in [6, 2] { sweep(tab, [square]) }
+  tab.click("Undo")
+  before = tab.stored(:unsent, "too-many-cats/game-tissues-1")
+  friend = open_as_friend(copy_link(tab))
+  expect told(tab) == "Link copied. Your trial was left out."
+  expect tab.stored(:unsent, "too-many-cats/game-tissues-1") == before
+  expect note(tab) == "Supposing Earl at row 2, column 2." and tab.is_enabled("Redo")
+  expect read_square(tab, 2, 3) == "Earl, in this trial."
+  tab.click("Undo")
+  expect read_square(tab, 2, 3) == "bare." and read_square(tab, 2, 2) == "Earl, supposed."
+
+  expect marks_saved(friend, "tissues-1") == [(0, Mark { cat: :soot })] and not is_in_trial(friend)
+}
+
+test "a stroke that's under way is left out, and goes on" {
+  set_time_limit(120s)
+  tab = open_first_box()
+  sweep(tab, [4, 0])
+  point_to(tab, 3)
+  tab.pointer_down()
+  point_to(tab, 7)
+  tab.press_in(button, "enter")
+  point_to(tab, 11)
+  tab.pointer_up()
+  expect drawn(tab) == "se.m / s..m / .t.m / c..."
+  expect marks_saved(open_as_friend(copied(tab)), "tissues-1") == [(0, Mark { cat: :soot })]
+}
+
+test "the keyboard alone copies a half-done crate, and the friend's hint is the next one" {
+  set_time_limit(120s)
+  tab = open_hint("/?box=crate&number=7", 10)
+  for _ in 0..30 {
+    if not tab.is_focused(button) { tab.press("tab") }
+  }
+
+  tab.press("enter")
+  friend = open_as_friend(copied(tab))
+  expect told(tab) == "Link copied." and tab.is_focused(button) and tab.is_visible("Let me try it")
+  friend.click("Hint")
+  expect spoken(friend).starts_with("Suppose that row 1, column 3 were Mango's.")
+}
+
+test "a link carries any marks in the last box of each size, and adds at most 120 characters" {
+  set_time_limit(180s)
+  label = Label { level: each(Level.tissues, :shoebox, :parcel, :crate), number: 99_999 }
+  (box, plain) = ("{label.level.name}-99999", "/?box={label.level.name}&number=99999")
+
+  // These have marks under the faces too, as a damaged save can.
+  var rng = random.new(1)
+  marks = List.filled_by(label.squares(), _ => Mark {
+    cat: Cat.all.get(rng.below(6)),
+    crossed: u8(1 + rng.below(31)),
+  })
+
+  tab = open_first_box()
+  record = Record.game(SavedGame { marks, turn: 1 })
+  tab.store(:unsent, "too-many-cats/game-{box}", json.encode(record))
+  tab.visit(plain)
+  wait(200ms)
+  link = copy_link(tab)
+  added = link.strip_prefix(plain + "&marks=") else panic("{link} isn't for {plain}")
+  expect link.size - plain.size <= 120 and added.bytes.all(it => it is '0'..='9' | 'a'..='z')
+
+  faces = set_puzzle(label).riddle.faces
+  expect marks_saved(open_as_friend(link), box)
+    == marks_saved(tab, box).filter(it => not faces.has(it.0))
+}
+
+test "the button is unavailable with no marks to send, and in a solved box" {
+  set_time_limit(120s)
+  tab = open_first_box()
+  expect tab.is_disabled(button)
+  use_tool(tab, "Suppose", :earl, 5)
+  expect is_in_trial(tab) and tab.is_disabled(button)
+  tab.click("Keep it")
+  expect tab.is_enabled(button)
+  solve_first_box(tab)
+  expect note(tab) == "They fit!" and tab.is_disabled(button)
+
+  friend = open_as_friend(copy_plain_link(tab))
+  expect drawn(friend) == ".e.m / s... / .t.. / c..." and link_news(friend) is none
+}
+
+test "How to play mentions the button" {
+  tab = open_first_box()
+  tab.click("How to play")
+  expect tab.has_text(role(:dialog), "{button} lets a friend")
+}
