@@ -117,6 +117,9 @@ main[inert] { opacity: 0.25; transition: opacity 0.3s 0.2s }
 .note .dead-end { color: #b3261c }
 .note .link-news { font-weight: 700 }
 
+/* The first move puts this away, so it has to be in view from the start, in any window. */
+.note:has(.link-news) { position: sticky; bottom: 0; z-index: 1; background: var(--paper) }
+
 #note-end { display: none }
 
 .share { display: flex; align-items: center; gap: 0.5rem }

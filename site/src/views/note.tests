@@ -211,6 +211,24 @@ test "a small phone copies a link at a tap, and what it says of that covers none
   expect buttons.y + buttons.height <= words.y and words.y + words.height <= 667.0
 }
 
+test "a phone on its side shows all that's said of a link, as it's opened and copied" {
+  set_time_limit(120s)
+  tab = open_on_phone("/")
+  tab.resize(800, 380)
+  tab.visit("/?box=tissues&number=1&marks=40000000000000000c000000000000007b321962")
+  expect_in_window(tab, css(".link-news"), 380.0)
+  use_tool(tab, "Suppose", :earl, 5)
+  tab.tap("Copy a link with my marks")
+  expect_in_window(tab, css(".share small"), 380.0)
+}
+
+// A scroll ends on a whole pixel.
+fn expect_in_window(tab: BrowserTab, target: Str, height: F64) {
+  wait(200ms)
+  part = tab.bounding_box(target)
+  expect 0.0 <= part.y and part.height > 0.0 and (part.y + part.height).round() <= height
+}
+
 test "a small phone shows a trial under the word that a link couldn't be read" {
   set_time_limit(120s)
   tab = open_on_phone("/")

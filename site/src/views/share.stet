@@ -24,6 +24,13 @@ pub view Share(game: Game) {
     @is_copied = false
   }
 
+  // The button can be pressed while it's half out of the window.
+  task show_answer {
+    restart on @is_copied
+
+    if @is_copied { Window.scroll_into_view("share") }
+  }
+
   fn copy_link() {
     (some(label), some(marks)) = (session.current_label, marks_to_send(game)) else return
     address = shelf.address_of(label, marks: write_marks(label, marks))
@@ -34,7 +41,7 @@ pub view Share(game: Game) {
 
   trial_words = if @left_out_trial { " Your trial was left out." } else { "" }
 
-  <div class="share">
+  <div id="share" class="share">
     <button class="ghost" disabled={marks_to_send(game) is none} on.click={await copy_link()}>
       <Icon name={icons.link}/>
       "Copy a link with my marks"
