@@ -45,3 +45,36 @@ No real phone, screen reader or other browser was tried.
 ### What's called proved
 
 README.md said that if there's a dead end, one is found. Two slips, each made in a scratch copy, left all 145 claims proved: never reporting a cat that's cut off in the first four squares, and ignoring the player's crosses. So that part is only tested, and README.md now says so. The committed code agreed with the model on every dead end.
+
+## 2027-01-09, second review, of ecd3136
+
+One new bug. This review looked where the one above didn't, and that one's two bugs are still open.
+
+### Bug
+
+**On a small screen, or with large text, one tap with Suppose can wipe the whole box.**
+
+- Input: on a touch screen with a 320×454 window, open Crate No. 7 and take nine hints by "Do it for me", which leaves marks in 19 squares. Choose Tofu and Suppose, scroll to the top, and tap the middle of (5, 1) once.
+- Right answer: a trial that supposes Tofu at (5, 1), with all the earlier marks still there, and Paint as the tool. That's rules 14 and 15.
+- What it did: the page jumped 308 pixels, and the same tap also pressed Start over. The box and its save were blank, no trial was open, and the note gave a newcomer's instructions. Undo brings the marks back, but nothing says that it's needed, and after a reload they were gone for good. It happened all 15 times, with taps of 30 to 400 ms.
+- It also wiped the box at 320×480, by (6, 1). With the browser's font size raised from 16, it did so at 375×553 with 20, by (5, 2), and at 375×667 with 24, by (3, 4).
+- Other squares press other buttons. At 320×454, (4, 2) started the trial but left Rule out as the tool. On a 768×1024 tablet, a tap near the left of (6, 1) supposed Tofu and then chose Mango. At 375×667 with the usual font, no square's middle pressed anything.
+
+### For the owner to decide
+
+Each of these was seen.
+
+- **After a crash, a slow database can cost the moves that rule 5 protects.** With its first answer held back five seconds by a script, the box opened without its last two moves, and with no warning. Waiting brought them back, but one tap first lost them for good. README.md says only that rule 5 needs the database.
+- **Away from 375×667, a hint or a trial can be partly out of view.** At 844×390, a hint's words, a trial's words and buttons, and the reason that Suppose was refused are all below the window, and the page doesn't scroll. At 360×560, the tenth hint of Crate No. 7 scrolls its own marked square off the top.
+- **A plain link with a full stop or a bracket after it opens another box, without a word.** `?box=crate&number=7.` gave a new browser Tissue box No. 1.
+- **Undo keeps only 1,000 steps,** which nothing mentions. So 1,000 taps after "Use the link's", it could no longer bring the player's own marks back.
+
+### What was tried, and held
+
+- Some 104,000 hints in Crates 40000 to 40499, from a blank box and with right marks added at random between hints, in a scratch test. All passed the tests' checks of words and remarks, and led to the answer. No what-if ringed a cross in a painted square or its own. The longest, at seven lines, fitted 375×667.
+- The rest was in the built site, in Chromium. Some 25,000 random mouse events, keys and buttons, which overlapped strokes, hints, trials and changes of box, caused no error and never stopped the drawing.
+- Three killed browsers in a row, going offline after the page had loaded, and 60 quick presses of "Next number" among crates. Memory stayed level for 45 seconds in a solved crate.
+- Two fingers at once, and turning the phone or opening How to play with a finger down.
+- Shortcuts behind How to play, with Caps Lock, and after the button with the focus had gone. Dark mode and forced colors.
+
+Touch was emulated, and the sizes depend on this machine's fonts. No real phone, screen reader or other browser was tried. As the issue asked, what README.md calls proved wasn't checked again.
