@@ -1,5 +1,8 @@
 // What a player does and sees, for the page tests.
-import test_tabs { BrowserTab, TestColor, css, open_tab, wait }
+import test_tabs { BrowserTab, TestColor, css, open_blank_tab, open_tab, wait }
+import json
+import ./play/record { Record }
+import ./play/work { Work }
 import ./rules/cats { Cat }
 
 // The first tissue box, which the page opens with, has this answer:
@@ -12,6 +15,16 @@ pub fn open_first_box() -> BrowserTab { open_box("/") }
 
 pub fn open_box(address: Str) -> BrowserTab {
   tab = open_tab(address)
+  tab.set_frame_rate(5)
+  wait(200ms)
+  tab
+}
+
+pub fn open_on_phone(address: Str, width: Int = 375, height: Int = 667) -> BrowserTab {
+  tab = open_blank_tab()
+  tab.add_touch_screen()
+  tab.resize(width, height)
+  tab.visit(address)
   tab.set_frame_rate(5)
   wait(200ms)
   tab
@@ -159,4 +172,10 @@ pub fn lit_cells(tab: BrowserTab) -> List<Text> {
 pub fn link_news(tab: BrowserTab) -> Text? {
   wait(200ms)
   Text(try tab.texts(css(".note[role=status] .link-news")).first())
+}
+
+// The work that's saved for a box such as "crate-7". This is none if it has none, or is solved.
+pub fn saved_work(tab: BrowserTab, box: Str) -> Work? {
+  text = try tab.stored(:unsent, "too-many-cats/game-{box}")
+  if json.try_decode<Record>(text) is some(:game(saved)) { saved.work() } else { none }
 }

@@ -1,7 +1,7 @@
-import test_tabs { BoundingBox, BrowserTab, css, open_blank_tab, wait }
+import test_tabs { BoundingBox, BrowserTab, css, wait }
 import ../player {
   board, color_at, dead_end, distance, reach_hint, use_tool, drawn, note, open_first_box, open_hint,
-  point_to, spoken, sweep,
+  open_on_phone, point_to, spoken, sweep,
 }
 
 with test_tabs
@@ -148,16 +148,6 @@ test "a what-if lights each entry that it cites, and no other" {
   // Mango with Soot has a cell in each of their rows.
   for cell in ["mango-2", "soot-1", "soot-6"] { expect tab.count(css("#place-{cell}.lit")) == 1 }
   expect tab.count(css(".lit")) == 3
-}
-
-fn open_on_phone(address: Str) -> BrowserTab {
-  tab = open_blank_tab()
-  tab.add_touch_screen()
-  tab.resize(375, 667)
-  tab.visit(address)
-  tab.set_frame_rate(5)
-  wait(200ms)
-  tab
 }
 
 // The squares, the table, the tools and the note are each wholly below the last, in the window.

@@ -1,0 +1,50 @@
+// Taps on a touch screen, where the page can move under the finger.
+import test_tabs { BrowserTab, css, wait }
+import ../player { board, note, open_on_phone, reach_hint, saved_work, tool_in_hand }
+import ../play/marks { Mark }
+import ../play/work { Work }
+
+with test_tabs
+
+const crate = "/?box=crate&number=7"
+
+fn work_in_crate(tab: BrowserTab) -> Work {
+  saved_work(tab, "crate-7") else panic("nothing is saved")
+}
+
+fn chosen_cat(tab: BrowserTab) -> Text { tab.texts(css(".chosen th")).join("") }
+
+fn scroll_to_top(tab: BrowserTab) { tab.scroll_by(css(".note"), 0.0, -2000.0) }
+
+test "a tap with Suppose starts a trial, and presses no button that the page then moves under it" {
+  set_time_limit(120s)
+  (width, height, row, column, across) = each(
+    (320, 454, 5, 1, 0.5),
+    (320, 480, 6, 1, 0.5),
+    (320, 454, 4, 2, 0.5),
+    (768, 1024, 6, 1, 0.1),
+  )
+
+  tab = open_on_phone(crate, width, height)
+  reach_hint(tab, 10)
+  for target in ["Thanks", "Tofu", "Suppose"] { tab.click(target) }
+  before = work_in_crate(tab)
+  expect before.marks.count(mark => mark != Mark {}) == 19
+
+  scroll_to_top(tab)
+  size = tab.bounding_box(board()).width
+  tab.finger_down(
+    board(),
+    size * (0.11 + 0.13 * (F64(column - 1) + across)),
+    size * (0.11 + 0.13 * (F64(row) - 0.5)),
+  )
+  tab.finger_up()
+  wait(200ms)
+  expect note(tab) == "Supposing Tofu at row {row}, column {column}."
+  expect (chosen_cat(tab), tool_in_hand(tab)) == ("Tofu", "Paint")
+
+  tab.reload()
+  wait(200ms)
+  tab.click("Take it back")
+  expect work_in_crate(tab) == before
+}
