@@ -164,11 +164,9 @@ main[inert] { opacity: 0.25; transition: opacity 0.3s 0.2s }
   .note.urgent { position: sticky; bottom: 0; z-index: 1; border-top: 2px solid var(--ink) }
 }
 
-/* The page scrolls to the end of a note that would cover something. The padding keeps it from
-   springing back, and moving the box under a finger, when a stroke puts that note away. */
+/* The page scrolls to the end of a note that would cover something. */
 @media (orientation: portrait) {
   #note-end { display: block }
-  main { padding-bottom: 6rem }
 }
 
 /* A phone has to show the box, the table and the note at once. */

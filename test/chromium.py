@@ -161,10 +161,15 @@ def serve(folder):
     return f"http://127.0.0.1:{server.server_port}/"
 
 
-def open_blank_box(tab, site):
+def open_afresh(tab, site, query):
+    """Opens a box with nothing saved."""
     tab.visit(site + "icon.svg")
     tab.call("Storage.clearDataForOrigin", origin=site.rstrip("/"), storageTypes="all")
-    tab.open_box(site + "?box=tissues&number=1")
+    tab.open_box(site + query)
+
+
+def open_blank_box(tab, site):
+    open_afresh(tab, site, "?box=tissues&number=1")
 
 
 def run(script):

@@ -5,7 +5,7 @@ A page test can't change the browser's font size, and takes too long over this m
 """
 import json
 
-from chromium import browser, new_profile, open_blank_box, run
+from chromium import browser, new_profile, open_afresh, run
 
 # Each has a width, a height and the browser's font size.
 SCREENS = [(320, 454, 16), (375, 553, 20), (375, 667, 16), (375, 667, 24), (768, 1024, 16),
@@ -88,11 +88,8 @@ def tap_everywhere(tab, site, tap):
             assert not strays, f"{name} in square {square} also pressed {strays}"
             left[name, square] = tab.evaluate(STATE)
 
-    tab.visit(site + "icon.svg")
-    tab.call("Storage.clearDataForOrigin", origin=site.rstrip("/"), storageTypes="all")
-    tab.open_box(site + ALL_BUT_THE_LAST)
+    open_afresh(tab, site, ALL_BUT_THE_LAST)
     tab.wait_for(".link-news")
-    try_tap("The win", 15, 0)
     for square in [0, 3, 5, 7, 8, 10, 13, 15]:
         press(tab, "Start over", "Tofu", "Suppose")
         try_tap("Suppose", square, 0)
@@ -102,13 +99,15 @@ def tap_everywhere(tab, site, tap):
         press(tab, "Start over", "Tofu", tool, "Hint")
         try_tap(tool, square, f"scrollY + {middle_of(tab, square)[1]} - 20")
 
+    open_afresh(tab, site, ALL_BUT_THE_LAST)
+    tab.wait_for(".link-news")
+    try_tap("The win", 15, 0)
     return left
 
 
 def suppose_with_large_text(tab, site):
     use_screen(tab, 375, 667, 24)
-    open_blank_box(tab, site)
-    tab.open_box(site + "?box=crate&number=7")
+    open_afresh(tab, site, "?box=crate&number=7")
     for _ in range(9):
         press(tab, "Hint", "Do it for me")
     before = tab.saved_marks()

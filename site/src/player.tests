@@ -1,6 +1,6 @@
 // What a player does and sees, for the page tests.
-import test_tabs { BrowserTab, TestColor, css, open_blank_tab, open_tab, wait }
 import json
+import test_tabs { BrowserTab, TestColor, css, open_blank_tab, open_tab, wait }
 import ./play/record { Record }
 import ./play/work { Work }
 import ./rules/cats { Cat }

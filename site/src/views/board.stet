@@ -33,7 +33,8 @@ pub view Board(game: Game) {
     on.pointermove={move(box, event)}
     on.pointerleave={@pointer = none}
     on.contextmenu.prevent={}
-    on.pointerup={if let_go(:pointer(event.id)) { session.release() }}
+    on.pointerup={release(event)}
+    on.touchend={end_touch(event)}
     on.pointercancel={if let_go(:pointer(event.id)) { session.cancel() }}
     on.keydown={hear_key(game, event)}
     on.keyup={if event.key == "Shift" { end_key_drag() }}
@@ -82,7 +83,27 @@ fn press(box: Box, event: PointerEvent) {
   square = square_under(box, place_of(box, event)) else return
   @held_by = :pointer(event.id)
   @cursor = none
+  keep_room_to_scroll(F64(document.document_element.scroll_height) - window.inner_height)
   session.press(square, tool)
+}
+
+fn release(event: PointerEvent) {
+  if not let_go(:pointer(event.id)) { return }
+  keep_room_to_scroll(window.scroll_y)
+  session.release()
+}
+
+// A stroke can shorten the note. If the page then sprang back or lost its scroll bar, the box would
+// move under the pointer, and a tap would become a drag.
+fn keep_room_to_scroll(pixels: F64) {
+  document.element("body").style.set_property("min-height", "calc(100dvh + {pixels}px)")
+}
+
+// The browser follows a tap with a click on whatever is under the finger by then, which needn't be
+// the box. Stopping that also stops it from giving the box the focus.
+fn end_touch(event: BasicEvent) {
+  event.prevent_default()
+  document.element("canvas#board").focus(prevent_scroll: true, focus_visible: false)
 }
 
 // The other mouse button, or Shift, rules a cat out without a trip to the toolbar. Any further

@@ -41,7 +41,7 @@ test "a tap with Suppose starts a trial, and presses no button that the page the
   tab.finger_up()
   wait(200ms)
   expect note(tab) == "Supposing Tofu at row {row}, column {column}."
-  expect (chosen_cat(tab), tool_in_hand(tab)) == ("Tofu", "Paint")
+  expect (chosen_cat(tab), tool_in_hand(tab)) == ("Tofu", "Paint") and tab.is_focused(board())
 
   tab.reload()
   wait(200ms)
