@@ -2,7 +2,7 @@
 import test_tabs { BrowserTab, css, wait }
 import ./player {
   drawn, is_in_trial, link_news, open_box, open_first_box, read_square, solve_first_box, sweep,
-  use_tool,
+  saved_work, use_tool,
 }
 
 with test_tabs
@@ -172,4 +172,22 @@ test "a move that another tab makes during the question is kept, or comes back w
   }
 
   for tab in [first, second] { expect drawn(tab) == ".e.m / s..m / .ttm / c..m" }
+}
+
+test "Undo still brings the opener's marks back after a move in another tab" {
+  set_time_limit(120s)
+  first = open_first_box()
+  for square in [7, 11, 15] { sweep(first, [square]) }
+  own = saved_work(first, "tissues-1")
+  second = open_box(link)
+  second.click("Use the link's")
+  wait(200ms)
+  sweep(first, [2])
+  wait(200ms)
+
+  for _ in 0..2 { second.click("Undo") }
+  expect drawn(second) == ".e.m / s..m / .t.m / c..m" and saved_work(second, "tissues-1") == own
+  for _ in 0..2 { second.click("Redo") }
+  expect drawn(second) == "semm / s... / .t.. / c..."
+  expect read_square(second, 3, 1) == "bare, not Tofu, not Earl."
 }
