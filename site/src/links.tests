@@ -4,6 +4,7 @@ import ./player {
   drawn, is_in_trial, link_news, open_box, open_first_box, read_square, solve_first_box, sweep,
   saved_work, use_tool,
 }
+import ./play/work { Work }
 
 with test_tabs
 
@@ -190,4 +191,60 @@ test "Undo still brings the opener's marks back after a move in another tab" {
   for _ in 0..2 { second.click("Redo") }
   expect drawn(second) == "semm / s... / .t.. / c..."
   expect read_square(second, 3, 1) == "bare, not Tofu, not Earl."
+}
+
+fn play_elsewhere(tab: BrowserTab, move: Str) {
+  wait(200ms)
+  match move {
+    "paint" => use_tool(tab, "Paint", :cocoa, 2)
+    "a cross" => use_tool(tab, "Rule out", :soot, 6)
+    "a trial" => use_tool(tab, "Suppose", :earl, 5)
+    "a hint" => for target in ["Hint", "Do it for me"] { tab.click(target) }
+    "a link" => {
+      tab.visit(link)
+      if is_asking(tab) { tab.click("Use the link's") }
+    }
+    "a win" => {
+      tab.click("Paint")
+      solve_first_box(tab)
+    }
+    else => tab.click(move)
+  }
+
+  wait(200ms)
+}
+
+// Presses Undo until some work is back, and returns how many presses that took.
+fn undo_to(tab: BrowserTab, wanted: Work?) -> Int {
+  var presses = 0
+  while saved_work(tab, "tissues-1") != wanted {
+    expect tab.is_enabled("Undo")
+    tab.press("ctrl+z")
+    presses += 1
+  }
+
+  presses
+}
+
+// These are the two ways to give up a box's work on the word that Undo can bring it back.
+test "whatever another tab plays, Undo reaches the work that was given up, and Redo returns" {
+  set_time_limit(240s)
+  (work, is_link) = each(("paint", true), ("a trial", true), ("paint", false))
+  other = open_own(work)
+  own = saved_work(other, "tissues-1")
+  tab = open_box(if is_link { link } else { plain })
+  tab.click(if is_link { "Use the link's" } else { "Start over" })
+
+  for moves in ["paint,a cross,Undo", "a trial,Keep it,a hint,a link", "Start over,a win"] {
+    for move in moves.split(',') { play_elsewhere(other, move) }
+    before = work_shown(tab)
+    expect before == work_shown(other)
+    for _ in 0..undo_to(tab, own) { tab.press("ctrl+shift+z") }
+    expect work_shown(tab) == before and work_shown(other) == before
+  }
+
+  // Once it's back, it isn't lost to the other tab's next move either.
+  _ = undo_to(tab, own)
+  play_elsewhere(other, "Start over")
+  expect undo_to(tab, own) == 1
 }
