@@ -80,18 +80,17 @@ fn puzzle_for(label: Label) -> Puzzle {
   (await worker.run(() => set_puzzle(label))) else set_puzzle(label)
 }
 
-// If another tab has played this box, its work replaces this one's. The steps to undo go too, since
-// they'd erase that tab's work.
+// If another tab has played this box, its work replaces this one's.
 task follow_other_tabs {
   restart on shelf.readings
 
   (some(label), some(shown)) = (@current_label, @current) else return
-  var theirs = shelf.progress.game_for(label, shown.puzzle)
-  theirs.choose(shown.chosen)
+  theirs = shelf.progress.game_for(label, shown.puzzle)
   is_same = theirs.work == shown.kept_work() or (theirs.is_solved() and shown.is_solved())
-  if not is_same {
-    (@current, @hint, @refusal, @link_news) = (theirs, none, none, none)
-  }
+  if is_same { return }
+
+  if edit @current is some(playing) { playing.follow(theirs.work) }
+  (@hint, @refusal, @link_news) = (none, none, none)
 }
 
 // Undo doesn't outlast a reload, so a link only replaces the player's own work if they agree.
@@ -103,7 +102,7 @@ task follow_link {
   (some(label), some(shown)) = (@current_label, @current) else return
   if read_marks(label, shown.puzzle.riddle, text) is some(marks) {
     if shown.is_blank() or shown.work == Work(marks) or await may_replace(shown) {
-      play(it => it.replace_marks(marks))
+      play(it => it.give_up_work_for(marks))
       @link_news = :used
     }
   } else {

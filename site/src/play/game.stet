@@ -35,6 +35,8 @@ pub type Game {
   pub readonly chosen: Cat = :mango,
   stroke: Stroke? = none,
   history: History<Work> = History<Work>.new(),
+  // Whether the player has given up work on the word that Undo can bring it back.
+  is_undo_promised: Bool = false,
 }
   claim @work.marks.size == @puzzle.riddle.box.size
   claim if @stroke is some(stroke) { stroke.before.marks.size == @work.marks.size }
@@ -231,7 +233,26 @@ fn Game.step_to(edit self, take work: Work) {
   if work != @work { @history.record(replace(edit @work, work)) }
 }
 
-pub fn Game.start_over(edit self) { @replace_marks(blank_marks(@puzzle.riddle)) }
+// Replaces all of the player's work, which Undo then reaches whatever another tab does.
+pub fn Game.give_up_work_for(edit self, take marks: List<Mark>) {
+  require marks.size == @puzzle.riddle.box.size
+  claim @work == Work(old marks) and @kept_work() == @work
+
+  if not @is_blank() { @is_undo_promised = true }
+  @replace_marks(marks)
+}
+
+pub fn Game.start_over(edit self) { @give_up_work_for(blank_marks(@puzzle.riddle)) }
+
+// Takes on the work that another tab has left. The steps to undo go, since they'd erase that work,
+// unless they've been promised. Then this is one more of them.
+pub fn Game.follow(edit self, take work: Work) {
+  require work.marks.size == @work.marks.size
+  claim @work == old work and @kept_work() == @work
+
+  @step_to(work)
+  if not @is_undo_promised { @history.clear() }
+}
 
 fn Game.mark(edit self, square: Square, change: Edit) {
   if @puzzle.riddle.face_at(square) is none { @work.mark(square, change) }

@@ -289,3 +289,64 @@ test "a trial is kept by whichever move solves the box, even its first" {
   game.undo()
   expect game.work == before
 }
+
+// The work that another tab leaves, by some moves of its own.
+fn played_elsewhere(from: Work, moves: [Move]) -> Work {
+  var other = Game(new_game().puzzle, from)
+  for move in moves { make(edit other, move) }
+  other.kept_work()
+}
+
+test "Undo reaches work that was given up, whatever either tab does next, and Redo returns" (
+  earlier: List<Move>,
+  turns: List<(Bool, List<Move>)>,
+) {
+  var game = Game(new_game().puzzle, played_elsewhere(new_game().work, earlier))
+  own = copy game.work
+  game.start_over()
+  if game.work == own { return }
+
+  for (is_here, moves) in turns {
+    if is_here {
+      for move in moves { make(edit game, move) }
+    } else {
+      game.follow(played_elsewhere(game.kept_work(), moves))
+    }
+  }
+
+  game.cancel()
+  before = copy game.work
+  var presses = 0
+  while game.can_undo() {
+    game.undo()
+    presses += 1
+  }
+
+  expect game.work == own
+  for _ in 0..presses { game.redo() }
+  expect game.work == before
+}
+
+test "another tab's move takes away the steps to undo, if no work has been given up" {
+  var game = new_game()
+  game.give_up_work_for(played_elsewhere(game.work, [:press(5, :paint), :release]).marks)
+  sweep(edit game, [6])
+  game.follow(played_elsewhere(game.work, [:press(7, :paint), :release]))
+  expect shown(game) == ".E.M / Smmm / .T.. / C..." and not game.can_undo()
+}
+
+test "Undo keeps a thousand steps, counting another tab's" {
+  var game = new_game()
+  sweep(edit game, [3, 15])
+  own = copy game.work
+  game.start_over()
+  later_steps = each(999, 1000)
+  for _ in 0..later_steps {
+    var other = Game(game.puzzle, game.work)
+    sweep(edit other, [5])
+    game.follow(other.work)
+  }
+
+  while game.can_undo() { game.undo() }
+  expect (game.work == own) == (later_steps == 999)
+}
