@@ -1,10 +1,11 @@
 #!/usr/bin/env python3
 """Kills a browser that has unwritten moves, and opens the built site again with a slow database."""
+import concurrent.futures
 import contextlib
 import shutil
 import time
 
-from chromium import browser, new_profile, run
+from chromium import PLAY, browser, new_profile, run
 
 BOX = "?box=tissues&number=1"
 
@@ -21,6 +22,11 @@ SLOW = """{
     return request;
   };
 }"""
+
+SILENT = "IDBFactory.prototype.open = () => new EventTarget()"
+REFUSING = "IDBFactory.prototype.open = () => { throw new DOMException('', 'UnknownError') }"
+
+WARNING = "document.querySelector('[data-kind=warning]')?.textContent ?? ''"
 
 
 def crash(chromium, site, profile):
@@ -57,10 +63,33 @@ def paint_at_once(chromium, site, crashed):
         assert found == ["Soot."] + ["Mango."] * 3, f"A tap after a crash left {found}"
 
 
+def open_whole_or_warn(chromium, site, crashed, database, is_in_time):
+    """Any move would be saved over the last ones, so none is possible until they're back, or the
+    player has been warned. The warning stays, and the box can be solved either way."""
+    with come_back(chromium, crashed, database) as tab:
+        began = time.monotonic()
+        tab.open_box(site + BOX)
+        assert time.monotonic() - began < 20, f"It's slow to start after: {database}"
+        bare, warning = tab.text(".note p"), tab.evaluate(WARNING)
+        if is_in_time:
+            assert (bare, warning) == ("8 squares left to fill.", ""), f"{bare} {warning} after: {database}"
+        else:
+            assert "moves may be lost" in warning, f"{bare} No warning after: {database}"
+
+        assert tab.evaluate(PLAY).startswith("They fit!"), f"It can't be played after: {database}"
+        time.sleep(0 if is_in_time else 6)
+        assert tab.evaluate(WARNING) == warning, f"The warning changed after: {database}"
+
+
 def main(chromium, site):
-    with new_profile() as crashed:
+    databases = [(SLOW % (1, seconds), seconds < 12) for seconds in [15, 8, 4, 0]]
+    databases += [(SILENT, False), (REFUSING, False)]
+    with new_profile() as crashed, concurrent.futures.ThreadPoolExecutor(3) as pool:
         crash(chromium, site, crashed)
-        paint_at_once(chromium, site, crashed)
+        tries = [pool.submit(paint_at_once, chromium, site, crashed)]
+        tries += [pool.submit(open_whole_or_warn, chromium, site, crashed, *it) for it in databases]
+        failures = [str(it.exception()) for it in tries if it.exception()]
+        assert not failures, "\n".join(failures)
 
 
 if __name__ == "__main__":
