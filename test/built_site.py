@@ -141,18 +141,6 @@ def send_a_crate_by_hand(chromium, site):
         assert found == ("These marks came from a link.", 155, plain), f"The friend has {found}"
 
 
-def play_without_a_database(tab, site):
-    """The game goes on if the browser's database refuses to open, or never answers."""
-    for body in ["throw new DOMException('', 'SecurityError')", "return new EventTarget()"]:
-        source = f"IDBFactory.prototype.open = () => {{ {body} }}"
-        script = tab.call("Page.addScriptToEvaluateOnNewDocument", source=source)
-        began = time.monotonic()
-        open_blank_box(tab, site)
-        assert time.monotonic() - began < 20, f"It's slow to start after: {source}"
-        assert tab.evaluate(PLAY).startswith("They fit!"), f"It can't be played after: {source}"
-        tab.call("Page.removeScriptToEvaluateOnNewDocument", **script)
-
-
 def crash_after_play(chromium, site):
     with new_profile() as profile:
         with browser(chromium, profile) as tab:
@@ -238,7 +226,6 @@ def main(chromium, site):
         for doing in ["dragging the mouse", "dragging by the keys", "admiring a win", "thinking"]:
             leave_for_a_slow_box(tab, site, doing)
         read_each_toast(tab, site)
-        play_without_a_database(tab, site)
 
     folder, name = os.path.split(os.path.abspath(os.environ["SITE"]))
     send_a_crate_by_hand(chromium, f"{serve(folder)}{name}/")

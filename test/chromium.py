@@ -16,6 +16,9 @@ import time
 # then only once a minute. A crash that's to lose anything has to let that first write go by.
 FIRST_WRITE = 6
 
+# Drawing the cats takes most of the time of a script that never looks at them.
+NO_DRAWING = "requestAnimationFrame = () => 0"
+
 PLAY = """(async () => {
   const button = words => [...document.querySelectorAll("button")].find(it => it.innerText == words);
   for (let step = 0; step < 200 && !button("Next box"); step++) {
@@ -61,6 +64,11 @@ class Tab:
         while (reply := self.receive()).get("id") != self.last_id:
             pass
         return reply["result"]
+
+    def run_in_each_page(self, *sources):
+        self.call("Page.enable")
+        for source in sources:
+            self.call("Page.addScriptToEvaluateOnNewDocument", source=source)
 
     def visit(self, url):
         """Waits for the page to load, since a question that's asked sooner may never be answered."""

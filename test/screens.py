@@ -5,7 +5,7 @@ A page test can't change the browser's font size, and takes too long over this m
 """
 import json
 
-from chromium import browser, new_profile, open_afresh, run
+from chromium import NO_DRAWING, browser, new_profile, open_afresh, run
 
 # Each has a width, a height and the browser's font size.
 SCREENS = [(320, 454, 16), (375, 553, 20), (375, 667, 16), (375, 667, 24), (768, 1024, 16),
@@ -29,9 +29,6 @@ for (const name of ["mousedown", "click"]) {
     if (event.isTrusted && event.target != board) strays.push(event.target.outerHTML.slice(0, 80));
   }, true);
 }"""
-
-# Drawing the cats would take most of the time, and nothing here looks at them.
-NO_DRAWING = "requestAnimationFrame = () => 0"
 
 SETTLE = "new Promise(resolve => setTimeout(resolve))"
 
@@ -124,9 +121,7 @@ def suppose_with_large_text(tab, site):
 
 def main(chromium, site):
     with new_profile() as profile, browser(chromium, profile) as tab:
-        tab.call("Page.enable")
-        for source in [NO_DRAWING, WATCH]:
-            tab.call("Page.addScriptToEvaluateOnNewDocument", source=source)
+        tab.run_in_each_page(NO_DRAWING, WATCH)
 
         # On any screen, a finger does just what a mouse does in a window that never has to scroll.
         expected = tap_everywhere(tab, site, click)

@@ -5,7 +5,7 @@ import contextlib
 import shutil
 import time
 
-from chromium import PLAY, browser, new_profile, run
+from chromium import NO_DRAWING, PLAY, browser, new_profile, run
 
 BOX = "?box=tissues&number=1"
 
@@ -24,7 +24,7 @@ SLOW = """{
 }"""
 
 SILENT = "IDBFactory.prototype.open = () => new EventTarget()"
-REFUSING = "IDBFactory.prototype.open = () => { throw new DOMException('', 'UnknownError') }"
+REFUSING = "IDBFactory.prototype.open = () => { throw new DOMException('', 'SecurityError') }"
 
 WARNING = "document.querySelector('[data-kind=warning]')?.textContent ?? ''"
 
@@ -46,9 +46,8 @@ def come_back(chromium, crashed, database):
     with new_profile() as profile:
         shutil.copytree(crashed, profile, symlinks=True, dirs_exist_ok=True)
         with browser(chromium, profile) as tab:
-            tab.call("Page.enable")
-            source = f"if (!sessionStorage.visited) {{ sessionStorage.visited = 1; {database} }}"
-            tab.call("Page.addScriptToEvaluateOnNewDocument", source=source)
+            once = f"if (!sessionStorage.visited) {{ sessionStorage.visited = 1; {database} }}"
+            tab.run_in_each_page(NO_DRAWING, once)
             yield tab
 
 
@@ -81,12 +80,25 @@ def open_whole_or_warn(chromium, site, crashed, database, is_in_time):
         assert tab.evaluate(WARNING) == warning, f"The warning changed after: {database}"
 
 
+def play_without_a_database(chromium, site, database):
+    """The game goes on in a new browser too, and its moves outlast a reload."""
+    with new_profile() as profile, browser(chromium, profile) as tab:
+        tab.run_in_each_page(NO_DRAWING, database)
+        began = time.monotonic()
+        tab.open_box(site + BOX)
+        assert time.monotonic() - began < 20, f"It's slow to start after: {database}"
+        assert tab.evaluate(PLAY).startswith("They fit!"), f"It can't be played after: {database}"
+        tab.open_box(site + BOX)
+        assert tab.text(".note h2") == "They fit!", f"It wasn't saved after: {database}"
+
+
 def main(chromium, site):
     databases = [(SLOW % (1, seconds), seconds < 12) for seconds in [15, 8, 4, 0]]
     databases += [(SILENT, False), (REFUSING, False)]
-    with new_profile() as crashed, concurrent.futures.ThreadPoolExecutor(3) as pool:
+    with new_profile() as crashed, concurrent.futures.ThreadPoolExecutor(4) as pool:
+        tries = [pool.submit(play_without_a_database, chromium, site, it) for it in [SILENT, REFUSING]]
         crash(chromium, site, crashed)
-        tries = [pool.submit(paint_at_once, chromium, site, crashed)]
+        tries += [pool.submit(paint_at_once, chromium, site, crashed)]
         tries += [pool.submit(open_whole_or_warn, chromium, site, crashed, *it) for it in databases]
         failures = [str(it.exception()) for it in tries if it.exception()]
         assert not failures, "\n".join(failures)

@@ -4,6 +4,7 @@ import widgets/dialog { ConfirmDialog }
 import widgets/toasts { ToastList }
 import widgets/tooltips { Tooltips }
 import ./session
+import ./shelf
 import ./sound
 import ./views/board { Board }
 import ./views/commands { hear_key }
@@ -42,7 +43,11 @@ view Page() {
         </section>
       </main>
     }
-    if session.is_loading { <p class="loading" role="status">"Pouring in the cats…"</p> }
+    if session.is_loading {
+      <p class="loading" role="status">
+        if shelf.is_ready { "Pouring in the cats…" } else { "Looking for your saved moves…" }
+      </p>
+    }
     <ConfirmDialog/>
     <ToastList class="messages light"/>
     <Tooltips/>

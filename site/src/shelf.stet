@@ -27,23 +27,29 @@ live other_tabs = storage.watch(vault.prefix, on.outside_change: read_progress()
 
 fn read_old_save(text: Str) -> OldSave? { OldSave.read(text) }
 
-task start {
-  await vault.open()
-  begin()
-}
+// After a crash, only the browser's database has the last moves, and a new one would replace them.
+task start { begin(has_database: await vault.open()) }
 
-// The browser's database may never answer. If it's only slow, what it puts back is heard later.
+// It may never answer. If it's only slower than this, what it puts back is heard later.
 task start_anyway {
   run while not @is_ready
 
-  await sleep(3s)
-  begin()
+  await sleep(12s)
+  begin(has_database: false)
 }
 
-fn begin() {
+fn begin(has_database: Bool) {
   if @is_ready { return }
   @is_ready = true
   read_progress()
+  if not has_database {
+    toasts.show(
+      "This browser's database isn't answering. If the browser has just crashed, your last moves "
+        + "may be lost, and so may any that you make now.",
+      kind: :warning,
+      duration: 0s,
+    )
+  }
 }
 
 fn read_progress() {

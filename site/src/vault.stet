@@ -10,12 +10,14 @@ data Refused { text: Text, replaces: Text? }
 
 var refused = Map<Text, Refused>()
 
-pub fn open() {
+// Returns whether the browser's database could be read.
+pub fn open() -> Bool {
   // What a crash took is put back from a file as the page opens, and files are read in turn.
-  _ = await Storage.files(prefix)
+  files = await Storage.files(prefix)
 
   // The last page may have been left before its copy was made. Any write makes another.
   _ = Storage.set(:unsent, "too-many-cats.opened", "")
+  files is not none
 }
 
 // A text that was refused stands in for the stored one, until another tab changes that.
