@@ -1,8 +1,8 @@
 // Links with marks, as they're opened on the page.
 import test_tabs { BrowserTab, css, wait }
 import ./player {
-  drawn, is_in_trial, link_news, open_box, open_first_box, read_square, solve_first_box, sweep,
-  saved_work, use_tool,
+  drawn, is_in_trial, link_news, open_box, open_first_box, open_label, read_square, solve_first_box,
+  sweep, saved_work, use_tool,
 }
 import ./play/work { Work }
 
@@ -247,4 +247,39 @@ test "whatever another tab plays, Undo reaches the work that was given up, and R
   _ = undo_to(tab, own)
   play_elsewhere(other, "Start over")
   expect undo_to(tab, own) == 1
+}
+
+const no_such_box = "The link's box couldn't be read."
+
+test "a link whose box can't be read says so, and opens the last box with its marks" {
+  set_time_limit(120s)
+  tab = open_box(
+    each(
+      "/?box=crate&number=7.",
+      "/?box=crate&number=7)",
+      "/?box=crat&number=7",
+      "/?box=crate&number=100000",
+    )
+  )
+  expect link_news(tab) == no_such_box and tab.address() == plain
+
+  tab.visit("/?box=shoebox&number=3")
+  wait(200ms)
+  for target in ["Hint", "Do it for me"] { tab.click(target) }
+  before = (saved(tab), work_shown(tab))
+  tab.visit("/?box=crate&number=7.")
+  expect link_news(tab) == no_such_box and tab.address() == "/?box=shoebox&number=3"
+  expect (saved(tab), work_shown(tab)) == before
+}
+
+test "an address that names a box, just a size or nothing has no warning" {
+  set_time_limit(120s)
+  (address, opened) = each(
+    ("/", "Tissue box No. 1"),
+    ("/?box=crate", "Crate No. 1"),
+    ("/?box=crate&number=7&from=chat", "Crate No. 7"),
+  )
+
+  tab = open_box(address)
+  expect link_news(tab) is none and open_label(tab) == opened
 }

@@ -179,3 +179,9 @@ pub fn saved_work(tab: BrowserTab, box: Str) -> Work? {
   text = try tab.stored(:unsent, "too-many-cats/game-{box}")
   if json.try_decode<Record>(text) is some(:game(saved)) { saved.work() } else { none }
 }
+
+pub fn open_label(tab: BrowserTab) -> Text {
+  wait(200ms)
+  level = tab.texts(css(".levels [aria-pressed=true] b")).join("")
+  "{level} {tab.texts(css(".box-number")).join("")}"
+}

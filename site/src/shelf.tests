@@ -1,17 +1,11 @@
 import test_tabs { BrowserTab, css, open_blank_tab, wait }
 import ./player {
-  board, drawn, is_in_trial, note, open_box, open_first_box, point_to, solve_first_box, sweep,
+  board, drawn, is_in_trial, note, open_box, open_first_box, open_label, point_to, solve_first_box, sweep,
   table_shown, read_square, use_tool,
 }
 import ./setter/known { first_box }
 
 with test_tabs
-
-fn open_label(tab: BrowserTab) -> Text {
-  wait(200ms)
-  level = tab.texts(css(".levels [aria-pressed=true] b")).join("")
-  "{level} {tab.texts(css(".box-number")).join("")}"
-}
 
 test "each box keeps its own paint, through a reload and the Back button" {
   set_time_limit(120s)
