@@ -283,3 +283,22 @@ test "an address that names a box, just a size or nothing has no warning" {
   tab = open_box(address)
   expect link_news(tab) is none and open_label(tab) == opened
 }
+
+// Marks for the box that opens instead would fit it, so using them would be a guess at the box.
+test "whatever becomes of a link's size or number, it opens that box, or says so and changes nothing" {
+  set_time_limit(240s)
+  tab = open_own("paint")
+  before = (saved(tab), work_shown(tab))
+  sizes = ["", "tissue", "Tissues", "tissues.", "tissues%20", "%", "4"]
+  numbers = ["", "0", "-1", "1.", "1.0", "1,", "1%", "%FF", "one", "99999999999999999999"]
+  queries = sizes.map(size => "box={size}&number=1")
+    + numbers.map(number => "box=tissues&number={number}")
+    + ["box", "box=tissues&number", "number=1.", "number=2", "box=tissuesnumber=2"]
+
+  ending = each("", "&marks={marks}")
+  for query in queries {
+    tab.visit("/?{query}{ending}")
+    expect link_news(tab) == no_such_box and not is_asking(tab) and tab.address() == plain
+    expect (saved(tab), work_shown(tab)) == before
+  }
+}
