@@ -18,6 +18,7 @@ const linked_box = "se.m / s... / .t.. / c..."
 
 const came_from_a_link = "These marks came from a link."
 const unreadable = "The link's marks couldn't be read."
+const no_such_box = "The link's box couldn't be read."
 
 fn is_asking(tab: BrowserTab) -> Bool {
   wait(200ms)
@@ -74,14 +75,14 @@ test "a link that's cut short gives a blank box, and says so" {
 test "marks that don't fit the address's box aren't used in it, or in the one that was open last" {
   set_time_limit(120s)
   tab = open_box("/?box=parcel&number=3")
-  (box, opened) = each(
-    ("box=tissues&number=2", "box=tissues&number=2"),
-    ("box=crate&number=1", "box=crate&number=1"),
-    ("box=bathtub", "box=parcel&number=3"),
+  (box, opened, news) = each(
+    ("box=tissues&number=2", "box=tissues&number=2", unreadable),
+    ("box=crate&number=1", "box=crate&number=1", unreadable),
+    ("box=bathtub", "box=parcel&number=3", "{no_such_box} {unreadable}"),
   )
 
   tab.visit("/?{box}&marks={marks}")
-  expect link_news(tab) == unreadable and tab.address() == "/?{opened}"
+  expect link_news(tab) == news and tab.address() == "/?{opened}"
   expect tab.is_disabled("Start over")
 }
 
@@ -249,8 +250,6 @@ test "whatever another tab plays, Undo reaches the work that was given up, and R
   expect undo_to(tab, own) == 1
 }
 
-const no_such_box = "The link's box couldn't be read."
-
 test "a link whose box can't be read says so, and opens the last box with its marks" {
   set_time_limit(120s)
   tab = open_box(
@@ -295,10 +294,10 @@ test "whatever becomes of a link's size or number, it opens that box, or says so
     + numbers.map(number => "box=tissues&number={number}")
     + ["box", "box=tissues&number", "number=1.", "number=2", "box=tissuesnumber=2"]
 
-  ending = each("", "&marks={marks}")
+  (ending, news) = each(("", no_such_box), ("&marks={marks}", "{no_such_box} {unreadable}"))
   for query in queries {
     tab.visit("/?{query}{ending}")
-    expect link_news(tab) == no_such_box and not is_asking(tab) and tab.address() == plain
+    expect link_news(tab) == news and not is_asking(tab) and tab.address() == plain
     expect (saved(tab), work_shown(tab)) == before
   }
 }

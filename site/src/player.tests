@@ -168,10 +168,11 @@ pub fn lit_cells(tab: BrowserTab) -> List<Text> {
   cells.filter(cell => tab.count(css("#place-{cell}.lit")) == 1)
 }
 
-// What the note says became of a link's marks, if anything.
+// What the note says became of a link, if anything.
 pub fn link_news(tab: BrowserTab) -> Text? {
   wait(200ms)
-  Text(try tab.texts(css(".note[role=status] .link-news")).first())
+  news = tab.texts(css(".note[role=status] .link-news"))
+  if news.is_empty() { none } else { news.join(" ") }
 }
 
 // The work that's saved for a box such as "crate-7". This is none if it has none, or is solved.

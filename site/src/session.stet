@@ -32,12 +32,13 @@ pub var hint: Hint? = none
 pub var refusal: Refusal? = none
 
 pub table LinkNews | words: Str {
-  used             | "These marks came from a link."
-  unreadable       | "The link's marks couldn't be read."
+  marks_used | "These marks came from a link."
+  marks_unreadable | "The link's marks couldn't be read."
+  box_unreadable | "The link's box couldn't be read."
 }
 
-// What became of a link's marks. It stays until the work changes, or a hint needs the room.
-pub var link_news: LinkNews? = none
+// What became of a link. It stays until the work changes, or a hint needs the room.
+pub var link_news: List<LinkNews> = []
 
 pub live dead_end = @current?.dead_end()
 
@@ -67,7 +68,7 @@ task load {
     puzzle = await puzzle_for(label)
     @current = shelf.progress.game_for(label, puzzle)
     (@current_label, @spotlight, @hint, @refusal, @petted) = (label, none, none, none, none)
-    @link_news = none
+    @link_news = []
   }
 
   next = shelf.progress.first_unsolved(label.moved(1) else return)
@@ -90,26 +91,33 @@ task follow_other_tabs {
   if is_same { return }
 
   if edit @current is some(playing) { playing.follow(theirs.work) }
-  (@hint, @refusal, @link_news) = (none, none, none)
+  (@hint, @refusal, @link_news) = (none, none, [])
 }
 
 // Undo doesn't outlast a reload, so a link only replaces the player's own work if they agree.
 task follow_link {
   run while not @is_loading
-  restart on shelf.linked_marks, @current_label
+  restart on shelf.linked_marks, shelf.is_box_unreadable, @current_label
+
+  // Its marks aren't tried in the box that's open instead, even though they might fit.
+  if shelf.is_box_unreadable {
+    @link_news = [:box_unreadable]
+    if shelf.linked_marks is not none { @link_news.push(:marks_unreadable) }
+    return shelf.finish_with_link()
+  }
 
   text = shelf.linked_marks else return
   (some(label), some(shown)) = (@current_label, @current) else return
   if read_marks(label, shown.puzzle.riddle, text) is some(marks) {
     if shown.is_blank() or shown.work == Work(marks) or await may_replace(shown) {
       play(it => it.give_up_work_for(marks))
-      @link_news = :used
+      @link_news = [:marks_used]
     }
   } else {
-    @link_news = :unreadable
+    @link_news = [:marks_unreadable]
   }
 
-  shelf.drop_linked_marks()
+  shelf.finish_with_link()
 }
 
 fn may_replace(game: Game) -> Bool {
@@ -166,7 +174,7 @@ action purr() {
 pub fn ask_for_hint() {
   if @is_loading or @current?.work.trial is not none { return }
   cancel()
-  (@refusal, @link_news) = (none, none)
+  (@refusal, @link_news) = (none, [])
   if @current is some(shown) { @hint = hint_for(shown.puzzle, shown.work.marks) }
 }
 
@@ -198,7 +206,7 @@ fn play(move: fn(edit Game)) {
   if edit @current is some(playing) { move(edit playing) }
 
   after = @current else return
-  if after.work != work { (@hint, @refusal, @link_news) = (none, none, none) }
+  if after.work != work { (@hint, @refusal, @link_news) = (none, none, []) }
   if after.kept_work() != kept {
     shelf.save(label, after)
     if @tool == :suppose and (after.work.trial is not none or after.is_solved()) { @tool = :paint }

@@ -100,6 +100,10 @@ fn warn_of_damage() {
 
 live addressed = Label.read(router.query("box") else "", router.query("number") else "1")
 
+// Whether the address was meant to name a box and doesn't, until the player has been told.
+pub live is_box_unreadable =
+  @addressed is none and (router.query("box") is not none or router.query("number") is not none)
+
 // The box that the address names, or else the one that was open last.
 pub live wanted = @addressed else @progress.latest()
 
@@ -112,7 +116,7 @@ task follow_address {
   restart on @addressed
 
   label = @wanted
-  if @addressed is none { router.replace(address_of(label, marks: @linked_marks)) }
+  if @addressed is none and not @is_box_unreadable { router.replace(address_of(label, marks: @linked_marks)) }
   change(it => it.open(label))
 }
 
@@ -121,8 +125,9 @@ pub fn address_of(label: Label, marks: Str? = none) -> Href {
   "?box={label.level.name}&number={label.number}&marks={text}"
 }
 
-// A reload or Back would otherwise bring them back over later moves.
-pub fn drop_linked_marks() { router.replace(address_of(@wanted)) }
+// Leaves just the box's name. A reload or Back would otherwise bring a link's marks back over later
+// moves.
+pub fn finish_with_link() { router.replace(address_of(@wanted)) }
 
 pub fn open(label: Label) {
   if label != @wanted { router.push(address_of(label)) }

@@ -35,12 +35,12 @@ pub view Note(game: Game) {
         or game.work.trial is not none
         or session.hint is not none
         or session.refusal is not none
-        or session.link_news is not none
+        or not session.link_news.is_empty()
     }
     role="status"
     tabindex="-1"
   >
-    if session.link_news is some(news) { <p class="link-news">{news.words}</p> }
+    for news in session.link_news { <p class="link-news">{news.words}</p> }
     if game.is_solved() {
       <Congratulations/>
     } else if game.work.trial is some(trial) {
