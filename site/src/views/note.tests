@@ -150,18 +150,17 @@ test "a what-if lights each entry that it cites, and no other" {
   expect tab.count(css(".lit")) == 3
 }
 
+fn squares_of(tab: BrowserTab) -> BoundingBox {
+  canvas = tab.bounding_box(board())
+  BoundingBox { ..canvas, y: canvas.y + 0.11 * canvas.height, height: 0.78 * canvas.height }
+}
+
 // The squares, the table, the tools and the note are each wholly below the last, in the window.
 fn expect_all_in_view(tab: BrowserTab) {
   wait(200ms)
-  canvas = tab.bounding_box(board())
-  squares = BoundingBox {
-    ..canvas,
-    y: canvas.y + 0.11 * canvas.height,
-    height: 0.78 * canvas.height,
-  }
-
   var bottom = 0.0
-  for part in [squares] + tab.bounding_boxes(css(".contacts, .toolbar, .note p, .note .row")) {
+  for part in [squares_of(tab)]
+      + tab.bounding_boxes(css(".contacts, .toolbar, .note p, .note .row")) {
     expect bottom <= part.y and 0.0 <= part.x and part.x + part.width <= 375.0
     bottom = part.y + part.height
   }
@@ -238,4 +237,52 @@ test "a small phone shows a dead end along with the box and the table, without s
   expect_all_in_view(tab)
   use_tool(tab, "Suppose", :tofu, 0)
   expect_all_in_view(tab)
+}
+
+test "a phone on its side shows what's said of a link, and the win" {
+  set_time_limit(120s)
+  (width, height) = each((667, 375), (640, 360), (568, 320), (844, 390))
+  link = "/?box=tissues&number=1&marks=40000000000000000c000000000000007b321962"
+  tab = open_on_phone(link[..link.size - 1], width, height)
+  expect_in_window(tab, css("p", text: "The link's marks couldn't be read."), F64(height))
+  tab.visit(link)
+  expect_in_window(tab, css("p", text: "These marks came from a link."), F64(height))
+
+  // Soot already has the corner.
+  for squares in [[3, 11, 15], [4, 8], [1, 2], [1, 5, 6], [9, 10, 14], [12, 13]] {
+    sweep(tab, squares)
+  }
+
+  for target in [css("h2", text: "They fit!"), "Next box"] {
+    expect_in_window(tab, target, F64(height))
+  }
+}
+
+// The squares, the table, the tools and the note are all in the window, and none covers another.
+fn expect_side_by_side(tab: BrowserTab, width: Int, height: Int) {
+  wait(200ms)
+  parts = [squares_of(tab)] + tab.bounding_boxes(css(".contacts, .toolbar, .note p, .note button"))
+  for at, part in parts {
+    expect 0.0 <= part.x and part.x + part.width <= F64(width)
+    expect 0.0 <= part.y and part.y + part.height <= F64(height)
+    expect not parts[..at].any(other => other.overlaps(part))
+  }
+}
+
+test "a phone on its side shows a what-if, its trial or a refusal, along with the box and the table" {
+  set_time_limit(120s)
+  (width, height) = each((667, 375), (844, 390))
+  tab = open_on_phone("/?box=crate&number=7", width, height)
+  reach_hint(tab, 10)
+  expect tab.texts(css(".note button")) == ["Do it for me", "Let me try it", "Thanks"]
+  expect_side_by_side(tab, width, height)
+  tab.click("Let me try it")
+  expect tab.texts(css(".note button")) == ["Keep it", "Take it back", "It can't be"]
+  expect_side_by_side(tab, width, height)
+
+  tab.visit("/?box=tissues&number=1")
+  wait(200ms)
+  use_tool(tab, "Suppose", :mango, 4)
+  expect note(tab) == "Row 2, column 1 is already taken by Soot."
+  expect_side_by_side(tab, width, height)
 }
