@@ -19,6 +19,11 @@ FIRST_WRITE = 6
 # Drawing the cats takes most of the time of a script that never looks at them.
 NO_DRAWING = "requestAnimationFrame = () => 0"
 
+# The first tissue box, in which only the last square is bare.
+ALL_BUT_THE_LAST = "?box=tissues&number=1&marks=40008000008080204000602000a06000e0d68986"
+
+SETTLE = "new Promise(resolve => setTimeout(resolve))"
+
 PLAY = """(async () => {
   const button = words => [...document.querySelectorAll("button")].find(it => it.innerText == words);
   for (let step = 0; step < 200 && !button("Next box"); step++) {
@@ -98,6 +103,19 @@ class Tab:
 
     def click(self, label):
         self.evaluate(f"document.querySelector('[aria-label=\"{label}\"]').click()")
+
+    def press_buttons(self, *labels):
+        """This scrolls nothing, wherever the buttons are."""
+        for label in labels:
+            self.evaluate(f"""[...document.querySelectorAll("button")]
+                .find(it => (it.ariaLabel ?? it.textContent) == "{label}").click(); {SETTLE}""")
+
+    def use_screen(self, width, height, font):
+        """Makes this a touch screen, in a browser with that font size."""
+        self.call("Emulation.setDeviceMetricsOverride", width=width, height=height,
+                  deviceScaleFactor=1, mobile=True)
+        self.call("Emulation.setTouchEmulationEnabled", enabled=True)
+        self.call("Page.setFontSizes", fontSizes={"standard": font})
 
     def use_mouse(self, step, square, button="left"):
         """Presses, moves or releases the mouse in the middle of a square of a 4 by 4 box."""

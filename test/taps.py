@@ -5,14 +5,11 @@ A page test can't change the browser's font size, and takes too long over this m
 """
 import json
 
-from chromium import NO_DRAWING, browser, new_profile, open_afresh, run
+from chromium import ALL_BUT_THE_LAST, NO_DRAWING, SETTLE, browser, new_profile, open_afresh, run
 
 # Each has a width, a height and the browser's font size.
 SCREENS = [(320, 454, 16), (375, 553, 20), (375, 667, 16), (375, 667, 24), (768, 1024, 16),
            (568, 320, 16), (667, 375, 16), (667, 375, 24), (844, 390, 16), (1024, 600, 16)]
-
-# The first tissue box, in which only the last square is bare.
-ALL_BUT_THE_LAST = "?box=tissues&number=1&marks=40008000008080204000602000a06000e0d68986"
 
 # All that a tap could change: the save, the cat, the tool, the box and any dialog.
 STATE = """JSON.stringify([
@@ -29,21 +26,6 @@ for (const name of ["mousedown", "click"]) {
     if (event.isTrusted && event.target != board) strays.push(event.target.outerHTML.slice(0, 80));
   }, true);
 }"""
-
-SETTLE = "new Promise(resolve => setTimeout(resolve))"
-
-
-def use_screen(tab, width, height, font):
-    tab.call("Emulation.setDeviceMetricsOverride", width=width, height=height, deviceScaleFactor=1,
-             mobile=True)
-    tab.call("Emulation.setTouchEmulationEnabled", enabled=True)
-    tab.call("Page.setFontSizes", fontSizes={"standard": font})
-
-
-def press(tab, *buttons):
-    for words in buttons:
-        tab.evaluate(f"""[...document.querySelectorAll("button")]
-            .find(it => (it.ariaLabel ?? it.textContent) == "{words}").click(); {SETTLE}""")
 
 
 def middle_of(tab, square, across=4):
@@ -88,12 +70,12 @@ def tap_everywhere(tab, site, tap):
     open_afresh(tab, site, ALL_BUT_THE_LAST)
     tab.wait_for(".link-news")
     for square in [0, 3, 5, 7, 8, 10, 13, 15]:
-        press(tab, "Start over", "Tofu", "Suppose")
+        tab.press_buttons("Start over", "Tofu", "Suppose")
         try_tap("Suppose", square, 0)
 
         # The page is scrolled as far as leaves the square in view.
         tool = ["Paint", "Rule out", "Erase"][square % 3]
-        press(tab, "Start over", "Tofu", tool, "Hint")
+        tab.press_buttons("Start over", "Tofu", tool, "Hint")
         try_tap(tool, square, f"scrollY + {middle_of(tab, square)[1]} - 20")
 
     open_afresh(tab, site, ALL_BUT_THE_LAST)
@@ -103,19 +85,19 @@ def tap_everywhere(tab, site, tap):
 
 
 def suppose_with_large_text(tab, site):
-    use_screen(tab, 375, 667, 24)
+    tab.use_screen(375, 667, 24)
     open_afresh(tab, site, "?box=crate&number=7")
     for _ in range(9):
-        press(tab, "Hint", "Do it for me")
+        tab.press_buttons("Hint", "Do it for me")
     before = tab.saved_marks()
-    press(tab, "Thanks", "Tofu", "Suppose")
+    tab.press_buttons("Thanks", "Tofu", "Suppose")
     tab.evaluate("scrollTo(0, 0)")
     assert touch(tab, 15, across=6), "Row 3, column 4 is covered."
     found = [tab.text(part) for part in [".note b", ".chosen th", ".segmented [aria-pressed=true]"]]
     assert found == ["Supposing Tofu at row 3, column 4.", "Tofu", "Paint"], f"The tap left {found}"
 
     tab.open_box(site)
-    press(tab, "Take it back")
+    tab.press_buttons("Take it back")
     assert len(before) == 19 and tab.saved_marks() == before, f"It went back to {tab.saved_marks()}"
 
 
@@ -127,7 +109,7 @@ def main(chromium, site):
         expected = tap_everywhere(tab, site, click)
         for screen in SCREENS:
             print("Trying", screen, flush=True)
-            use_screen(tab, *screen)
+            tab.use_screen(*screen)
             left = tap_everywhere(tab, site, touch)
             assert len(left) > len(expected) / 2, f"It could only try {list(left)}"
             for tap, state in left.items():
