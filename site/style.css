@@ -56,7 +56,7 @@ main {
 }
 
 /* Most boxes are set too quickly to notice, so the signs of waiting come after a moment. */
-main[inert] { opacity: 0.25; transition: opacity 0.3s 0.2s }
+main[inert] > * { opacity: 0.25; transition: opacity 0.3s 0.2s }
 
 .loading {
   position: fixed;
@@ -83,8 +83,8 @@ main[inert] { opacity: 0.25; transition: opacity 0.3s 0.2s }
 .slip {
   position: relative;
   container-type: inline-size;
-  display: grid;
-  grid-template-columns: minmax(0, 1fr);
+  display: flex;
+  flex-direction: column;
   gap: 0.75rem;
   margin-top: max(0.75rem, (var(--room) - 36rem) / 2);
   padding: 1.25rem 1rem 1rem;
@@ -117,17 +117,15 @@ main[inert] { opacity: 0.25; transition: opacity 0.3s 0.2s }
 .note .dead-end { color: #b3261c }
 .note .link-news { font-weight: 700 }
 
-/* The first move puts this away, so it has to be in view from the start, in any window. */
-.note:has(.link-news) { position: sticky; bottom: 0; z-index: 1; background: var(--paper) }
-
-#note-end { display: none }
+/* A note that needs reading comes up into view, over the table if need be, but never over the box. */
+.note.urgent { position: sticky; bottom: 0; z-index: 1; background: var(--paper) }
 
 .share { display: flex; align-items: center; gap: 0.5rem }
 .share button { flex: none; padding-inline: 0.5rem }
 .share small { color: var(--ink); font-weight: 700; line-height: 1.2 }
 
 .by-hand { width: min(30rem, 100% - 1rem); color: var(--ink); background: var(--paper) }
-.by-hand textarea { word-break: break-all; resize: none }
+.by-hand textarea { min-height: 0; max-height: 20dvh; word-break: break-all; resize: none }
 
 .messages { color: var(--ink) }
 
@@ -160,17 +158,17 @@ main[inert] { opacity: 0.25; transition: opacity 0.3s 0.2s }
   .slip::before { display: none }
   .note { min-height: 4rem; padding: 0.5rem 0.25rem; font-size: 0.85rem; background: var(--paper) }
 
-  /* On a phone the note is below the fold, so one that needs reading comes up into view. */
-  .note.urgent { position: sticky; bottom: 0; z-index: 1; border-top: 2px solid var(--ink) }
+  /* Under the box the note is below the fold, so a newcomer's comes up into view too. */
+  .note:is(.urgent, .welcome) { position: sticky; bottom: 0; z-index: 1; border-top: 2px solid var(--ink) }
 }
 
-/* The page scrolls to the end of a note that would cover something. */
-@media (orientation: portrait) {
-  #note-end { display: block }
+/* An upright tablet has the tall table, and the box leaves room for that and a trial. */
+@media (orientation: portrait) and (width > 33rem) {
+  #board { max-width: max(16rem, 100dvh - 31rem) }
 }
 
 /* A phone has to show the box, the table and the note at once. */
-@media (max-width: 33rem) {
+@media (max-width: 33rem), (orientation: landscape) and (min-width: 33rem) and ((max-height: 37rem) or (max-width: 44rem)) {
   .page { gap: 0; padding-top: 0.125rem }
   .masthead { row-gap: 0.125rem }
   .masthead .round { height: 1.875rem }
@@ -183,4 +181,30 @@ main[inert] { opacity: 0.25; transition: opacity 0.3s 0.2s }
   .note button { padding-inline: 0.6rem; font-size: 0.8rem }
   .share { gap: 0.25rem }
   .share button, .share small { font-size: 0.75rem }
+}
+
+/* On its side it needs all of its height for the slip, so the masthead goes over the box alone.
+   picker.css and slip.css ask for the same windows. */
+@media (orientation: landscape) and (min-width: 33rem) and ((max-height: 37rem) or (max-width: 44rem)) {
+  .page {
+    --masthead: 7.25rem;
+    display: grid;
+    grid-template: auto 1fr / minmax(0, max(26rem, 100dvh - 5rem)) clamp(20rem, 58vw, 25rem);
+    gap: 0 0.5rem;
+    justify-content: center;
+    padding: 0.125rem 0.5rem;
+  }
+
+  .masthead { column-gap: 0 }
+  .masthead h1 { flex: 1; font-size: 0.9rem; line-height: 1 }
+  .masthead .round { width: 2rem }
+  main { display: contents }
+  #board { grid-area: 2 / 1; max-width: calc(100dvh - var(--masthead)); margin: 0 auto }
+  .slip { grid-area: 1 / 2 / -1; align-self: start; margin: 0; padding-inline: 0.375rem }
+  .slip::before { display: none }
+  .note { min-height: 4rem; padding-inline: 0.25rem }
+
+  @media (min-width: 52rem) {
+    .page { --masthead: 4.75rem }
+  }
 }

@@ -4,8 +4,8 @@ from chromium import ALL_BUT_THE_LAST, NO_DRAWING, SETTLE, browser, new_profile,
 
 # Each has a width, a height and the browser's font size.
 ROOMY = [(375, 667, 16), (667, 375, 16), (844, 390, 16), (932, 430, 16), (700, 650, 16),
-         (1024, 600, 16), (1280, 650, 16)]
-SMALL = [(320, 454, 16), (640, 360, 16), (568, 320, 16), (480, 320, 16), (768, 1024, 16),
+         (1024, 600, 16), (1280, 650, 16), (768, 1024, 16)]
+SMALL = [(320, 454, 16), (640, 360, 16), (568, 320, 16), (480, 320, 16),
          (375, 667, 24), (667, 375, 24), (844, 390, 24)]
 
 # Names the parts that aren't wholly in the window, or that have something over them.
@@ -54,7 +54,7 @@ def say_everything(tab, site, is_roomy):
             look("Do it for me")
 
     tab.press_buttons("Let me try it")
-    look("Supposing")
+    look("Supposing", NOTE + (", .segmented" if is_roomy else ""))
 
     open_link(ALL_BUT_THE_LAST[:-1])
     look("The link's marks couldn't be read.")
@@ -88,6 +88,9 @@ def say_everything(tab, site, is_roomy):
     look("They fit!")
     open_link("?box=crat&marks=40")
     look("They fit!")
+    if is_roomy:
+        tab.evaluate("scrollTo(0, 0)")
+        look("✓", "nav button")
 
 
 def main(chromium, site):

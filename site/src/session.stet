@@ -32,9 +32,9 @@ pub var hint: Hint? = none
 pub var refusal: Refusal? = none
 
 pub table LinkNews | words: Str {
-  marks_used | "These marks came from a link."
+  marks_used       | "These marks came from a link."
   marks_unreadable | "The link's marks couldn't be read."
-  box_unreadable | "The link's box couldn't be read."
+  box_unreadable   | "The link's box couldn't be read."
 }
 
 // What became of a link. It stays until the work changes, or a hint needs the room.

@@ -116,7 +116,10 @@ task follow_address {
   restart on @addressed
 
   label = @wanted
-  if @addressed is none and not @is_box_unreadable { router.replace(address_of(label, marks: @linked_marks)) }
+  if @addressed is none and not @is_box_unreadable {
+    router.replace(address_of(label, marks: @linked_marks))
+  }
+
   change(it => it.open(label))
 }
 

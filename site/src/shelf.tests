@@ -1,7 +1,7 @@
 import test_tabs { BrowserTab, css, open_blank_tab, wait }
 import ./player {
-  board, drawn, is_in_trial, note, open_box, open_first_box, open_label, point_to, solve_first_box, sweep,
-  table_shown, read_square, use_tool,
+  board, drawn, is_in_trial, note, open_box, open_first_box, open_label, point_to, solve_first_box,
+  sweep, table_shown, read_square, use_tool,
 }
 import ./setter/known { first_box }
 

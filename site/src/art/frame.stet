@@ -3,7 +3,7 @@ import ../rules/box { Box, Square }
 import ./point { Point, point }
 
 // The part of the canvas's width that the floor of the box takes. The flaps have the rest.
-const floor_share = 0.78
+pub const floor_share = 0.78
 
 // How many squares would fit across the canvas.
 pub fn span_of(box: Box) -> F64 { F64(max(box.width, box.height)) / floor_share }

@@ -14,6 +14,8 @@ type Hand = pointer(id: Int) | keys
 // What's making a stroke. While it's a pointer, any other pointer is ignored.
 var held_by: Hand? = none
 
+pub live is_pressed = @held_by is some(:pointer(_))
+
 // Where the pointer is on the floor, for the cats to watch.
 var pointer: Point? = none
 

@@ -1,7 +1,9 @@
 // The note under the table, which says whatever matters most just now.
 import browser
 import icons { Icon }
+import page
 import widgets/toasts
+import ../art/frame { floor_share }
 import ../hints/explain { describe_remark, explain }
 import ../hints/remarks { remarks_of }
 import ../play/game { Game }
@@ -12,6 +14,7 @@ import ../play/words {
 import ../play/work { Ending, Trial }
 import ../session
 import ../shelf
+import ./board
 import ./commands { try_what_if }
 
 pub view Note(game: Game) {
@@ -21,22 +24,32 @@ pub view Note(game: Game) {
   // This goes by the kept work, so that nothing scrolls until the finger is up.
   live is_in_trial = game.kept_work().trial is not none
 
-  task scroll_clear {
-    restart on session.hint, @is_in_trial, session.link_news
+  live is_urgent = game.is_solved()
+    or game.work.trial is not none
+    or session.hint is not none
+    or session.refusal is not none
+    or not session.link_news.is_empty()
 
-    if session.hint is not none or @is_in_trial { Window.scroll_into_view("note-end") }
+  // A hint and a trial are about the box and the table, so they should cover neither.
+  task scroll_clear {
+    restart on session.hint, @is_in_trial
+
+    if session.hint is not none or @is_in_trial { await uncover_table() }
+  }
+
+  // The note can't rise above the slip, which in a short window begins too low.
+  task show_note {
+    run while @is_urgent and not board.is_pressed
+    restart on game.work, session.refusal, session.link_news
+
+    Window.scroll_into_view("note")
   }
 
   <div
+    id="note"
     class="note"
-    class.urgent={
-      is_newcomer
-        or game.is_solved()
-        or game.work.trial is not none
-        or session.hint is not none
-        or session.refusal is not none
-        or not session.link_news.is_empty()
-    }
+    class.urgent={@is_urgent}
+    class.welcome={is_newcomer}
     role="status"
     tabindex="-1"
   >
@@ -75,7 +88,18 @@ pub view Note(game: Game) {
       <small>{describe_tool(session.tool, game.chosen)}</small>
     }
   </div>
-  <div id="note-end"></div>
+}
+
+// Scrolls until the note is in its own place, which ends where the next row begins. If the window
+// can't hold it all, the note comes first, and the tops of the box and the table stay in view.
+fn uncover_table() {
+  await next_draw()
+  (some(canvas), some(rows)) = (page.rect("#board"), page.rect(".contacts tbody")) else return
+  next = page.rect("#share") else return
+  squares_top = canvas.y + canvas.height * (1.0 - floor_share) / 2.0
+  wanted = max(next.y - window.inner_height, 0.0)
+  window.scroll_by(top: min(wanted.ceil(), min(squares_top, rows.y).floor()))
+  Window.scroll_into_view("note")
 }
 
 view OpenTrial(game: Game, trial: Trial) {

@@ -20,7 +20,7 @@ button:focus-visible { outline: 2px solid var(--paper) }
   .levels, .levels button { flex: auto }
 }
 
-@media (max-width: 44rem) {
+@media (max-width: 44rem), (orientation: landscape) and (min-width: 33rem) and ((max-height: 37rem) or (max-width: 44rem)) {
   .levels button { min-height: 2.2rem; padding-inline: 0.2rem }
   .levels b, .box-number { min-width: 0; font-size: 0.7rem }
   .levels small { font-size: 0.6rem }
@@ -29,4 +29,16 @@ button:focus-visible { outline: 2px solid var(--paper) }
 
 @media (max-width: 23rem) {
   .picker { flex-wrap: wrap; justify-content: center }
+}
+
+/* On a phone that's on its side, this is only as wide as the box. */
+@media (orientation: landscape) and (min-width: 33rem) and ((max-height: 37rem) or (max-width: 44rem)) {
+  .picker { flex: 1 0 100%; order: 1; gap: 0.125rem 0.25rem; justify-content: center; min-width: 0 }
+  .levels, .levels button { flex: auto; min-width: 0 }
+  .levels button { overflow: hidden }
+
+  @media (width < 52rem) {
+    .picker { flex-wrap: wrap }
+    .levels { flex-basis: 100% }
+  }
 }

@@ -58,7 +58,8 @@ th button[aria-pressed="true"] { color: white; background: var(--primary) }
 }
 
 /* On a short phone, the table gives up some height to the note. */
-@media (max-width: 33rem) and (max-height: 52rem) {
+@media (max-width: 33rem) and (max-height: 52rem),
+  (orientation: landscape) and (min-width: 33rem) and ((max-height: 37rem) or (max-width: 44rem)) {
   .contacts :global(.portrait) { width: 1.2rem }
   .cardboard i { width: 1.1rem; height: 1.1rem; margin-block: 0.05rem }
   thead th, .corner { line-height: 1.2 }
