@@ -44,8 +44,7 @@ fn begin(has_database: Bool) {
   read_progress()
   if not has_database {
     toasts.show(
-      "This browser's database isn't answering. If the browser has just crashed, your last moves "
-        + "may be lost, and so may any that you make now.",
+      "This browser's database isn't answering. After a crash, old or new moves may be lost.",
       kind: :warning,
       duration: 0s,
     )
