@@ -110,11 +110,11 @@ class Tab:
             self.evaluate(f"""[...document.querySelectorAll("button")]
                 .find(it => (it.ariaLabel ?? it.textContent) == "{label}").click(); {SETTLE}""")
 
-    def use_screen(self, width, height, font):
-        """Makes this a touch screen, in a browser with that font size."""
+    def use_screen(self, width, height, font, is_touch=True):
+        """Makes this a touch screen or a window with a mouse, in a browser with that font size."""
         self.call("Emulation.setDeviceMetricsOverride", width=width, height=height,
-                  deviceScaleFactor=1, mobile=True)
-        self.call("Emulation.setTouchEmulationEnabled", enabled=True)
+                  deviceScaleFactor=1, mobile=is_touch)
+        self.call("Emulation.setTouchEmulationEnabled", enabled=is_touch)
         self.call("Page.setFontSizes", fontSizes={"standard": font})
 
     def use_mouse(self, step, square, button="left"):

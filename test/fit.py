@@ -1,26 +1,39 @@
 #!/usr/bin/env python3
 """Measures the built site's buttons in many windows, with a finger or a mouse, and with large text.
 
-A page test can't change the browser's font size.
+A page test can't change the browser's font size, and takes too long over this many windows.
 """
-from chromium import NO_DRAWING, browser, new_profile, open_blank_box, run
+import json
+import random
 
-# Says what's wrong with the slip's buttons, once the note is in its own place.
-FAULTS = """faults = () => {
+from chromium import (ALL_BUT_THE_LAST, NO_DRAWING, browser, new_profile, open_afresh,
+                      open_blank_box, run)
+
+# The place of each of the slip's buttons, by its name.
+BUTTONS = """buttons = () => [...document.querySelectorAll(".slip button")].map(it =>
+  ({name: it.ariaLabel ?? it.textContent, ...it.getBoundingClientRect().toJSON()}))"""
+
+# Says what doesn't fit, once the note is in its own place. `least` has each button at its smallest.
+FAULTS = """faults = (least = []) => {
   scrollTo(0, 99999);
-  const page = document.documentElement, found = [];
+  const page = document.documentElement, all = buttons(), found = [];
   const slip = document.querySelector(".slip").getBoundingClientRect();
-  const buttons = [...document.querySelectorAll(".slip button")].map(it =>
-    ({name: it.ariaLabel ?? it.textContent, ...it.getBoundingClientRect().toJSON()}));
   const shared = (a, b, from, to) => Math.min(a[to], b[to]) - Math.max(a[from], b[from]);
-  for (const [at, it] of buttons.entries()) {
+  for (const [at, it] of all.entries()) {
     if (it.left < slip.left || it.right > slip.right || it.top < slip.top || it.bottom > slip.bottom)
       found.push(`${it.name} is off the slip.`);
     if (it.left < 0 || it.right > page.clientWidth) found.push(`${it.name} is out of the window.`);
-    for (const other of buttons.slice(0, at)) {
+    for (const other of all.slice(0, at)) {
       if (shared(it, other, "left", "right") > 0.01 && shared(it, other, "top", "bottom") > 0.01)
         found.push(`${it.name} overlaps ${other.name}.`);
     }
+  }
+  for (const {name, width, height} of least) {
+    if (!all.some(it => it.name == name && it.width > width - 0.1 && it.height > height - 0.1))
+      found.push(`${name} has shrunk or gone.`);
+  }
+  for (const it of document.querySelectorAll(".slip button:not(th *)")) {
+    if (it.scrollWidth > it.clientWidth) found.push(`"${it.textContent.slice(0, 30)}" is cut off.`);
   }
   if (page.scrollWidth > page.clientWidth) found.push("The page scrolls sideways.");
   return found.join(" ");
@@ -37,11 +50,57 @@ def paint_with_large_text(tab, site):
         yield screen, tab.evaluate("faults()")
 
 
+def show_everything(tab, site):
+    """Shows each set of buttons in turn, and yields some words that come with it."""
+    open_afresh(tab, site, "?box=crate&number=7")
+    tab.press_buttons(*["Hint", "Do it for me"] * 9, "Hint")
+    yield "Let me try it"
+
+    tab.evaluate("navigator.clipboard.writeText = async () => {}")
+    tab.press_buttons("Let me try it", "Copy a link with my marks")
+    yield "Your trial was left out."
+
+    open_afresh(tab, site, ALL_BUT_THE_LAST)
+    tab.wait_for(".link-news")
+    tab.press_buttons("Hint", "Do it for me")
+    yield "They fit!"
+
+
+def draw_windows(rng, count):
+    """For each font size, the narrowest window and some others, of which half are under 800 wide."""
+    for font in range(16, 25):
+        for width in [320] + [round(320 * 6.25 ** rng.random()) for _ in range(count)]:
+            yield width, round(320 * 4.5 ** rng.random()), font
+
+
+def buttons_at(tab, *screen):
+    tab.use_screen(*screen)
+    return json.loads(tab.evaluate("JSON.stringify(buttons())"))
+
+
+def try_many_windows(tab, site):
+    rng = random.Random(1)
+    for words in show_everything(tab, site):
+        assert words in tab.text("body"), f"It doesn't say {words}"
+        for is_touch in [True, False]:
+            least = buttons_at(tab, 375, 667, 16)
+            if not is_touch:
+                # A mouse's tools are a little lower than a phone's.
+                for small, large in zip(least, buttons_at(tab, 1280, 800, 16, False)):
+                    small["height"] = min(small["height"], large["height"])
+
+            for window in draw_windows(rng, 15):
+                tab.use_screen(*window, is_touch)
+                case = (words, *window, "finger" if is_touch else "mouse")
+                yield case, tab.evaluate(f"faults({json.dumps(least)})")
+
+
 def main(chromium, site):
     with new_profile() as profile, browser(chromium, profile) as tab:
-        tab.run_in_each_page(NO_DRAWING, FAULTS)
-        failures = [f"{case}: {faults}" for case, faults in paint_with_large_text(tab, site) if faults]
-        assert not failures, "\n".join(failures)
+        tab.run_in_each_page(NO_DRAWING, BUTTONS, FAULTS)
+        results = [*paint_with_large_text(tab, site), *try_many_windows(tab, site)]
+        failures = [f"{case}: {faults}" for case, faults in results if faults != ""]
+        assert not failures, "\n".join([f"{len(failures)} of {len(results)} don't fit.", *failures])
 
 
 if __name__ == "__main__":
