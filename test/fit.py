@@ -40,13 +40,47 @@ FAULTS = """faults = (least = []) => {
 }"""
 
 
+# The left, top, width and height of the box, the table, the eight buttons and the note.
+PLACES = """[...document.querySelectorAll("#board, .contacts, .toolbar button, .note")].map(it => {
+  const {x, y, width, height} = it.getBoundingClientRect();
+  return [x, y, width, height].map(Math.round).join(" ");
+}).join(", ")"""
+
+USUAL_PLACES = {
+    (375, 667, 16, True): "60 75 256 256, 14 333 347 184, "
+        "17 522 39 28, 57 522 59 28, 117 522 43 28, 162 522 61 28, "
+        "233 520 32 32, 265 520 32 32, 297 520 32 32, 329 520 32 32, 14 555 347 65",
+    (667, 375, 16, True): "8 118 256 256, 278 4 375 184, "
+        "281 193 39 28, 321 193 59 28, 382 193 43 28, 426 193 61 28, "
+        "525 191 32 32, 557 191 32 32, 589 191 32 32, 621 191 32 32, 278 226 375 65",
+    (844, 390, 16, True): "61 75 314 314, 440 4 388 185, "
+        "443 194 39 28, 483 194 59 28, 543 194 43 28, 588 194 61 28, "
+        "700 192 32 32, 732 192 32 32, 764 192 32 32, 796 192 32 32, 440 227 388 65",
+    (1280, 800, 16, False): "24 94 632 632, 696 142 544 312, "
+        "699 480 71 26, 771 480 94 26, 866 480 75 26, 943 480 96 26, "
+        "1059 477 73 32, 1136 477 32 32, 1172 477 32 32, 1208 477 32 32, 696 521 544 144",
+}
+
+
+def paint_one_square(tab, site, screen):
+    tab.use_screen(*screen)
+    open_blank_box(tab, site)
+    tab.evaluate("board.scrollIntoView()")
+    tab.tap(7)
+    tab.evaluate("scrollTo(0, 0)")
+    assert len(tab.saved_marks()) == 1, "The square wasn't painted."
+
+
+def find_usual_places(tab, site):
+    for screen, usual in USUAL_PLACES.items():
+        paint_one_square(tab, site, screen)
+        places = tab.evaluate(PLACES)
+        yield screen, "" if places == usual else f"The parts have moved to {places}."
+
+
 def paint_with_large_text(tab, site):
     for screen in [(320, 568, 24), (768, 1024, 20)]:
-        tab.use_screen(*screen)
-        open_blank_box(tab, site)
-        tab.evaluate("board.scrollIntoView()")
-        tab.tap(7)
-        assert len(tab.saved_marks()) == 1, "The square wasn't painted."
+        paint_one_square(tab, site, screen)
         yield screen, tab.evaluate("faults()")
 
 
@@ -98,7 +132,8 @@ def try_many_windows(tab, site):
 def main(chromium, site):
     with new_profile() as profile, browser(chromium, profile) as tab:
         tab.run_in_each_page(NO_DRAWING, BUTTONS, FAULTS)
-        results = [*paint_with_large_text(tab, site), *try_many_windows(tab, site)]
+        checks = [find_usual_places, paint_with_large_text, try_many_windows]
+        results = [result for check in checks for result in check(tab, site)]
         failures = [f"{case}: {faults}" for case, faults in results if faults != ""]
         assert not failures, "\n".join([f"{len(failures)} of {len(results)} don't fit.", *failures])
 

@@ -286,3 +286,16 @@ test "a phone on its side shows a what-if, its trial or a refusal, along with th
   expect note(tab) == "Row 2, column 1 is already taken by Soot."
   expect_side_by_side(tab, width, height)
 }
+
+test "a tablet shows a what-if, and then its trial, along with the box and the table" {
+  set_time_limit(120s)
+  (width, height) = each((600, 900), (768, 1024), (1280, 800))
+  tab = open_on_phone("/?box=crate&number=7", width, height)
+  reach_hint(tab, 10)
+  expect tab.texts(css(".note button")) == ["Do it for me", "Let me try it", "Thanks"]
+  expect_side_by_side(tab, width, height)
+  tab.click("Let me try it")
+  expect note(tab) == "Supposing Mango at row 1, column 3."
+  expect tab.texts(css(".note button")) == ["Keep it", "Take it back", "It can't be"]
+  expect_side_by_side(tab, width, height)
+}
