@@ -104,9 +104,15 @@ main[inert] > * { opacity: 0.25; transition: opacity 0.3s 0.2s }
   rotate: -2deg;
 }
 
-.toolbar { display: flex; align-items: center; gap: 0.25rem }
-.toolbar .segmented { margin-inline-end: auto }
+/* Wrapping is the last resort, since a second row takes height from the note. */
+.toolbar { display: flex; flex-wrap: wrap; align-items: center; gap: 0.25rem }
+.toolbar .segmented { flex-wrap: wrap; max-width: 100%; margin-inline-end: auto }
 .toolbar .segmented button { padding-inline: 0.5rem }
+
+/* The look enlarges words and buttons for a finger, and even the widest slip can't hold them all. */
+@media (pointer: coarse) {
+  .toolbar .segmented button { gap: 0.2rem; padding-inline: 0.4rem; font-size: 0.8rem }
+}
 
 .note > * { margin: 0 }
 .note:focus { outline: none }
@@ -120,9 +126,10 @@ main[inert] > * { opacity: 0.25; transition: opacity 0.3s 0.2s }
 /* A note that needs reading comes up into view, over the table if need be, but never over the box. */
 .note.urgent { position: sticky; bottom: 0; z-index: 1; background: var(--paper) }
 
-.share { display: flex; align-items: center; gap: 0.5rem }
+/* What's said goes beside the button, or under it if not even a word fits there. */
+.share { display: flex; flex-wrap: wrap; align-items: center; column-gap: 0.5rem }
 .share button { flex: none; padding-inline: 0.5rem }
-.share small { color: var(--ink); font-weight: 700; line-height: 1.2 }
+.share small { flex: 1; color: var(--ink); font-weight: 700; line-height: 1.2 }
 
 .by-hand { width: min(30rem, 100% - 1rem); color: var(--ink); background: var(--paper) }
 .by-hand textarea { min-height: 0; max-height: 20dvh; word-break: break-all; resize: none }
@@ -143,10 +150,14 @@ main[inert] > * { opacity: 0.25; transition: opacity 0.3s 0.2s }
 }
 
 @container (max-width: 28rem) {
-  .toolbar { flex-wrap: wrap }
   .toolbar .segmented svg { display: none }
-  .toolbar .segmented button { padding-inline: 0.3rem; font-size: 0.75rem }
+  .toolbar .segmented button { padding-inline: 0.4em; font-size: min(0.75rem, 5.6cqi) }
   .toolbar > button { width: 2rem }
+}
+
+/* Only large text makes the slip this narrow. A long label then takes two lines of its button. */
+@container (max-width: 16rem) {
+  .note button, .share button { max-width: 100%; line-height: 1.1; text-align: start; white-space: normal }
 }
 
 @media (max-width: 44rem), (orientation: portrait) {
@@ -179,7 +190,7 @@ main[inert] > * { opacity: 0.25; transition: opacity 0.3s 0.2s }
   .toolbar button, .note button, .share button { height: 2rem; min-height: 0 }
   .toolbar .segmented button { height: 1.75rem }
   .note button { padding-inline: 0.6rem; font-size: 0.8rem }
-  .share { gap: 0.25rem }
+  .share { column-gap: 0.25rem }
   .share button, .share small { font-size: 0.75rem }
 }
 
