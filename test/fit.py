@@ -10,7 +10,7 @@ from chromium import (ALL_BUT_THE_LAST, NO_DRAWING, browser, new_profile, open_a
                       open_blank_box, run)
 
 # The place of each of the slip's buttons, by its name.
-BUTTONS = """buttons = () => [...document.querySelectorAll(".slip button")].map(it =>
+BUTTONS = """buttons = () => [...document.querySelectorAll(".slip button:not(dialog *)")].map(it =>
   ({name: it.ariaLabel ?? it.textContent, ...it.getBoundingClientRect().toJSON()}))"""
 
 # Says what doesn't fit, once the note is in its own place. `least` has each button at its smallest.
@@ -32,7 +32,7 @@ FAULTS = """faults = (least = []) => {
     if (!all.some(it => it.name == name && it.width > width - 0.1 && it.height > height - 0.1))
       found.push(`${name} has shrunk or gone.`);
   }
-  for (const it of document.querySelectorAll(".slip button:not(th *)")) {
+  for (const it of document.querySelectorAll(".slip button:not(th *), dialog")) {
     if (it.scrollWidth > it.clientWidth) found.push(`"${it.textContent.slice(0, 30)}" is cut off.`);
   }
   if (page.scrollWidth > page.clientWidth) found.push("The page scrolls sideways.");
@@ -85,7 +85,7 @@ def paint_with_large_text(tab, site):
 
 
 def show_everything(tab, site):
-    """Shows each set of buttons in turn, and yields some words that come with it."""
+    """Shows each set of buttons and each dialog in turn, and yields some words that come with it."""
     open_afresh(tab, site, "?box=crate&number=7")
     tab.press_buttons(*["Hint", "Do it for me"] * 9, "Hint")
     yield "Let me try it"
@@ -98,6 +98,26 @@ def show_everything(tab, site):
     tab.wait_for(".link-news")
     tab.press_buttons("Hint", "Do it for me")
     yield "They fit!"
+
+    # The counts of solved boxes and the box's number make the masthead wider.
+    solved = [{"level": level, "number": 99999 - back}
+              for level in ["tissues", "shoebox", "parcel", "crate"] for back in range(1000)]
+    tab.evaluate(f"localStorage['too-many-cats'] = '{json.dumps({'solved': solved, 'games': []})}'")
+    tab.open_box(site + "?box=tissues&number=99999")
+    yield "6×6 · 1000 ✓No. 99999 ✓"
+
+    open_blank_box(tab, site)
+    tab.press_buttons("Hint", "Do it for me", "How to play")
+    yield "Showing a friend"
+
+    tab.evaluate("navigator.clipboard.writeText = () => Promise.reject()")
+    tab.press_buttons("Back to the cats", "Copy a link with my marks")
+    tab.wait_for(".by-hand")
+    yield "so copy it from here."
+
+    tab.open_box(site + ALL_BUT_THE_LAST)
+    tab.wait_for("dialog")
+    yield "Use the link's marks?"
 
 
 def draw_windows(rng, count):
@@ -123,7 +143,7 @@ def try_many_windows(tab, site):
                 for small, large in zip(least, buttons_at(tab, 1280, 800, 16, False)):
                     small["height"] = min(small["height"], large["height"])
 
-            for window in draw_windows(rng, 15):
+            for window in draw_windows(rng, 10):
                 tab.use_screen(*window, is_touch)
                 case = (words, *window, "finger" if is_touch else "mouse")
                 yield case, tab.evaluate(f"faults({json.dumps(least)})")
