@@ -142,6 +142,11 @@ main[inert] > * { opacity: 0.25; transition: opacity 0.3s 0.2s }
 .help .shortcuts > * { break-inside: avoid }
 .help li + li { margin-top: 0.3rem }
 
+/* With large text on a small phone, the look's margins leave a dialog too little room. */
+@media (max-width: 16rem) {
+  dialog { width: calc(100% - 0.5rem); max-width: none; padding: 0.5rem }
+}
+
 @container (max-width: 33.9rem) {
   .toolbar { gap: 0 }
   .toolbar .segmented button { gap: 0.2rem; padding-inline: 0.4rem; font-size: 0.8rem }

@@ -6,7 +6,7 @@ from chromium import ALL_BUT_THE_LAST, NO_DRAWING, SETTLE, browser, new_profile,
 ROOMY = [(375, 667, 16), (667, 375, 16), (844, 390, 16), (932, 430, 16), (700, 650, 16),
          (1024, 600, 16), (1280, 650, 16), (768, 1024, 16)]
 SMALL = [(320, 454, 16), (640, 360, 16), (568, 320, 16), (480, 320, 16),
-         (375, 667, 24), (667, 375, 24), (844, 390, 24)]
+         (320, 568, 24), (375, 667, 24), (667, 375, 24), (844, 390, 24)]
 
 # Names the parts that aren't wholly in the window, or that have something over them.
 HIDDEN = """hidden = selector => [...document.querySelectorAll(selector)].filter(part => {

@@ -27,8 +27,16 @@ button:focus-visible { outline: 2px solid var(--paper) }
   .stepper button { width: 1.6rem; min-height: 2.2rem }
 }
 
-@media (max-width: 23rem) {
+/* Counts of solved boxes widen the sizes, so the number goes under them when they can't shrink. */
+@media (width < 33rem) {
   .picker { flex-wrap: wrap; justify-content: center }
+  .levels { flex-basis: 0 }
+}
+
+@media (max-width: 23rem) {
+  .levels { flex-basis: auto }
+  .levels button { padding-inline: min(0.2rem, 1vw); white-space: normal }
+  .levels b { min-width: auto }
 }
 
 /* On a phone that's on its side, this is only as wide as the box. */
