@@ -1,8 +1,8 @@
 // A link is copied in one browser, and opened in a new one.
 import test_tabs { BrowserTab, css, open_tab, role, wait }
 import ../player {
-  drawn, is_in_trial, link_news, note, open_first_box, open_hint, point_to, read_square, row_of,
-  solve_first_box, spoken, sweep, use_tool,
+  drawn, is_in_trial, link_news, note, open_box, open_first_box, open_label, open_hint, point_to,
+  read_square, row_of, solve_first_box, spoken, sweep, use_tool,
 }
 import json
 import random
@@ -170,6 +170,23 @@ test "the button is unavailable with no marks to send, and in a solved box" {
 
   friend = open_as_friend(copy_plain_link(tab))
   expect drawn(friend) == ".e.m / s... / .t.. / c..." and link_news(friend) is none
+}
+
+test "an address stays as it was typed, and a link with marks names its box in the usual way" {
+  set_time_limit(120s)
+  tab = open_box("/?box=crate&number=007")
+  expect open_label(tab) == "Crate No. 7" and link_news(tab) is none
+  for target in ["Hint", "Do it for me"] { tab.click(target) }
+  expect copy_link(tab).starts_with("/?box=crate&number=7&marks=")
+  expect tab.address() == "/?box=crate&number=007"
+}
+
+test "a solved box's link is its address as it was typed" {
+  set_time_limit(120s)
+  typed = "/?box=tissues&number=001&from=chat"
+  tab = open_box(typed)
+  solve_first_box(tab)
+  expect copy_plain_link(tab) == typed
 }
 
 test "How to play mentions the button" {
