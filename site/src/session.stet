@@ -1,7 +1,8 @@
 // The game that's on screen, and all that changes it.
 import worker
 import widgets/dialog
-import ./hints/hint { Hint, hint_for }
+import ./hints/hint { hint_for }
+import ./notices { LinkNews, Notices }
 import ./play/game { Game, Refusal, Tool }
 import ./play/link { read_marks }
 import ./play/words { describe_loss }
@@ -22,24 +23,12 @@ pub live is_loading = @current_label != shelf.wanted
 
 pub var tool = Tool.paint
 
-// The entry of the table that the pointer is on.
-pub var spotlight: Border? = none
+// What the note has to say. This file only reports events, and notices.stet decides what they do.
+pub var notices = Notices()
 
-// The hint on show. It's put away whenever the work changes, since it was made for the old marks.
-pub var hint: Hint? = none
-
-// Why the last press started no trial. It stays until the player does something else.
-pub var refusal: Refusal? = none
-
-pub table LinkNews | words: Str {
-  marks_used       | "These marks came from a link."
-  marks_unreadable | "The link's marks couldn't be read."
-  box_unreadable   | "The link's box couldn't be read."
-}
-
-// What became of a link. It stays until the work changes, or a hint needs the room.
-pub var link_news: List<LinkNews> = []
-
+// The box and the table show these too.
+pub live hint = @notices.hint()
+pub live spotlight = @notices.spotlight
 pub live dead_end = @current?.dead_end()
 
 // The cat that's being stroked, in a box that's solved.
@@ -67,8 +56,8 @@ task load {
 
     puzzle = await puzzle_for(label)
     @current = shelf.progress.game_for(label, puzzle)
-    (@current_label, @spotlight, @hint, @refusal, @petted) = (label, none, none, none, none)
-    @link_news = []
+    (@current_label, @petted) = (label, none)
+    @notices.hear(:box_opened)
   }
 
   next = shelf.progress.first_unsolved(label.moved(1) else return)
@@ -91,7 +80,7 @@ task follow_other_tabs {
   if is_same { return }
 
   if edit @current is some(playing) { playing.follow(theirs.work) }
-  (@hint, @refusal, @link_news) = (none, none, [])
+  @notices.hear(:work_changed)
 }
 
 // Undo doesn't outlast a reload, so a link only replaces the player's own work if they agree.
@@ -101,8 +90,9 @@ task follow_link {
 
   // Its marks aren't tried in the box that's open instead, even though they might fit.
   if shelf.is_box_unreadable {
-    @link_news = [:box_unreadable]
-    if shelf.linked_marks is not none { @link_news.push(:marks_unreadable) }
+    var news: List<LinkNews> = [:box_unreadable]
+    if shelf.linked_marks is not none { news.push(:marks_unreadable) }
+    @notices.hear(:link_opened(news))
     return shelf.finish_with_link()
   }
 
@@ -111,10 +101,10 @@ task follow_link {
   if read_marks(label, shown.puzzle.riddle, text) is some(marks) {
     if shown.is_blank() or shown.work == Work(marks) or await may_replace(shown) {
       play(it => it.give_up_work_for(marks))
-      @link_news = [:marks_used]
+      @notices.hear(:link_opened([:marks_used]))
     }
   } else {
-    @link_news = [:marks_unreadable]
+    @notices.hear(:link_opened([:marks_unreadable]))
   }
 
   shelf.finish_with_link()
@@ -130,11 +120,15 @@ fn may_replace(game: Game) -> Bool {
   )
 }
 
-pub fn pick_up(new_tool: Tool) { (@tool, @refusal) = (new_tool, none) }
-pub fn point_out(border: Border?) { @spotlight = border }
+pub fn point_out(border: Border?) { @notices.hear(:pointed_at(border)) }
+
+pub fn pick_up(new_tool: Tool) {
+  @notices.hear(:moved_on)
+  @tool = new_tool
+}
 
 pub fn choose(cat: Cat) {
-  @refusal = none
+  @notices.hear(:moved_on)
   play(it => it.choose(cat))
 }
 
@@ -150,10 +144,7 @@ pub fn press(square: Square, with_tool: Tool) {
   pet(square)
   var refused: Refusal? = none
   play(it => refused = it.press(square, with_tool))
-  @refusal = refused
-
-  // Either of these would hide the reason.
-  if refused is not none { (@hint, @spotlight) = (none, none) }
+  @notices.hear(if refused is some(refusal) { :refused(refusal) } else { :moved_on })
 }
 
 pub fn pet(square: Square) {
@@ -174,11 +165,11 @@ action purr() {
 pub fn ask_for_hint() {
   if @is_loading or @current?.work.trial is not none { return }
   cancel()
-  (@refusal, @link_news) = (none, [])
-  if @current is some(shown) { @hint = hint_for(shown.puzzle, shown.work.marks) }
+  shown = @current else return
+  @notices.hear(:hint_asked(hint_for(shown.puzzle, shown.work.marks)))
 }
 
-pub fn dismiss_hint() { @hint = none }
+pub fn dismiss_hint() { @notices.hear(:hint_dismissed) }
 
 // A hint that only crosses cats out is a step toward a square, so the next step follows it.
 pub fn take_hint() {
@@ -206,7 +197,7 @@ fn play(move: fn(edit Game)) {
   if edit @current is some(playing) { move(edit playing) }
 
   after = @current else return
-  if after.work != work { (@hint, @refusal, @link_news) = (none, none, []) }
+  if after.work != work { @notices.hear(:work_changed) }
   if after.kept_work() != kept {
     shelf.save(label, after)
     if @tool == :suppose and (after.work.trial is not none or after.is_solved()) { @tool = :paint }

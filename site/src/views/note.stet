@@ -1,17 +1,20 @@
-// The note under the table, which says whatever matters most just now.
+// The note under the table. notices.stet decides what it's about, and this gives that its words.
 import browser
 import icons { Icon }
 import page
 import widgets/toasts
 import ../art/frame { floor_share }
 import ../hints/explain { describe_remark, explain }
+import ../hints/hint { Hint }
 import ../hints/remarks { remarks_of }
-import ../play/game { Game }
+import ../notices { Finding }
+import ../play/game { Game, Refusal }
 import ../play/tally { entry_for }
 import ../play/words {
   describe_dead_end, describe_entry, describe_progress, describe_refusal, describe_tool, place_of,
 }
 import ../play/work { Ending, Trial }
+import ../rules/contact { Border }
 import ../session
 import ../shelf
 import ./board
@@ -24,11 +27,7 @@ pub view Note(game: Game) {
   // This goes by the kept work, so that nothing scrolls until the finger is up.
   live is_in_trial = game.kept_work().trial is not none
 
-  live is_urgent = game.is_solved()
-    or game.work.trial is not none
-    or session.hint is not none
-    or session.refusal is not none
-    or not session.link_news.is_empty()
+  live is_urgent = session.notices.is_urgent(game, session.dead_end)
 
   // A hint and a trial are about the box and the table, so they should cover neither.
   task scroll_clear {
@@ -40,7 +39,7 @@ pub view Note(game: Game) {
   // The note can't rise above the slip, which in a short window begins too low.
   task show_note {
     run while @is_urgent and not board.is_pressed
-    restart on game.work, session.refusal, session.link_news
+    restart on game.work, session.notices.refusal(), session.notices.link_news
 
     Window.scroll_into_view("note")
   }
@@ -53,41 +52,29 @@ pub view Note(game: Game) {
     role="status"
     tabindex="-1"
   >
-    for news in session.link_news { <p class="link-news">{news.words}</p> }
-    if game.is_solved() {
-      <Congratulations/>
-    } else if game.work.trial is some(trial) {
-      <OpenTrial game={game} trial={trial}/>
-    } else if session.hint is some(hint) {
-      <p>{explain(hint, riddle, game.work.marks)}</p>
-      <span class="sr-only">
-        {remarks_of(hint, riddle, game.work.marks)
-          .map(it => describe_remark(riddle.box, it))
-          .join(" ")}
-      </span>
-      <div class="row">
-        <button class="primary" on.click={session.take_hint()}>"Do it for me"</button>
-        if hint.what_if() is not none {
-          <button on.click={try_what_if()}>"Let me try it"</button>
-        }
-        <button on.click={session.dismiss_hint()}>"Thanks"</button>
-      </div>
-    } else if session.spotlight is some(border) {
-      <p>{describe_entry(border, entry_for(riddle, game.painting(), border))}</p>
-    } else if session.refusal is some(refusal) {
-      <p>{describe_refusal(riddle.box, refusal)}</p>
-      <small>{describe_tool(session.tool, game.chosen)}</small>
-    } else if is_newcomer {
-      <p>
-        <b>"Drag out from a face to pour that cat. "</b>
-        "Fill every square, so that each cat is in one piece and shares just as many edges as the "
-        "table says. A zero means no touching, and corners never count."
-      </p>
-    } else {
-      <p>{describe_progress(riddle, game.painting())}</p>
-      <small>{describe_tool(session.tool, game.chosen)}</small>
+    for news in session.notices.link_news { <p class="link-news">{news.words}</p> }
+    match session.notices.message(game, session.dead_end) {
+      :win => <Congratulations/>
+      :trial(trial, refusal, finding) => {
+        <OpenTrial game={game} trial={trial} refusal={refusal} finding={finding}/>
+      }
+      :hint(hint) => <OfferedHint game={game} hint={hint}/>
+      :entry(border) => <p>{entry_words(game, border)}</p>
+      :refusal(refusal) => {
+        <p>{describe_refusal(riddle.box, refusal)}</p>
+        <small>{describe_tool(session.tool, game.chosen)}</small>
+      }
+      :guidance if is_newcomer => <Welcome/>
+      :guidance => {
+        <p>{describe_progress(riddle, game.painting())}</p>
+        <small>{describe_tool(session.tool, game.chosen)}</small>
+      }
     }
   </div>
+}
+
+fn entry_words(game: Game, border: Border) -> Text {
+  describe_entry(border, entry_for(game.puzzle.riddle, game.painting(), border))
 }
 
 // Scrolls until the note is in its own place, which ends where the next row begins. If the window
@@ -102,24 +89,48 @@ fn uncover_table() {
   Window.scroll_into_view("note")
 }
 
-view OpenTrial(game: Game, trial: Trial) {
+view Welcome() {
+  <p>
+    <b>"Drag out from a face to pour that cat. "</b>
+    "Fill every square, so that each cat is in one piece and shares just as many edges as the "
+    "table says. A zero means no touching, and corners never count."
+  </p>
+}
+
+view OfferedHint(game: Game, hint: Hint) {
+  riddle = game.puzzle.riddle
+
+  <p>{explain(hint, riddle, game.work.marks)}</p>
+  <span class="sr-only">
+    {remarks_of(hint, riddle, game.work.marks).map(it => describe_remark(riddle.box, it)).join(" ")}
+  </span>
+  <div class="row">
+    <button class="primary" on.click={session.take_hint()}>"Do it for me"</button>
+    if hint.what_if() is not none {
+      <button on.click={try_what_if()}>"Let me try it"</button>
+    }
+    <button on.click={session.dismiss_hint()}>"Thanks"</button>
+  </div>
+}
+
+view OpenTrial(game: Game, trial: Trial, refusal: Refusal?, finding: Finding) {
   riddle = game.puzzle.riddle
 
   <p>
-    if session.refusal is some(refusal) {
-      {describe_refusal(riddle.box, refusal)}
+    if refusal is some(reason) {
+      {describe_refusal(riddle.box, reason)}
     } else {
       <b>"Supposing {trial.cat.label} at {place_of(riddle.box, trial.square)}."</b>
     }
   </p>
   <p class="finding">
-    if session.dead_end is some(dead_end) {
-      <b class="dead-end">"Dead end: "</b>
-      {describe_dead_end(riddle, game.work.marks, dead_end)}
-    } else if session.spotlight is some(border) {
-      {describe_entry(border, entry_for(riddle, game.painting(), border))}
-    } else {
-      "Mark what would follow. The cat may be wrong even if no dead end shows."
+    match finding {
+      :dead_end(conflict) => {
+        <b class="dead-end">"Dead end: "</b>
+        {describe_dead_end(riddle, game.work.marks, conflict)}
+      }
+      :entry(border) => "{entry_words(game, border)}"
+      :nothing_yet => "Mark what would follow. The cat may be wrong even if no dead end shows."
     }
   </p>
   <div class="row">
