@@ -11,7 +11,7 @@ import ./views/commands { hear_key }
 import ./views/help { Help }
 import ./views/note { Note }
 import ./views/picker { Picker }
-import ./views/share { Share }
+import ./views/share { ShareMarks }
 import ./views/slip { Slip }
 import ./views/toolbar { Toolbar }
 
@@ -39,7 +39,7 @@ view Page() {
           <Slip game={game}/>
           <Toolbar game={game}/>
           <Note game={game}/>
-          <Share key={session.current_label} game={game}/>
+          <ShareMarks key={session.current_label} game={game}/>
         </section>
       </main>
     }

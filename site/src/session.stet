@@ -1,6 +1,7 @@
 // The game that's on screen, and all that changes it.
 import worker
 import widgets/dialog
+import ./address
 import ./hints/hint { hint_for }
 import ./notices { LinkNews, Notices }
 import ./play/game { Game, Refusal, Tool }
@@ -19,7 +20,7 @@ import ./sound
 // The last game stays on screen, untouchable, until the next has been set.
 pub var current: Game? = none
 pub var current_label: Label? = none
-pub live is_loading = @current_label != shelf.wanted
+pub live is_loading = @current_label != address.wanted
 
 pub var tool = Tool.paint
 
@@ -47,9 +48,9 @@ tested claim if @hint is some(offered) {
 
 task load {
   run while shelf.is_ready
-  restart on shelf.wanted
+  restart on address.wanted
 
-  label = shelf.wanted
+  label = address.wanted
   if @is_loading {
     // The player may come straight back, and nothing would end a stroke that was under way.
     if edit @current is some(left) { left.cancel() }
@@ -86,17 +87,17 @@ task follow_other_tabs {
 // Undo doesn't outlast a reload, so a link only replaces the player's own work if they agree.
 task follow_link {
   run while not @is_loading
-  restart on shelf.linked_marks, shelf.is_box_unreadable, @current_label
+  restart on address.linked_marks, address.is_box_unreadable, @current_label
 
   // Its marks aren't tried in the box that's open instead, even though they might fit.
-  if shelf.is_box_unreadable {
+  if address.is_box_unreadable {
     var news: List<LinkNews> = [:box_unreadable]
-    if shelf.linked_marks is not none { news.push(:marks_unreadable) }
+    if address.linked_marks is not none { news.push(:marks_unreadable) }
     @notices.hear(:link_opened(news))
-    return shelf.finish_with_link()
+    return address.finish_with_link()
   }
 
-  text = shelf.linked_marks else return
+  text = address.linked_marks else return
   (some(label), some(shown)) = (@current_label, @current) else return
   if read_marks(label, shown.puzzle.riddle, text) is some(marks) {
     if shown.is_blank() or shown.work == Work(marks) or await may_replace(shown) {
@@ -107,7 +108,7 @@ task follow_link {
     @notices.hear(:link_opened([:marks_unreadable]))
   }
 
-  shelf.finish_with_link()
+  address.finish_with_link()
 }
 
 fn may_replace(game: Game) -> Bool {

@@ -1,6 +1,5 @@
-// Which box is wanted, and what has been saved of all of them.
+// What has been saved of all the boxes.
 import json
-import router
 import storage
 import widgets/toasts
 import ./play/game { Game }
@@ -97,44 +96,7 @@ fn warn_of_damage() {
   toasts.show(words, kind: :warning, duration: 0s)
 }
 
-live addressed = Label.read(router.query("box") else "", router.query("number") else "1")
-
-// Whether the address was meant to name a box and doesn't, until the player has been told.
-pub live is_box_unreadable =
-  @addressed is none and (router.query("box") is not none or router.query("number") is not none)
-
-// The box that the address names, or else the one that was open last.
-pub live wanted = @addressed else @progress.latest()
-
-// The marks that the address carries, until they've been used or refused.
-pub live linked_marks = router.query("marks")
-
-// The address always names the box, so that it can be shared, and no other tab can change it.
-task follow_address {
-  run while @is_ready
-  restart on @addressed
-
-  label = @wanted
-  if @addressed is none and not @is_box_unreadable {
-    router.replace(address_of(label, marks: @linked_marks))
-  }
-
-  change(it => it.open(label))
-}
-
-pub fn address_of(label: Label, marks: Str? = none) -> Href {
-  text = marks else return "?box={label.level.name}&number={label.number}"
-  "?box={label.level.name}&number={label.number}&marks={text}"
-}
-
-// Leaves just the box's name. A reload or Back would otherwise bring a link's marks back over later
-// moves.
-pub fn finish_with_link() { router.replace(address_of(@wanted)) }
-
-pub fn open(label: Label) {
-  if label != @wanted { router.push(address_of(label)) }
-}
-
+pub fn remember_opening(label: Label) { change(it => it.open(label)) }
 pub fn save(label: Label, game: Game) { change(it => it.record(label, game)) }
 
 // Only the records that differ are written, so another tab's work in other boxes is safe.

@@ -2,7 +2,7 @@
 import browser
 import icons { Icon }
 import page
-import widgets/toasts
+import ../address
 import ../art/frame { floor_share }
 import ../hints/explain { describe_remark, explain }
 import ../hints/hint { Hint }
@@ -19,6 +19,7 @@ import ../session
 import ../shelf
 import ./board
 import ./commands { try_what_if }
+import ./share { ShareBox }
 
 pub view Note(game: Game) {
   riddle = game.puzzle.riddle
@@ -147,19 +148,11 @@ view Congratulations() {
   <p>"{label.level.label} No. {label.number} is full of cats, and you may stroke them."</p>
   <div class="row">
     if label.moved(1) is some(next) {
-      <button class="primary" on.click={shelf.open(shelf.progress.first_unsolved(next))}>
+      <button class="primary" on.click={address.open(shelf.progress.first_unsolved(next))}>
         "Next box"
         <Icon name={icons.arrow_right}/>
       </button>
     }
-    <button on.click={await copy_link()}><Icon name={icons.link}/>"Copy a link to this box"</button>
+    <ShareBox/>
   </div>
-}
-
-fn copy_link() {
-  if await Clipboard.write(window.location.href) {
-    toasts.show("Copied. Whoever opens it gets the same box, unsolved.")
-  } else {
-    toasts.show("This browser wouldn't copy it. The link is in the address bar.", kind: :error)
-  }
 }

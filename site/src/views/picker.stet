@@ -1,10 +1,11 @@
 // The controls for going to another box.
 import icons { Icon }
+import ../address
 import ../setter/levels { Level }
 import ../shelf
 
 pub view Picker() {
-  label = shelf.wanted
+  label = address.wanted
 
   <nav class="picker" aria-label="Boxes">
     <div class="levels">
@@ -14,7 +15,7 @@ pub view Picker() {
           class="plain"
           aria-label={level.label}
           aria-pressed={level == label.level}
-          on.click={if level != label.level { shelf.open(shelf.progress.resume(level)) }}
+          on.click={if level != label.level { address.open(shelf.progress.resume(level)) }}
         >
           <b>{level.label}</b>
           <small>
@@ -28,7 +29,7 @@ pub view Picker() {
         class="plain"
         aria-label="Previous number"
         disabled={label.moved(-1) is none}
-        on.click={if label.moved(-1) is some(other) { shelf.open(other) }}
+        on.click={if label.moved(-1) is some(other) { address.open(other) }}
       >
         <Icon name={icons.chevron_left}/>
       </button>
@@ -39,7 +40,7 @@ pub view Picker() {
         class="plain"
         aria-label="Next number"
         disabled={label.moved(1) is none}
-        on.click={if label.moved(1) is some(other) { shelf.open(other) }}
+        on.click={if label.moved(1) is some(other) { address.open(other) }}
       >
         <Icon name={icons.chevron_right}/>
       </button>

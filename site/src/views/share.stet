@@ -1,14 +1,31 @@
-// The button that copies a link with the player's marks. What it did is said beside it, since a
-// toast would cover a trial's buttons on a phone.
+// The two buttons that copy a link.
 import browser
 import icons { Icon }
 import widgets/dialog { Dialog }
+import widgets/toasts
+import ../address
 import ../play/game { Game }
 import ../play/link { marks_to_send, write_marks }
 import ../session
-import ../shelf
 
-pub view Share(game: Game) {
+// This is offered once a box is solved, and its link has no marks.
+pub view ShareBox() {
+  fn copy_address() {
+    if await Clipboard.write(address.as_typed()) {
+      toasts.show("Copied. Whoever opens it gets the same box, unsolved.")
+    } else {
+      toasts.show("This browser wouldn't copy it. The link is in the address bar.", kind: :error)
+    }
+  }
+
+  <button on.click={await copy_address()}>
+    <Icon name={icons.link}/>
+    "Copy a link to this box"
+  </button>
+}
+
+// What this did is said beside it, since a toast would cover a trial's buttons on a phone.
+pub view ShareMarks(game: Game) {
   var is_copied = false
   var left_out_trial = false
 
@@ -31,10 +48,9 @@ pub view Share(game: Game) {
     if @is_copied { Window.scroll_into_view("share") }
   }
 
-  fn copy_link() {
+  fn copy_marks() {
     (some(label), some(marks)) = (session.current_label, marks_to_send(game)) else return
-    address = shelf.address_of(label, marks: write_marks(label, marks))
-    link = "{window.location.origin}{window.location.pathname}{address}"
+    link = address.with_marks(label, write_marks(label, marks))
     (@is_copied, @left_out_trial) = (false, @kept.trial is not none)
     if await Clipboard.write(link) { @is_copied = true } else { @refused = link }
   }
@@ -42,7 +58,7 @@ pub view Share(game: Game) {
   trial_words = if @left_out_trial { " Your trial was left out." } else { "" }
 
   <div id="share" class="share">
-    <button class="ghost" disabled={marks_to_send(game) is none} on.click={await copy_link()}>
+    <button class="ghost" disabled={marks_to_send(game) is none} on.click={await copy_marks()}>
       <Icon name={icons.link}/>
       "Copy a link with my marks"
     </button>
