@@ -200,7 +200,7 @@ main[inert] > * { opacity: 0.25; transition: opacity 0.3s 0.2s }
 }
 
 /* On its side it needs all of its height for the slip, so the masthead goes over the box alone.
-   picker.css and slip.css ask for the same windows. */
+   picker.css and contacts.css ask for the same windows. */
 @media (orientation: landscape) and (min-width: 33rem) and ((max-height: 37rem) or (max-width: 44rem)) {
   .page {
     --masthead: 7.25rem;

@@ -1,8 +1,8 @@
 #!/usr/bin/env python3
-"""Tries the built site in Chromium, in real time, for what the page tests can't reach.
+"""Tries the built site with a real worker, every mouse button, a clipboard that refuses, and a crash.
 
-Their stand-in for the worker answers at once, their mouse has only two buttons, their clipboard
-never refuses, and their browser can't be killed.
+A page test's stand-in for the worker answers at once, its mouse has only two buttons, its clipboard
+never refuses, and its browser can't be killed. This also measures the toasts' contrast.
 """
 import json
 import os

@@ -12,7 +12,7 @@ import ./views/help { Help }
 import ./views/note { Note }
 import ./views/picker { Picker }
 import ./views/share { ShareMarks }
-import ./views/slip { Slip }
+import ./views/contacts { ContactTable }
 import ./views/toolbar { Toolbar }
 
 const config = site.Config { base: "./" }
@@ -36,7 +36,7 @@ view Page() {
       <main inert={session.is_loading}>
         <Board key={session.current_label} game={game}/>
         <section class="slip light" aria-label="Packing slip">
-          <Slip game={game}/>
+          <ContactTable game={game}/>
           <Toolbar game={game}/>
           <Note game={game}/>
           <ShareMarks key={session.current_label} game={game}/>

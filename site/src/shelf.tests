@@ -340,7 +340,7 @@ fn open_with_old_save(text: Str) -> BrowserTab {
   tab
 }
 
-test "a save from the first release opens whole, and never comes back over newer play" {
+test "a single-text save opens whole, and never comes back over newer play" {
   set_time_limit(120s)
   tab = open_with_old_save(old_save_text())
   on_disk = texts_stored(tab)

@@ -6,11 +6,11 @@ import ./coats { Coat }
 import ./pen { Pen, fill, oval, placed, stroke }
 import ./point { Point, point }
 
-pub type Expression = watchful | blissful | cross
+pub type Expression = watchful | blissful | annoyed
 
 pub table expression_for(mood: Mood) -> Expression {
   :restless => :watchful
-  :cross    => :cross
+  :annoyed  => :annoyed
   :finished => :blissful
 }
 
@@ -28,7 +28,7 @@ const line_color = "#2a1e1c"
 pub fn draw_head(pen: Pen, coat: Coat, pose: Pose) {
   pen.save()
   pen.scale(0.01, 0.01)
-  flattened = if pose.expression == :cross { 0.55 } else { 0.0 }
+  flattened = if pose.expression == :annoyed { 0.55 } else { 0.0 }
   mirrored(pen, way => draw_ear(pen, coat, flattened + max(way, 0.0) * pose.twitch))
 
   skull = Path2D(
@@ -45,7 +45,7 @@ pub fn draw_head(pen: Pen, coat: Coat, pose: Pose) {
   mirrored(pen, way => {
     draw_eye(pen, coat, pose.expression, point(pose.gaze.x * way, pose.gaze.y))
     stroke(pen, Path2D("M19 13q13 -4 26 -2M19 17q13 0 24 5"), coat.ink, 0.9)
-    mouth = if pose.expression == :cross { "M0 12v4q4 0 7 5" } else { "M0 12v2q3 7 9 2" }
+    mouth = if pose.expression == :annoyed { "M0 12v4q4 0 7 5" } else { "M0 12v2q3 7 9 2" }
     stroke(pen, Path2D(mouth), line_color, 1.5)
   })
 
@@ -80,13 +80,13 @@ fn draw_eye(pen: Pen, coat: Coat, expression: Expression, gaze: Point) {
     return
   }
 
-  is_cross = expression == :cross
-  eye = if is_cross { Path2D("M7 0L24 -7C25 7 9 9 7 0Z") } else { oval(15.5, -2.0, 8.0, 8.5) }
+  is_annoyed = expression == :annoyed
+  eye = if is_annoyed { Path2D("M7 0L24 -7C25 7 9 9 7 0Z") } else { oval(15.5, -2.0, 8.0, 8.5) }
   pupil = point(15.5, -2.0) + gaze * 2.6
   fill(pen, eye, coat.eyes)
   pen.save()
   pen.clip(eye, :nonzero)
-  fill(pen, oval(pupil.x, pupil.y, if is_cross { 2.0 } else { 4.8 }, 6.4), line_color)
+  fill(pen, oval(pupil.x, pupil.y, if is_annoyed { 2.0 } else { 4.8 }, 6.4), line_color)
   fill(pen, oval(pupil.x + 1.8, pupil.y - 3.0, 1.8, 1.8), "white")
   pen.restore()
   stroke(pen, eye, line_color, 1.4)

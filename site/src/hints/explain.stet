@@ -1,6 +1,6 @@
 // Puts a hint into words.
 import ../play/marks { Mark, notes_from }
-import ../play/words { capitalized, demand, parties, place_of }
+import ../play/words { capitalized, demand, parties, row_and_column }
 import ../rules/box { Box }
 import ../rules/cats { Cat, CatSet }
 import ../rules/deduction { Deduction }
@@ -24,7 +24,7 @@ pub fn explain(hint: Hint, riddle: Riddle, marks: [Mark]) -> Text {
 
 // What a screen reader is told in place of the picture.
 pub fn describe_remark(box: Box, remark: Remark) -> Text {
-  place = place_of(box, remark.square)
+  place = row_and_column(box, remark.square)
   match remark.verdict {
     :goes_to(cat) => "{capitalized(place)} goes to {cat.label}."
     :ruled_out(cats) if cats.has_several() => "{all_names(cats)} are ruled out of {place}."

@@ -11,8 +11,8 @@ import ./marks { blank_marks }
 import ./words { describe_dead_end }
 import ./work { Work }
 
-// The model follows the ticket's words, and counts everything afresh from rows and columns. It
-// lists every dead end, in the order that they're to be reported.
+// The model follows README.md's rule for dead ends, and counts everything afresh from rows and
+// columns. It lists every dead end, in the order that they're to be reported.
 fn all_dead_ends(riddle: Riddle, marks: [Mark]) -> List<Text> {
   (width, height) = (Int(riddle.box.width), Int(riddle.box.height))
   may_be = List.filled_by(marks.size, at => Cat.all.filter(cat => {

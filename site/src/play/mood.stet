@@ -5,9 +5,9 @@ import ../rules/puzzle { Puzzle }
 import ../rules/riddle { Riddle }
 import ./tally { is_row_over, is_row_settled }
 
-pub type Mood = restless | cross | finished
+pub type Mood = restless | annoyed | finished
 
-// A cat is cross while one of its borders is too long. It's finished once it's in one piece, owes
+// A cat is annoyed while one of its borders is too long. It's finished once it's in one piece, owes
 // nothing and has no bare square beside it. That goes by what the player can see, so it gives
 // nothing away, and a finished cat may yet have to move.
 pub fn mood_of(riddle: Riddle, painting: [Cat?], cat: Cat) -> Mood {
@@ -22,14 +22,14 @@ pub fn mood_of(riddle: Riddle, painting: [Cat?], cat: Cat) -> Mood {
     }
   }
 
-  claim (result == :cross) == is_row_over(riddle, painting, cat)
+  claim (result == :annoyed) == is_row_over(riddle, painting, cat)
   claim (result == :finished)
     == (riddle.is_one_region(painting, cat)
       and is_row_settled(riddle, painting, cat)
       and not is_beside_bare(riddle, painting, cat))
 
   clues = riddle.clues.filter(clue => clue.border.involves(cat))
-  if clues.any(clue => contact(riddle.box, painting, clue.border) > clue.length) { return :cross }
+  if clues.any(clue => contact(riddle.box, painting, clue.border) > clue.length) { return :annoyed }
 
   is_finished = riddle.is_in_one_piece(painting, cat)
     and clues.all(clue => riddle.is_met(painting, clue))
@@ -54,11 +54,11 @@ fn has_room(riddle: Riddle, painting: [Cat?], cat: Cat) -> Bool {
   })
 }
 
-// No cat is cross with a player whose paint is all right so far.
+// No cat is annoyed with a player whose paint is all right so far.
 pub proof fn right_paint_upsets_nobody(puzzle: Puzzle, painting: [Cat?], cat: Cat) {
   require painting.size == puzzle.answer.size
   require every square, owner in painting { owner is none or owner == puzzle.answer[square] }
-  claim mood_of(puzzle.riddle, painting, cat) != :cross
+  claim mood_of(puzzle.riddle, painting, cat) != :annoyed
 }
 
 // Two riddles that show the same face and the same row for a cat give it the same mood, however

@@ -11,8 +11,8 @@ test "a cat is finished only when nothing bare is beside it" {
   expect moods(answer) == "finished finished finished finished finished"
 }
 
-test "both cats are cross at a border that's too long" {
-  expect moods(".EsM / S... / .T.. / C...") == "cross cross restless restless restless"
+test "both cats are annoyed at a border that's too long" {
+  expect moods(".EsM / S... / .T.. / C...") == "annoyed annoyed restless restless restless"
 }
 
 test "a cat in pieces isn't finished, though the table has nothing against it" {

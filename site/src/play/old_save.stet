@@ -1,4 +1,5 @@
-// The first release kept all its progress in one text, which is still read and never written.
+// The single-text save, which is the oldest form of save. It has all of a player's progress in one
+// text, and is still read but never written.
 import json { Json }
 import ../setter/levels { Label, first_label }
 import ./marks { Mark }
@@ -19,7 +20,7 @@ pub fn OldSave.read(text: Str) -> OldSave {
   save
 }
 
-// Whether `read` gets all of a save. The first release never named a box twice in one list.
+// Whether `read` gets all of a save. A sound one never names a box twice in one list.
 pub fn is_whole(text: Str) -> Bool {
   save = decode(text) else return false
   save == OldSave.read(text)

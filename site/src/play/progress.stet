@@ -100,7 +100,7 @@ fn Progress.next_turn(self) -> Int {
   last.checked_add(1) else last
 }
 
-// This can be done any number of times, since a tab with the first release may still be saving.
+// This can be done any number of times, since a tab with an old page may still be writing the save.
 pub fn Progress.take_in(edit self, save: OldSave) {
   // It never comes back over newer play, and costs no tick.
   claim every label: Label {

@@ -39,7 +39,7 @@ test "a level picks up at the old save's latest game, until another is played" {
   expect progress.resume(:shoebox) == shoebox(2) and progress.latest() == shoebox(2)
 }
 
-test "a box that the first release goes on to solve opens solved" {
+test "a box that's later solved in the single-text save opens solved" {
   var progress = Progress {}
   progress.take_in(OldSave {
     games: [OldGame { label: first_label, marks: Game(sample).work.marks }],
@@ -69,7 +69,7 @@ test "progress reads back as it was written" (moves: List<(Label, Mark?)>) {
 }
 
 // Players have this in their browsers, so neither its names nor the cats' bits may change.
-test "a save from the first release means what it did" {
+test "a single-text save means what it did" {
   text = `{"latest":{"level":"crate","number":7},"solved":[{"level":"shoebox","number":2}],`
     + `"games":[{"label":{"level":"parcel","number":3},"marks":[{"cat":"earl","crossed":1},`
     + `{"cat":null,"crossed":2},{"crossed":4},{"crossed":8},{"crossed":16}]}]}`

@@ -7,12 +7,11 @@ import ../setter/levels { Label }
 import ./marks { Mark }
 import ./work { Trial, Work }
 
-// A game from the first release's save has a key of its own, so it can't be written over a newer
-// one.
+// A game from the single-text save has a key of its own, so it can't be written over a newer one.
 pub type Key = latest | tick(Label) | game(Label) | old_game(Label)
 
 // A game that was played later has a higher turn. Its own marks are those from before any trial, so
-// a tab that still has the last release, which skips the trial, can't take guesses for sure work.
+// a page from before there were trials, which skips that field, can't take guesses for sure work.
 pub data SavedGame is Json { marks: List<Mark>, turn: Int, trial: SavedTrial? = none }
 
 pub data SavedTrial is Json { square: Square, cat: Cat, marks: List<Mark> }

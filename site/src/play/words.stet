@@ -53,7 +53,7 @@ pub fn describe_progress(riddle: Riddle, painting: [Cat?]) -> Text {
   "The box is full, but {wrong.with_noun("entry is", "entries are")} off."
 }
 
-pub fn place_of(box: Box, square: Square) -> Text {
+pub fn row_and_column(box: Box, square: Square) -> Text {
   "row {box.row(square) + 1}, column {box.column(square) + 1}"
 }
 
@@ -80,7 +80,7 @@ pub fn describe_square(game: Game, square: Square) -> Text {
         .join("")
   }
 
-  "{capitalized(place_of(riddle.box, square))}: {contents}."
+  "{capitalized(row_and_column(riddle.box, square))}: {contents}."
 }
 
 fn origin(is_added: Bool) -> Str {
@@ -99,8 +99,10 @@ pub fn describe_tool(tool: Tool, cat: Cat) -> Text {
 
 pub fn describe_refusal(box: Box, refusal: Refusal) -> Text {
   match refusal {
-    :taken(square, cat) => "{capitalized(place_of(box, square))} is already taken by {cat.label}."
-    :crossed_out(square, cat) => "{cat.label} is already crossed out of {place_of(box, square)}."
+    :taken(square, cat) =>
+      "{capitalized(row_and_column(box, square))} is already taken by {cat.label}."
+    :crossed_out(square, cat) =>
+      "{cat.label} is already crossed out of {row_and_column(box, square)}."
     :in_trial => "One trial at a time, so end this one first."
   }
 }
@@ -118,7 +120,7 @@ pub fn describe_loss(game: Game) -> Text {
 pub fn describe_dead_end(riddle: Riddle, marks: [Mark], dead_end: Conflict) -> Text {
   notes = notes_from(riddle, marks)
   match dead_end {
-    :deserted(square) => "{capitalized(place_of(riddle.box, square))} has no cat left."
+    :deserted(square) => "{capitalized(row_and_column(riddle.box, square))} has no cat left."
     :too_much(clue) => {
       made = least_contact(riddle, notes, clue.border)
       "{parties(clue.border)} have {edges(made)} where the entry is {clue.length}."
@@ -127,6 +129,6 @@ pub fn describe_dead_end(riddle: Riddle, marks: [Mark], dead_end: Conflict) -> T
       room = most_contact(riddle, notes, clue.border)
       "{parties(clue.border)} need {edges(clue.length)} and can have only {room}."
     }
-    :cut_off(cat, square) => "{cat.label} is cut off at {place_of(riddle.box, square)}."
+    :cut_off(cat, square) => "{cat.label} is cut off at {row_and_column(riddle.box, square)}."
   }
 }

@@ -75,14 +75,14 @@ fn animate(canvas: HTMLCanvasElement) {
   }
 }
 
-fn place_of(box: Box, event: PointerEvent) -> Point {
+fn point_under(box: Box, event: PointerEvent) -> Point {
   floor_point(box, point(event.x, event.y), event.width)
 }
 
 fn press(box: Box, event: PointerEvent) {
   if @held_by is some(:pointer(id)) and id != event.id { return }
   tool = tool_for(event) else return
-  square = square_under(box, place_of(box, event)) else return
+  square = square_under(box, point_under(box, event)) else return
   @held_by = :pointer(event.id)
   @cursor = none
   keep_room_to_scroll(F64(document.document_element.scroll_height) - window.inner_height)
@@ -119,9 +119,11 @@ fn tool_for(event: PointerEvent) -> Tool? {
 }
 
 fn move(box: Box, event: PointerEvent) {
-  @pointer = place_of(box, event)
-  if square_under(box, place_of(box, event)) is some(square) { session.pet(square) }
-  if @held_by == :pointer(event.id) { session.drag_to(nearest_square(box, place_of(box, event))) }
+  @pointer = point_under(box, event)
+  if square_under(box, point_under(box, event)) is some(square) { session.pet(square) }
+  if @held_by == :pointer(event.id) {
+    session.drag_to(nearest_square(box, point_under(box, event)))
+  }
 }
 
 // Returns whether it was this hand that was making the stroke.

@@ -11,7 +11,8 @@ import ../notices { Finding }
 import ../play/game { Game, Refusal }
 import ../play/tally { entry_for }
 import ../play/words {
-  describe_dead_end, describe_entry, describe_progress, describe_refusal, describe_tool, place_of,
+  describe_dead_end, describe_entry, describe_progress, describe_refusal, describe_tool,
+  row_and_column,
 }
 import ../play/work { Ending, Trial }
 import ../rules/contact { Border }
@@ -121,7 +122,7 @@ view OpenTrial(game: Game, trial: Trial, refusal: Refusal?, finding: Finding) {
     if refusal is some(reason) {
       {describe_refusal(riddle.box, reason)}
     } else {
-      <b>"Supposing {trial.cat.label} at {place_of(riddle.box, trial.square)}."</b>
+      <b>"Supposing {trial.cat.label} at {row_and_column(riddle.box, trial.square)}."</b>
     }
   </p>
   <p class="finding">

@@ -148,7 +148,7 @@ fn portraits(tab: BrowserTab) -> List<List<TestColor>> {
   })
 }
 
-test "a border that's too long turns its two cells red, and just its two cats cross" {
+test "a border that's too long turns its two cells red, and annoys just its two cats" {
   set_time_limit(120s)
   tab = open_first_box()
   sweep(tab, [4, 5])

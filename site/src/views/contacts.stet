@@ -1,5 +1,5 @@
-// The table of contacts, which is dressed as the box's packing slip. Each row's heading is also the
-// button that chooses its cat.
+// The table of contacts, at the top of the slip. Each row's heading is also the button that chooses
+// its cat.
 import widgets/list_keys
 import ../art/face { expression_for }
 import ../play/game { Game }
@@ -18,7 +18,7 @@ const columns = first_side_column + Side.all.size
 
 data Place { row: Cat, column: Size }
 
-pub view Slip(game: Game) {
+pub view ContactTable(game: Game) {
   live painting = game.painting()
 
   <table class="contacts" aria-label="Edges that each cat shares">
