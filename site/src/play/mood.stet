@@ -15,13 +15,6 @@ pub fn mood_of(riddle: Riddle, painting: [Cat?], cat: Cat) -> Mood {
   claim never panics
   claim terminates
   claim if riddle.is_solution(painting) { result == :finished }
-  claim if result == :finished { riddle.is_one_region(painting, cat) }
-  claim if result == :finished {
-    every clue in riddle.clues {
-      if clue.border.involves(cat) { riddle.is_met(painting, clue) }
-    }
-  }
-
   claim (result == :annoyed) == is_row_over(riddle, painting, cat)
   claim (result == :finished)
     == (riddle.is_one_region(painting, cat)
