@@ -8,6 +8,7 @@ import ../play/game { Game, Tool }
 import ../play/words { describe_square }
 import ../rules/box { Box, Side, Square }
 import ../session
+import ./scrolling
 
 type Hand = pointer(id: Int) | keys
 
@@ -85,20 +86,14 @@ fn press(box: Box, event: PointerEvent) {
   square = square_under(box, point_under(box, event)) else return
   @held_by = :pointer(event.id)
   @cursor = none
-  keep_room_to_scroll(F64(document.document_element.scroll_height) - window.inner_height)
+  scrolling.hold_page()
   session.press(square, tool)
 }
 
 fn release(event: PointerEvent) {
   if not let_go(:pointer(event.id)) { return }
-  keep_room_to_scroll(window.scroll_y)
+  scrolling.release_page()
   session.release()
-}
-
-// A stroke can shorten the note. If the page then sprang back or lost its scroll bar, the box would
-// move under the pointer, and a tap would become a drag.
-fn keep_room_to_scroll(pixels: F64) {
-  document.element("body").style.set_property("min-height", "calc(100dvh + {pixels}px)")
 }
 
 // The browser follows a tap with a click on whatever is under the finger by then, which needn't be

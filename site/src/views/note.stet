@@ -1,9 +1,6 @@
 // The note under the table. notices.stet decides what it's about, and this gives that its words.
-import browser
 import icons { Icon }
-import page
 import ../address
-import ../art/frame { floor_share }
 import ../hints/explain { describe_remark, explain }
 import ../hints/hint { Hint }
 import ../hints/remarks { remarks_of }
@@ -20,32 +17,16 @@ import ../session
 import ../shelf
 import ./board
 import ./commands { try_what_if }
+import ./scrolling { KeepNoteInView }
 import ./share { ShareBox }
 
 pub view Note(game: Game) {
   riddle = game.puzzle.riddle
   is_newcomer = game.is_blank() and not shelf.progress.has_solved_any()
 
-  // This goes by the kept work, so that nothing scrolls until the finger is up.
-  live is_in_trial = game.kept_work().trial is not none
-
   live is_urgent = session.notices.is_urgent(game, session.dead_end)
 
-  // A hint and a trial are about the box and the table, so they should cover neither.
-  task scroll_clear {
-    restart on session.hint, @is_in_trial
-
-    if session.hint is not none or @is_in_trial { await uncover_table() }
-  }
-
-  // The note can't rise above the slip, which in a short window begins too low.
-  task show_note {
-    run while @is_urgent and not board.is_pressed
-    restart on game.work, session.notices.refusal(), session.notices.link_news
-
-    Window.scroll_into_view("note")
-  }
-
+  <KeepNoteInView game={game} is_urgent={@is_urgent} is_box_pressed={board.is_pressed}/>
   <div
     id="note"
     class="note"
@@ -77,18 +58,6 @@ pub view Note(game: Game) {
 
 fn entry_words(game: Game, border: Border) -> Text {
   describe_entry(border, entry_for(game.puzzle.riddle, game.painting(), border))
-}
-
-// Scrolls until the note is in its own place, which ends where the next row begins. If the window
-// can't hold it all, the note comes first, and the tops of the box and the table stay in view.
-fn uncover_table() {
-  await next_draw()
-  (some(canvas), some(rows)) = (page.rect("#board"), page.rect(".contacts tbody")) else return
-  next = page.rect("#share") else return
-  squares_top = canvas.y + canvas.height * (1.0 - floor_share) / 2.0
-  wanted = max(next.y - window.inner_height, 0.0)
-  window.scroll_by(top: min(wanted.ceil(), min(squares_top, rows.y).floor()))
-  Window.scroll_into_view("note")
 }
 
 view Welcome() {

@@ -7,6 +7,7 @@ import ../address
 import ../play/game { Game }
 import ../play/link { marks_to_send, write_marks }
 import ../session
+import ./scrolling { ShowShareRow }
 
 // This is offered once a box is solved, and its link has no marks.
 pub view ShareBox() {
@@ -41,13 +42,6 @@ pub view ShareMarks(game: Game) {
     @is_copied = false
   }
 
-  // The button can be pressed while it's half out of the window.
-  task show_answer {
-    restart on @is_copied
-
-    if @is_copied { Window.scroll_into_view("share") }
-  }
-
   fn copy_marks() {
     (some(label), some(marks)) = (session.current_label, marks_to_send(game)) else return
     link = address.with_marks(label, write_marks(label, marks))
@@ -63,7 +57,10 @@ pub view ShareMarks(game: Game) {
       "Copy a link with my marks"
     </button>
     <small role="status">
-      if @is_copied { "Link copied.{trial_words}" }
+      if @is_copied {
+        "Link copied.{trial_words}"
+        <ShowShareRow/>
+      }
     </small>
   </div>
   if @refused is some(link) {
