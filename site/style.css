@@ -1,3 +1,5 @@
+/* The page's colors, and where its masthead, box and slip go. What's inside those is styled beside
+   its view, in src/views. */
 @import "stet/look";
 
 @palette { color: #1f6f68; gray: warm }
@@ -36,7 +38,7 @@ body {
   outline: none;
 }
 
-.masthead { display: flex; flex-wrap: wrap; align-items: center; gap: 0.5rem }
+.masthead { container-type: inline-size; display: flex; flex-wrap: wrap; align-items: center; gap: 0.5rem }
 .masthead h1 { margin: 0 auto 0 0; font-size: clamp(1.15rem, 2.6vw, 2rem); font-weight: 800 }
 .masthead .round { display: grid; place-items: center; width: 2.25rem; height: 2.25rem; border-radius: 50%; color: var(--paper); font-size: 1.25rem; cursor: pointer }
 .masthead .round:hover { background: #fff2 }
@@ -44,7 +46,8 @@ body {
 .masthead em { color: var(--ginger); font-style: normal }
 
 /* The box and the slip are centered by margins that go by the window alone. The note's length
-   changes under the player's hand, so it mustn't move either of them. */
+   changes under the player's hand, so it mustn't move either of them. --room is the height that's
+   left under the masthead. */
 main {
   --room: calc(100dvh - 7.5rem);
   display: grid;
@@ -82,7 +85,7 @@ main[inert] > * { opacity: 0.25; transition: opacity 0.3s 0.2s }
 
 .slip {
   position: relative;
-  container-type: inline-size;
+  container: wide / inline-size;
   display: flex;
   flex-direction: column;
   gap: 0.75rem;
@@ -104,78 +107,41 @@ main[inert] > * { opacity: 0.25; transition: opacity 0.3s 0.2s }
   rotate: -2deg;
 }
 
-/* Wrapping is the last resort, since a second row takes height from the note. */
-.toolbar { display: flex; flex-wrap: wrap; align-items: center; gap: 0.25rem }
-.toolbar .segmented { flex-wrap: wrap; max-width: 100%; margin-inline-end: auto }
-.toolbar .segmented button { padding-inline: 0.5rem }
-
-/* The look enlarges words and buttons for a finger, and even the widest slip can't hold them all. */
-@media (pointer: coarse) {
-  .toolbar .segmented button { gap: 0.2rem; padding-inline: 0.4rem; font-size: 0.8rem }
-}
-
-.note > * { margin: 0 }
-.note:focus { outline: none }
-.note { display: grid; align-content: start; gap: 0.5rem; min-height: min(9rem, 18dvh); padding-top: 0.75rem; border-top: 2px dashed var(--rule) }
-
-/* There's room for two lines, so that a trial's buttons stay put as its words change. */
-.note .finding { min-height: 2lh }
-.note .dead-end { color: #b3261c }
-.note .link-news { font-weight: 700 }
-
-/* A note that needs reading comes up into view, over the table if need be, but never over the box. */
-.note.urgent { position: sticky; bottom: 0; z-index: 1; background: var(--paper) }
-
-/* What's said goes beside the button, or under it if not even a word fits there. */
-.share { display: flex; flex-wrap: wrap; align-items: center; column-gap: 0.5rem }
-.share button { flex: none; padding-inline: 0.5rem }
-.share small { flex: 1; color: var(--ink); font-weight: 700; line-height: 1.2 }
-
-.by-hand { width: min(30rem, 100% - 1rem); color: var(--ink); background: var(--paper) }
-.by-hand textarea { min-height: 0; max-height: 20dvh; word-break: break-all; resize: none }
-
 .messages { color: var(--ink) }
 
-.help { width: min(40rem, 100% - 1rem); color: var(--ink); background: var(--paper) }
-.help header { display: flex; align-items: center; justify-content: space-between }
-.help .shortcuts { display: block; columns: 12rem; column-gap: 2rem }
-.help .shortcuts > * { break-inside: avoid }
-.help li + li { margin-top: 0.3rem }
-
-/* With large text on a small phone, the look's margins leave a dialog too little room. */
-@media (max-width: 16rem) {
+/* Nothing is as narrow as 16rem except with large text on a small phone. The look's margins then
+   leave a dialog too little room, and a long label takes two lines of its button. */
+@media (width <= 16rem) {
   dialog { width: calc(100% - 0.5rem); max-width: none; padding: 0.5rem }
 }
 
-@container (max-width: 33.9rem) {
-  .toolbar { gap: 0 }
-  .toolbar .segmented button { gap: 0.2rem; padding-inline: 0.4rem; font-size: 0.8rem }
-  .toolbar > button { width: 2.1rem; min-width: 0; padding: 0 }
-  .toolbar > button span { display: none }
+@container (width <= 16rem) {
+  :where(.note, .share) button { max-width: 100%; line-height: 1.1; text-align: start; white-space: normal }
 }
 
-@container (max-width: 28rem) {
-  .toolbar .segmented svg { display: none }
-  .toolbar .segmented button { padding-inline: 0.4em; font-size: min(0.75rem, 5.6cqi) }
-  .toolbar > button { width: 2rem }
-}
+/* The rest is for smaller windows. CSS can't name a media query, so each kind of window is told
+   apart here, and gives its name to the slip or the masthead. A view's own sheet then asks for it,
+   as in `@container phone (width > 0)`, where the width is only there because a query needs a test.
 
-/* Only large text makes the slip this narrow. A long label then takes two lines of its button. */
-@container (max-width: 16rem) {
-  .note button, .share button { max-width: 100%; line-height: 1.1; text-align: start; white-space: normal }
-}
+     The slip is       wide or narrow, and may be phone as well.
+     The masthead is   compact in a small window, and sideways too on a phone that's on its side.
 
-@media (max-width: 44rem), (orientation: portrait) {
+   44rem is about what the box and the slip need to stand side by side, at 20rem and 23rem.
+   33rem parts phones that are upright from tablets and from phones on their side.
+   37rem is about the height of the full-size slip. */
+
+/* A narrow window has the slip under the box, which leaves it 26rem of the window's height. */
+@media (width <= 44rem), (orientation: portrait) {
   .page { padding: 0.25rem 0.5rem 0.5rem }
   .masthead { gap: 0.25rem }
   main { grid-template-columns: minmax(0, 36rem); gap: 0.5rem }
   #board { max-width: max(16rem, 100dvh - 26rem); margin: 0 auto }
-  .slip { gap: 0.5rem; margin: 0; padding: 0.5rem 0.375rem }
+  .slip { container-name: narrow; gap: 0.5rem; margin: 0; padding: 0.5rem 0.375rem }
   .slip::before { display: none }
-  .note { min-height: 4rem; padding: 0.5rem 0.25rem; font-size: 0.85rem; background: var(--paper) }
+}
 
-  /* Under the box the note is below the fold, so a newcomer's comes up into view too. */
-  .note:is(.urgent, .welcome) { position: sticky; bottom: 0; z-index: 1; border-top: 2px solid var(--ink) }
+@media (width <= 44rem) {
+  .masthead { container-name: compact }
 }
 
 /* An upright tablet has the tall table, and the box leaves room for that and a trial. */
@@ -183,44 +149,42 @@ main[inert] > * { opacity: 0.25; transition: opacity 0.3s 0.2s }
   #board { max-width: max(16rem, 100dvh - 31rem) }
 }
 
-/* A phone has to show the box, the table and the note at once. */
-@media (max-width: 33rem), (orientation: landscape) and (min-width: 33rem) and ((max-height: 37rem) or (max-width: 44rem)) {
+/* A phone, either way up, has to show the box, the table and the note at once. */
+@media (width <= 33rem), (orientation: landscape) and ((height <= 37rem) or (width <= 44rem)) {
   .page { gap: 0; padding-top: 0.125rem }
   .masthead { row-gap: 0.125rem }
   .masthead .round { height: 1.875rem }
   main { gap: 0 }
-  .slip { gap: 0.125rem; padding-block: 0.125rem 0 }
-  .note { gap: 0.25rem; padding-block: 0.25rem; font-size: 0.78rem; line-height: 1.25 }
-  .note .row { gap: 0.25rem }
-  .toolbar button, .note button, .share button { height: 2rem; min-height: 0 }
-  .toolbar .segmented button { height: 1.75rem }
-  .note button { padding-inline: 0.6rem; font-size: 0.8rem }
-  .share { column-gap: 0.25rem }
-  .share button, .share small { font-size: 0.75rem }
-}
+  .slip { container-name: phone narrow; gap: 0.125rem; padding-block: 0.125rem 0 }
+  :where(.toolbar, .note, .share) button { height: 2rem; min-height: 0 }
 
-/* On its side it needs all of its height for the slip, so the masthead goes over the box alone.
-   picker.css and contacts.css ask for the same windows. */
-@media (orientation: landscape) and (min-width: 33rem) and ((max-height: 37rem) or (max-width: 44rem)) {
-  .page {
-    --masthead: 7.25rem;
-    display: grid;
-    grid-template: auto 1fr / minmax(0, max(26rem, 100dvh - 5rem)) clamp(20rem, 58vw, 25rem);
-    gap: 0 0.5rem;
-    justify-content: center;
-    padding: 0.125rem 0.5rem;
+  @media (width > 44rem) {
+    .slip { container-name: phone wide }
   }
 
-  .masthead { column-gap: 0 }
-  .masthead h1 { flex: 1; font-size: 0.9rem; line-height: 1 }
-  .masthead .round { width: 2rem }
-  main { display: contents }
-  #board { grid-area: 2 / 1; max-width: calc(100dvh - var(--masthead)); margin: 0 auto }
-  .slip { grid-area: 1 / 2 / -1; align-self: start; margin: 0; padding-inline: 0.375rem }
-  .slip::before { display: none }
-  .note { min-height: 4rem; padding-inline: 0.25rem }
+  /* On its side it needs all of its height for the slip, so the masthead goes over the box alone. */
+  @media (orientation: landscape) and (width >= 33rem) {
+    .page {
+      --masthead: 7.25rem;
+      display: grid;
+      grid-template: auto 1fr / minmax(0, max(26rem, 100dvh - 5rem)) clamp(20rem, 58vw, 25rem);
+      gap: 0 0.5rem;
+      justify-content: center;
+      padding: 0.125rem 0.5rem;
+    }
 
-  @media (min-width: 52rem) {
-    .page { --masthead: 4.75rem }
+    .masthead { container-name: compact sideways; column-gap: 0 }
+    .masthead h1 { flex: 1; font-size: 0.9rem; line-height: 1 }
+    .masthead .round { width: 2rem }
+    main { display: contents }
+    #board { grid-area: 2 / 1; max-width: calc(100dvh - var(--masthead)); margin: 0 auto }
+    .slip { grid-area: 1 / 2 / -1; align-self: start; margin: 0; padding-inline: 0.375rem }
+    .slip::before { display: none }
+
+    /* From 52rem, the masthead is about as wide as the slip. picker.css then puts the sizes and the
+       number on one row, so the masthead is lower. */
+    @media (width >= 52rem) {
+      .page { --masthead: 4.75rem }
+    }
   }
 }

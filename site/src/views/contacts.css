@@ -46,7 +46,9 @@ th button[aria-pressed="true"] { color: white; background: var(--primary) }
 .met { color: #1c5a34; background: #cfeccb }
 .over { color: white; background: #c9372c }
 
-@container (max-width: 31rem) {
+/* Under 31rem, a name beside each portrait would leave the nine columns too narrow for their words,
+   so the name goes underneath and everything is smaller. */
+@container (width <= 31rem) {
   .contacts { margin: 0; border-spacing: 1px }
   .contacts :global(.portrait) { width: 1.7rem }
   .corner { width: 2.4rem; font-size: 0.55rem }
@@ -57,11 +59,13 @@ th button[aria-pressed="true"] { color: white; background: var(--primary) }
   .entry small { font-size: 2.25cqi }
 }
 
-/* On a short phone, the table gives up some height to the note. */
-@media (max-width: 33rem) and (max-height: 52rem),
-  (orientation: landscape) and (min-width: 33rem) and ((max-height: 37rem) or (max-width: 44rem)) {
-  .contacts :global(.portrait) { width: 1.2rem }
-  .cardboard i { width: 1.1rem; height: 1.1rem; margin-block: 0.05rem }
-  thead th, .corner { line-height: 1.2 }
-  th button { height: 1.85rem; min-height: 0 }
+/* On a phone that's on its side, or upright and not very tall, the table gives up some height to
+   the note. Over 52rem, there's height to spare. */
+@container phone (width > 0) {
+  @media (height <= 52rem) {
+    .contacts :global(.portrait) { width: 1.2rem }
+    .cardboard i { width: 1.1rem; height: 1.1rem; margin-block: 0.05rem }
+    thead th, .corner { line-height: 1.2 }
+    th button { height: 1.85rem; min-height: 0 }
+  }
 }
