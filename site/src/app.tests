@@ -1,8 +1,6 @@
-import test_tabs { BrowserTab, TestColor, css, open_blank_tab, role, wait }
-import ./player {
-  board, color_at, distance, drawn, middle, open_box, open_first_box, point_to, solve_first_box,
-  sweep,
-}
+import test_tabs { BrowserTab, TestColor, css, role, wait }
+import ./helpers/canvas { board, color_at, drawn, floor_of, middle, shows }
+import ./helpers/player { open_box, open_first_box, point_to, solve_first_box, sweep }
 
 with test_tabs
 
@@ -29,10 +27,7 @@ test "moving without a press paints nothing, and a stroke that leaves the box sl
 
 test "a second finger is ignored, and a touch that's interrupted is taken back" {
   set_time_limit(120s)
-  tab = open_blank_tab()
-  tab.add_touch_screen()
-  tab.visit("/")
-  wait(200ms)
+  tab = open_box("/", touch_screen: (1280, 800))
   tab.finger_down(board(), middle(tab, 3).0, middle(tab, 3).1)
   tab.finger_down(board(), middle(tab, 5).0, middle(tab, 5).1, finger: 2)
   tab.finger_move(board(), middle(tab, 6).0, middle(tab, 6).1, finger: 2)
@@ -66,21 +61,18 @@ test "paint lies still, and a finished cat breathes, unless motion is unwanted" 
   expect not is_flank_moving(tab)
 }
 
-fn shows(tab: BrowserTab, x: F64, y: F64, color: Str) -> Bool {
-  wait(200ms)
-  distance(color_at(tab, x, y), color) < 20
-}
-
 test "a border that's too long is marked in red, until it's mended" {
   set_time_limit(120s)
   tab = open_first_box()
   sweep(tab, [4, 6])
   sweep(tab, [3, 7])
+  wait(200ms)
   expect shows(tab, 3.0, 1.56, "#d62f22")
 
   // Mango's two edges on the right side are allowed.
   expect not shows(tab, 4.0, 1.56, "#d62f22")
   tab.click("Undo")
+  wait(200ms)
   expect not shows(tab, 3.0, 1.56, "#d62f22")
 }
 
@@ -89,9 +81,11 @@ test "pointing at an entry lights up just its edges" {
   tab = open_first_box()
   sweep(tab, [3, 7])
   tab.hover(css(".row-mango > :nth-child(8)"))
+  wait(200ms)
   expect [0.25, 1.25, 2.25].map(y => shows(tab, 4.0, y, "#ffe45c")) == [true, true, false]
   expect not shows(tab, 3.25, 0.0, "#ffe45c")
   tab.hover(css("h1"))
+  wait(200ms)
   expect not shows(tab, 4.0, 0.25, "#ffe45c")
 }
 
@@ -105,10 +99,12 @@ test "Rule out, and the other mouse button, cross the chosen cat off a square" {
   tab.click("Rule out")
   tab.click("Earl")
   sweep(tab, [14, 15])
+  wait(200ms)
   expect shows(tab, 2.23, 3.86, "#8fa3bd") and shows(tab, 3.23, 3.86, "#8fa3bd")
   expect [(1.77, 1.33), (2.77, 1.33), (2.77, 2.33)].count(((x, y)) => shows(tab, x, y, "#35323d"))
     == 1
   sweep(tab, [15])
+  wait(200ms)
   expect shows(tab, 2.23, 3.86, "#8fa3bd") and not shows(tab, 3.23, 3.86, "#8fa3bd")
 }
 
@@ -124,6 +120,7 @@ test "a cat in a solved box can be stroked, and not repainted" {
   // One of the hearts rises straight above Tofu's head.
   expect not shows(tab, 1.5, 1.975, "#f2557a")
   sweep(tab, [5, 10])
+  wait(200ms)
   expect shows(tab, 1.5, 1.975, "#f2557a") and tab.is_visible("They fit!")
   wait(2s)
   expect not shows(tab, 1.5, 1.975, "#f2557a")
@@ -251,12 +248,14 @@ fn made_in(cell: Str) -> Int {
 test "the pointer finds its squares in a box that's wider than it's tall" {
   tab = open_box("/?box=parcel&number=1")
 
-  // A square is 13% of the canvas, and the five rows are centered. Tofu's face is in the third.
-  width = tab.bounding_box(board()).width
-  tab.point_at(board(), width * 0.695, width * 0.55)
-  tab.pointer_down()
-  tab.point_at(board(), width * 0.825, width * 0.55)
-  tab.point_at(board(), width * 0.825, width * 0.99)
+  // Tofu's face is in the third row. Low in that row, a floor that wasn't centered would be a row
+  // out.
+  floor = floor_of(tab, columns: 6, rows: 5)
+  for step, (x, y) in [floor.pixel(4.5, 2.9), floor.pixel(5.5, 2.9), floor.pixel(5.5, 6.25)] {
+    tab.point_at(board(), x, y)
+    if step == 0 { tab.pointer_down() }
+  }
+
   tab.pointer_up()
   expect tab.texts(css(".row-tofu > :nth-child(n + 7)")).map(made_in) == [0, 3, 1, 0]
 }

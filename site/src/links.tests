@@ -1,19 +1,18 @@
 // Links with marks, as they're opened on the page.
 import test_tabs { BrowserTab, css, wait }
-import ./player {
-  drawn, is_in_trial, link_news, open_box, open_first_box, open_label, read_square, solve_first_box,
-  sweep, saved_work, use_tool,
+import ./helpers/canvas { drawn }
+import ./helpers/pinned_link { pinned_link, pinned_marks }
+import ./helpers/player {
+  is_in_trial, link_news, open_box, open_first_box, open_label, read_square, solve_first_box, sweep,
+  use_tool,
 }
+import ./helpers/saves { saved_work }
 import ./play/work { Work }
 
 with test_tabs
 
 const plain = "/?box=tissues&number=1"
 const blank_box = ".e.m / s... / .t.. / c..."
-
-// Soot is painted at (1, 1), and Tofu and Earl are crossed out of (3, 1).
-const marks = "40000000000000000c000000000000007b321962"
-const link = plain + "&marks=" + marks
 const linked_box = "se.m / s... / .t.. / c..."
 
 const came_from_a_link = "These marks came from a link."
@@ -27,7 +26,7 @@ fn is_asking(tab: BrowserTab) -> Bool {
 
 test "a link's marks are saved like any others, and never come back over later moves" {
   set_time_limit(120s)
-  tab = open_box(link)
+  tab = open_box(pinned_link)
   expect link_news(tab) == came_from_a_link and tab.address() == plain and not is_asking(tab)
   expect drawn(open_first_box()) == linked_box
 
@@ -43,7 +42,7 @@ test "a link's marks are saved like any others, and never come back over later m
 
 test "a trial takes a link's marks for earlier ones" {
   set_time_limit(120s)
-  tab = open_box(link)
+  tab = open_box(pinned_link)
   use_tool(tab, "Suppose", :tofu, 8)
   expect tab.is_visible("Tofu is already crossed out of row 3, column 1.")
   sweep(tab, [10])
@@ -54,7 +53,7 @@ test "a trial takes a link's marks for earlier ones" {
 
 test "the word about a link goes with a hint, another box or another tab's move" {
   set_time_limit(120s)
-  tab = open_box(link)
+  tab = open_box(pinned_link)
   expect link_news(tab) == came_from_a_link
   match each("hint", "box", "tab") {
     "hint" => tab.click("Hint")
@@ -67,7 +66,9 @@ test "the word about a link goes with a hint, another box or another tab's move"
 
 test "a link that's cut short gives a blank box, and says so" {
   set_time_limit(120s)
-  tab = open_box(link[..link.size - each(1, 2, 8, marks.size, marks.size + 1)])
+  tab = open_box(
+    pinned_link[..pinned_link.size - each(1, 2, 8, pinned_marks.size, pinned_marks.size + 1)]
+  )
   expect link_news(tab) == unreadable and tab.address() == plain
   expect drawn(tab) == blank_box and tab.is_disabled("Start over") and tab.is_disabled("Undo")
 }
@@ -81,7 +82,7 @@ test "marks that don't fit the address's box aren't used in it, or in the one th
     ("box=bathtub", "box=parcel&number=3", "{no_such_box} {unreadable}"),
   )
 
-  tab.visit("/?{box}&marks={marks}")
+  tab.visit("/?{box}&marks={pinned_marks}")
   expect link_news(tab) == news and tab.address() == "/?{opened}"
   expect tab.is_disabled("Start over")
 }
@@ -114,14 +115,14 @@ test "a link that's refused or can't be read leaves the opener's own work as it 
   tab = open_own(each("paint", "a cross", "a trial", "a win"))
   before = (saved(tab), work_shown(tab))
   for answer in ["Keep mine", "escape"] {
-    tab.visit(link)
+    tab.visit(pinned_link)
     expect is_asking(tab) and saved(tab) == before.0
     if answer == "escape" { tab.press(answer) } else { tab.click(answer) }
     expect not is_asking(tab) and link_news(tab) is none and tab.address() == plain
     expect (saved(tab), work_shown(tab)) == before
   }
 
-  tab.visit(link[..link.size - 1])
+  tab.visit(pinned_link[..pinned_link.size - 1])
   expect not is_asking(tab)
     and link_news(tab) == unreadable
     and (saved(tab), work_shown(tab)) == before
@@ -137,7 +138,7 @@ test "a link that's accepted replaces the opener's work as one step to undo, and
 
   tab = open_own(work)
   before = work_shown(tab)
-  tab.visit(link)
+  tab.visit(pinned_link)
 
   // The question isn't lost to a reload.
   tab.reload()
@@ -154,15 +155,15 @@ test "a link that's accepted replaces the opener's work as one step to undo, and
 
 test "a link that's opened twice has nothing to ask" {
   set_time_limit(120s)
-  tab = open_box(link)
-  tab.visit(link)
+  tab = open_box(pinned_link)
+  tab.visit(pinned_link)
   expect not is_asking(tab) and link_news(tab) == came_from_a_link and drawn(tab) == linked_box
 }
 
 test "a move that another tab makes during the question is kept, or comes back with Undo" {
   set_time_limit(120s)
   first = open_own("paint")
-  second = open_box(link)
+  second = open_box(pinned_link)
   sweep(first, [9, 10])
   expect is_asking(second)
   if each(true, false) {
@@ -181,7 +182,7 @@ test "Undo still brings the opener's marks back after a move in another tab" {
   first = open_first_box()
   for square in [7, 11, 15] { sweep(first, [square]) }
   own = saved_work(first, "tissues-1")
-  second = open_box(link)
+  second = open_box(pinned_link)
   second.click("Use the link's")
   wait(200ms)
   sweep(first, [2])
@@ -202,7 +203,7 @@ fn play_elsewhere(tab: BrowserTab, move: Str) {
     "a trial" => use_tool(tab, "Suppose", :earl, 5)
     "a hint" => for target in ["Hint", "Do it for me"] { tab.click(target) }
     "a link" => {
-      tab.visit(link)
+      tab.visit(pinned_link)
       if is_asking(tab) { tab.click("Use the link's") }
     }
     "a win" => {
@@ -233,7 +234,7 @@ test "whatever another tab plays, Undo reaches the work that was given up, and R
   (work, is_link) = each(("paint", true), ("a trial", true), ("paint", false))
   other = open_own(work)
   own = saved_work(other, "tissues-1")
-  tab = open_box(if is_link { link } else { plain })
+  tab = open_box(if is_link { pinned_link } else { plain })
   tab.click(if is_link { "Use the link's" } else { "Start over" })
 
   for moves in ["paint,a cross,Undo", "a trial,Keep it,a hint,a link", "Start over,a win"] {
@@ -294,7 +295,7 @@ test "whatever becomes of a link's size or number, it opens that box, or says so
     + numbers.map(number => "box=tissues&number={number}")
     + ["box", "box=tissues&number", "number=1.", "number=2", "box=tissuesnumber=2"]
 
-  (ending, news) = each(("", no_such_box), ("&marks={marks}", "{no_such_box} {unreadable}"))
+  (ending, news) = each(("", no_such_box), ("&marks={pinned_marks}", "{no_such_box} {unreadable}"))
   for query in queries {
     tab.visit("/?{query}{ending}")
     expect link_news(tab) == news and not is_asking(tab) and tab.address() == plain

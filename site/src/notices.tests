@@ -1,10 +1,12 @@
 // What the note says when there's more than one thing to say, and when each of them goes.
 import test_tabs { BrowserTab, css, wait }
-import ./player { lit_cells, note, open_box, open_first_box, solve_first_box, sweep, use_tool }
+import ./helpers/canvas { board }
+import ./helpers/pinned_link { pinned_link }
+import ./helpers/player {
+  lit_cells, note, open_box, open_first_box, solve_first_box, sweep, use_tool,
+}
 
 with test_tabs
-
-const link = "/?box=tissues&number=1&marks=40000000000000000c000000000000007b321962"
 
 const entry_words = "Mango and the right side share 4 edges: 1 made, 3 owed."
 const came_from_a_link = "These marks came from a link."
@@ -61,7 +63,7 @@ test "a hint outlasts pointing and a new tool or cat, and a refusal replaces it 
 
 test "the word about a link stays above a refusal or an entry, and goes with a move" {
   set_time_limit(120s)
-  tab = open_box(link)
+  tab = open_box(pinned_link)
   for target in ["Mango", "Suppose"] { tab.click(target) }
   expect note(tab) == came_from_a_link
   sweep(tab, [0])
@@ -94,7 +96,7 @@ test "in a trial, a dead end comes before an entry, and a refusal takes only the
 test "a refusal by the keys takes the note from an entry that the mouse is resting on" {
   set_time_limit(120s)
   tab = open_first_box()
-  tab.press_in(css("#board"), "down")
+  tab.press_in(board(), "down")
   tab.press("s")
   point_at_entry(tab)
   expect lines(tab) == [entry_words] and lit_cells(tab) == ["mango-7"]
@@ -106,7 +108,7 @@ test "a link that can't be read is reported above a win, whose own link has no m
   set_time_limit(120s)
   tab = open_first_box()
   solve_first_box(tab)
-  tab.visit(link[..link.size - 1])
+  tab.visit(pinned_link[..pinned_link.size - 1])
   expect lines(tab)[..2] == ["The link's marks couldn't be read.", "They fit!"]
   expect tab.count(css("dialog")) == 0 and tab.texts(css(".box-number")) == ["No. 1 ✓"]
   tab.click("Copy a link to this box")

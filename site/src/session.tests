@@ -1,12 +1,13 @@
 // Trials, as they're played on the page.
 import test_tabs { BrowserTab, css, wait }
-import ./player {
-  board, color_at, dead_end, distance, lit_cells, drawn, is_in_trial, middle, note, open_first_box,
-  open_hint, row_of, spoken, read_square, sweep, tool_in_hand, use_tool,
+import ./helpers/canvas { board, drawn, middle, shows }
+import ./helpers/player {
+  dead_end, is_in_trial, lit_cells, note, open_first_box, open_hint, read_square, row_of, spoken,
+  sweep, tool_in_hand, use_tool,
 }
-import json
+import ./helpers/saves { saved_work }
 import ./play/marks { Mark }
-import ./play/record { Record, SavedGame }
+import ./play/work { Work }
 import ./rules/sketches { painting_of }
 
 with test_tabs
@@ -109,9 +110,7 @@ test "a dead end lights its entry and goes with its cause, and a trial gives no 
 fn framed_squares(tab: BrowserTab) -> List<Int> {
   wait(200ms)
   List.filled_by(16, square => square).filter(square => {
-    [-0.05, 1.05].all(down => {
-      distance(color_at(tab, F64(square % 4) + 0.5, F64(square / 4) + down), "#d62f22") < 20
-    })
+    [-0.05, 1.05].all(down => shows(tab, F64(square % 4) + 0.5, F64(square / 4) + down, "#d62f22"))
   })
 }
 
@@ -135,20 +134,15 @@ test "a dead end's square is marked only while its trial is open" {
   expect not is_in_trial(tab) and tab.is_disabled("Start over") and tab.is_disabled("Undo")
 }
 
-fn saved_crate(tab: BrowserTab) -> SavedGame {
-  text = tab.stored(:unsent, "too-many-cats/game-crate-7") else panic("nothing is saved")
-  some(:game(saved)) = json.try_decode<Record>(text) else panic("{text} is no game")
-  saved
-}
-
 test "a what-if can be tried, followed to its dead end, and ruled out" {
   set_time_limit(120s)
   tab = open_hint("/?box=crate&number=7", 10)
-  var marks = saved_crate(tab).marks
+  var marks = saved_work(tab, "crate-7")?.marks else panic("nothing is saved")
   for target in ["Soot", "Erase", "Let me try it"] { tab.click(target) }
   expect note(tab) == "Supposing Mango at row 1, column 3." and tool_in_hand(tab) == "Paint"
-  expect saved_crate(tab).trial?.marks
-    == marks[..2] + [Mark { ..marks[2], cat: :mango }] + marks[3..]
+  saved = saved_work(tab, "crate-7")
+  expect saved?.trial?.before == marks
+  expect saved?.marks == marks[..2] + [Mark { ..marks[2], cat: :mango }] + marks[3..]
   expect row_of(tab, :mango).starts_with(" | 2/2 ✓ | ") and dead_end(tab) is none
 
   _ = read_square(tab, 1, 4)
@@ -167,7 +161,7 @@ test "a what-if can be tried, followed to its dead end, and ruled out" {
 
   tab.click("It can't be")
   marks[2] = Mark { crossed: marks[2].crossed.plus(:mango) }
-  expect saved_crate(tab).marks == marks and saved_crate(tab).trial is none
+  expect saved_work(tab, "crate-7") == Work(marks)
   tab.click("Hint")
   expect spoken(tab) == "Row 1, column 3 goes to Soot."
 }

@@ -1,7 +1,8 @@
-import test_tabs { BrowserTab, css, open_blank_tab, wait }
-import ./player {
-  board, drawn, is_in_trial, note, open_box, open_first_box, open_label, point_to, solve_first_box,
-  sweep, table_shown, read_square, use_tool,
+import test_tabs { BrowserTab, css, wait }
+import ./helpers/canvas { board, drawn }
+import ./helpers/player {
+  is_in_trial, note, open_box, open_first_box, open_label, point_to, read_row, read_square,
+  solve_first_box, sweep, table_shown, use_tool,
 }
 import ./setter/known { first_box }
 
@@ -64,11 +65,8 @@ test "a damaged save can't break the box or cover a face" {
     (all_soot, "sesm / ssss / stss / csss"),
   )
 
-  tab = open_blank_tab()
   game = `{"label":{"level":"tissues","number":1},"marks":[` + marks + "]}"
-  tab.store(:local, "too-many-cats", `{"games":[` + game + "]}")
-  tab.visit("/")
-  expect drawn(tab) == expected
+  expect drawn(open_box("/", old_save: `{"games":[` + game + "]}")) == expected
 }
 
 test "two tabs share a box's paint, and leave each other's boxes alone" {
@@ -289,24 +287,12 @@ test "a crash undoes no kind of move, whether or not the box was saved before" {
 // The picker's count of solved tissue boxes.
 fn ticks(tab: BrowserTab) -> Text { tab.texts(css(".levels small"))[0] }
 
-// The columns of a shoebox's bottom row in which the cursor finds Mango crossed out.
-fn mango_crosses(tab: BrowserTab) -> List<Int> {
-  wait(200ms)
-  for key in ["down", "left"] {
-    for _ in 0..5 { tab.press_in(board(), key) }
-  }
+// The bottom row of Shoebox No. 3, after its first hint and with no marks.
+const crossed_row: List<Text> = [
+  "bare, not Mango.", "bare, not Mango.", "Mango's face.", "bare, not Mango.", "bare, not Mango.",
+]
 
-  var columns = List<Int>()
-  for column in 1..=5 {
-    if tab.texts(css("#cursor")) == ["Row 5, column {column}: bare, not Mango."] {
-      columns.push(column)
-    }
-
-    tab.press_in(board(), "right")
-  }
-
-  columns
-}
+const blank_row: List<Text> = ["bare.", "bare.", "Mango's face.", "bare.", "bare."]
 
 // Three tissue boxes are solved, and the first hint has been taken in Shoebox No. 3.
 fn old_save_text(more_games: Str = "") -> Text {
@@ -331,21 +317,12 @@ fn old_save_text(more_games: Str = "") -> Text {
     + "]}]}"
 }
 
-fn open_with_old_save(text: Str) -> BrowserTab {
-  tab = open_blank_tab()
-  tab.store(:local, "too-many-cats", text)
-  tab.visit("/")
-  tab.set_frame_rate(5)
-  wait(200ms)
-  tab
-}
-
 test "a single-text save opens whole, and never comes back over newer play" {
   set_time_limit(120s)
-  tab = open_with_old_save(old_save_text())
+  tab = open_box("/", old_save: old_save_text())
   on_disk = texts_stored(tab)
   expect open_label(tab) == "Shoebox No. 3" and ticks(tab) == "4×4 · 3 ✓"
-  expect mango_crosses(tab) == [1, 2, 4, 5] and warnings(tab).is_empty()
+  expect read_row(tab, 5, 5) == crossed_row and warnings(tab).is_empty()
 
   tab.click("Start over")
   match each("reload", "crash", "crash before the old save is on disk", "old tab") {
@@ -356,7 +333,8 @@ test "a single-text save opens whole, and never comes back over newer play" {
     else => crash(tab, Map())
   }
 
-  expect mango_crosses(tab).is_empty() and tab.is_disabled("Start over")
+  wait(200ms)
+  expect read_row(tab, 5, 5) == blank_row and tab.is_disabled("Start over")
   expect open_label(tab) == "Shoebox No. 3" and ticks(tab) == "4×4 · 3 ✓"
 }
 
@@ -378,10 +356,11 @@ test "a cat called nobody costs only its own box, and the page says so once" {
   text = old_save_text(
     more_games: `{"label":{"level":"tissues","number":4},"marks":[` + marks.join(",") + "]},"
   )
-  tab = open_with_old_save(text)
+  tab = open_box("/", old_save: text)
   on_disk = Map.of(["too-many-cats"], key => (Text(key), some(copy text)))
   for visit in 1..=3 {
-    expect ticks(tab) == "4×4 · 3 ✓" and mango_crosses(tab) == [1, 2, 4, 5]
+    wait(200ms)
+    expect ticks(tab) == "4×4 · 3 ✓" and read_row(tab, 5, 5) == crossed_row
     expect warnings(tab) == if visit == 1 { [some_lost] } else { [] }
     expect is_kept_aside(tab, text)
     if visit == 1 { tab.reload() } else { crash(tab, on_disk) }
@@ -393,7 +372,7 @@ test "a cat called nobody costs only its own box, and the page says so once" {
 
 test "if none of the save can be read, the page says so and starts afresh" {
   set_time_limit(120s)
-  tab = open_with_old_save(`{"solved":[`)
+  tab = open_box("/", old_save: `{"solved":[`)
   expect warnings(tab) == [all_lost] and tab.stored(:local, "too-many-cats.unread") == `{"solved":[`
   expect open_label(tab) == "Tissue box No. 1" and drawn(tab) == ".e.m / s... / .t.. / c..."
   sweep(tab, [3, 15])
@@ -424,7 +403,7 @@ test "however an entry is damaged, in either kind of save, only it is lost, and 
   )
 
   var text = if is_old { damaged(old_text, from, to) } else { old_text }
-  tab = open_with_old_save(text)
+  tab = open_box("/", old_save: text)
   if not is_old {
     // The fourth tissue box now has a newer game as well as an old one.
     tab.store(:local, "too-many-cats", none)
@@ -438,7 +417,8 @@ test "however an entry is damaged, in either kind of save, only it is lost, and 
 
   expect warnings(tab) == [some_lost]
   tab.visit("/?box=shoebox&number=3")
-  expect mango_crosses(tab) == [1, 2, 4, 5] and warnings(tab).is_empty()
+  wait(200ms)
+  expect read_row(tab, 5, 5) == crossed_row and warnings(tab).is_empty()
   tab.visit("/?box=tissues&number=4")
   expect warnings(tab).is_empty() and is_kept_aside(tab, text)
   expect tab.is_disabled("Start over") == (name == "game-tissues-4")

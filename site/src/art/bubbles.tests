@@ -1,29 +1,26 @@
-import test_tabs { BrowserTab, css, wait }
-import ../player { color_at, distance, open_first_box, read_square, row_of, sweep, use_tool }
+import test_tabs { BrowserTab, wait }
+import ../helpers/canvas { color_at, distance, shows }
+import ../helpers/player { open_first_box, read_square, row_of, sweep, use_tool }
 
 with test_tabs
-
-fn shows(tab: BrowserTab, place: Point, color: Str) -> Bool {
-  distance(color_at(tab, place.x, place.y), color) < 20
-}
 
 // Reads the thought bubbles off a 4 by 4 box.
 fn bubbles(tab: BrowserTab) -> List<Text> {
   wait(200ms)
   var seen = List<Text>()
   for square in 0..16 {
-    center = point(F64(square % 4) + 0.5, F64(square / 4) + 0.5)
+    (x, y) = (F64(square % 4) + 0.5, F64(square / 4) + 0.5)
     place = "{square / 4 + 1},{square % 4 + 1}"
-    if shows(tab, center, thought) {
+    if shows(tab, x, y, thought) {
       seen.push("{place} paint")
-    } else if shows(tab, center + point(0.0, -0.26), thought) {
-      cat = Cat.all.first_where(cat => shows(tab, center + point(0.172, 0.0), coat_of(cat).fur))
+    } else if shows(tab, x, y - 0.26, thought) {
+      cat = Cat.all.first_where(cat => shows(tab, x + 0.172, y, coat_of(cat).fur))
       seen.push("{place} supposed {cat?.label else "nobody"}")
     } else {
       for cat in Cat.all {
-        pip = center + place_in_square(cat)
-        if shows(tab, pip + point(0.0, -0.14), thought)
-            and shows(tab, pip + point(-0.1, 0.01), coat_of(cat).fur) {
+        pip = point(x, y) + place_in_square(cat)
+        if shows(tab, pip.x, pip.y - 0.14, thought)
+            and shows(tab, pip.x - 0.1, pip.y + 0.01, coat_of(cat).fur) {
           seen.push("{place} not {cat.label}")
         }
       }
@@ -42,7 +39,7 @@ test "the supposed square, a trial's marks and earlier ones differ, by sight and
   sweep(tab, [6])
   use_tool(tab, "Rule out", :mango, 13)
   expect bubbles(tab) == ["2,2 supposed Earl", "2,3 paint", "4,2 not Mango"]
-  expect shows(tab, point(1.13, 3.78), coat_of(:earl).fur)
+  expect shows(tab, 1.13, 3.78, coat_of(:earl).fur)
 
   squares = [(1, 1), (2, 1), (2, 2), (2, 3), (4, 2), (4, 3)]
   expect squares.map(((row, column)) => read_square(tab, row, column)) == [

@@ -1,11 +1,11 @@
-import json
 import test_tabs { BrowserTab, TestColor, wait }
+import ../helpers/canvas { Floor, board, floor_of, is_like }
+import ../helpers/player { note, open_box, open_hint, spoken }
+import ../helpers/saves { store_marks }
 import ../hints/explain { describe_remark, explain }
 import ../hints/hint { hint_for }
 import ../hints/remarks { Remark, Verdict }
 import ../play/marks { Mark, blank_marks, painting_from }
-import ../play/record { Key, Record, SavedGame }
-import ../player { board, distance, note, open_box, open_hint, spoken }
 import ../rules/box { Box, Square }
 import ../rules/cats { all_but, only }
 import ../rules/puzzle { Puzzle }
@@ -18,32 +18,31 @@ with test_tabs
 
 // The cat whose fur has a color, if any.
 fn owner_of(color: TestColor) -> Cat? {
-  Cat.all.first_where(cat => distance(color, coat_of(cat).fur) < 20)
+  Cat.all.first_where(cat => is_like(color, coat_of(cat).fur))
 }
 
 // Reads a hint off the canvas, as a line for each thing that's drawn in each square. Paint has the
 // color of a head, so heads are only looked for where `is_bare` says.
 fn picture(tab: BrowserTab, box: Box, is_bare: fn(Int) -> Bool) -> List<Text> {
   wait(200ms)
-  width = tab.bounding_box(board()).width
-  side = 0.78 * width / F64(box.width)
+  floor = floor_of(tab, columns: box.width, rows: box.height)
   var seen = List<Text>()
   for square in 0..box.size {
-    center = point(width, width) * 0.11 + center_of(box, square) * side
+    center = point(F64(square % box.width) + 0.5, F64(square / box.width) + 0.5)
     place = "{box.row(square) + 1},{box.column(square) + 1}"
-    if distance(color_near(tab, center, side, point(-0.47, 0.0)), highlight) < 20 {
+    if is_like(color_on(tab, floor, center + point(-0.47, 0.0)), highlight) {
       seen.push("{place} frame")
     }
 
-    if is_bare(square) and owner_of(color_near(tab, center, side, point(0.172, 0.0))) is some(cat) {
-      is_supposed = distance(color_near(tab, center, side, point(0.0, -0.26)), thought) < 20
+    if is_bare(square) and owner_of(color_on(tab, floor, center + point(0.172, 0.0))) is some(cat) {
+      is_supposed = is_like(color_on(tab, floor, center + point(0.0, -0.26)), thought)
       seen.push("{place} {if is_supposed { "supposed" } else { "head" }} {cat.label}")
     }
 
     // A ring shows between the ears, and the fur to the left of the cross says whose it is.
     for pip in Cat.all.map(place_in_square) {
-      if distance(color_near(tab, center, side, pip + point(0.0, -0.14)), highlight) < 20 {
-        cat = owner_of(color_near(tab, center, side, pip + point(-0.1, 0.01)))
+      if is_like(color_on(tab, floor, center + pip + point(0.0, -0.14)), highlight) {
+        cat = owner_of(color_on(tab, floor, center + pip + point(-0.1, 0.01)))
         seen.push("{place} ring {cat?.label else "nobody"}")
       }
     }
@@ -52,8 +51,9 @@ fn picture(tab: BrowserTab, box: Box, is_bare: fn(Int) -> Bool) -> List<Text> {
   seen
 }
 
-fn color_near(tab: BrowserTab, center: Point, side: F64, offset: Point) -> TestColor {
-  tab.color_at(board(), center.x + offset.x * side, center.y + offset.y * side)
+fn color_on(tab: BrowserTab, floor: Floor, place: Point) -> TestColor {
+  (x, y) = floor.pixel(place.x, place.y)
+  tab.color_at(board(), x, y)
 }
 
 test "a what-if shows its cat as supposed, and rings just the crosses that would follow" {
@@ -89,8 +89,7 @@ fn picture_for(box: Box, remark: Remark) -> List<Text> {
 // Opens a box with some marks in it, and checks that its hint's words, its picture and what it
 // tells a screen reader are all of the same remarks, which it returns.
 fn check_hint(tab: BrowserTab, label: Label, puzzle: Puzzle, marks: [Mark]) -> List<Remark> {
-  record = Record.game(SavedGame { marks, turn: 1 })
-  tab.store(:unsent, "too-many-cats/{Key.game(label).name()}", json.encode(record))
+  store_marks(tab, "{label.level.name}-{label.number}", marks)
   address = "/?box={label.level.name}&number={label.number}"
   if tab.address() != address { tab.visit(address) }
 

@@ -3,10 +3,11 @@ import ../setter/levels { Level, first_label }
 import ../setter/known { first_box }
 import ../rules/sketches { riddle_of }
 import ./marks { blank_marks }
+import ../helpers/pinned_link { pinned_marks }
 
 fn riddle_for(level: Level) -> Riddle { riddle_of(first_box(level).answer) }
 
-// Soot is painted at (1, 1), and Tofu and Earl are crossed out of (3, 1).
+// What the pinned link stands for.
 fn first_marks() -> List<Mark> {
   var marks = blank_marks(riddle_for(:tissues))
   marks[0] = Mark { cat: :soot }
@@ -16,12 +17,9 @@ fn first_marks() -> List<Mark> {
 
 fn read_first(text: Str) -> List<Mark>? { read_marks(first_label, riddle_for(:tissues), text) }
 
-// The last eight digits are from Python's zlib.crc32.
-const first_text = "40000000000000000c000000000000007b321962"
-
 test "a link that has been sent goes on meaning the same marks" {
-  expect write_marks(first_label, first_marks()) == first_text
-  expect read_first(first_text) == first_marks()
+  expect write_marks(first_label, first_marks()) == pinned_marks
+  expect read_first(pinned_marks) == first_marks()
 }
 
 test "any marks read back in any size of box, and none do if they're cut short" (
@@ -40,21 +38,21 @@ test "any marks read back in any size of box, and none do if they're cut short" 
 }
 
 test "marks with a character changed, lost or added can't be read" {
-  for at in 0..first_text.size {
-    (before, after) = (first_text[..at], first_text[at + 1..])
+  for at in 0..pinned_marks.size {
+    (before, after) = (pinned_marks[..at], pinned_marks[at + 1..])
     expect read_first(before + after) is none
     for other in "0 1 2 3 4 5 6 7 8 9 a b c d e f g % é".split(' ') {
       changed = before + other + after
-      expect changed == first_text or read_first(changed) is none
-      expect read_first(before + other + first_text[at..]) is none
+      expect changed == pinned_marks or read_first(changed) is none
+      expect read_first(before + other + pinned_marks[at..]) is none
     }
   }
 }
 
 test "marks don't fit another box, even one with room for them" {
   label = each(Label { level: :tissues, number: 2 }, Label { level: :shoebox, number: 1 })
-  expect read_marks(label, riddle_for(:tissues), first_text) is none
-  expect read_marks(first_label, riddle_for(:shoebox), first_text) is none
+  expect read_marks(label, riddle_for(:tissues), pinned_marks) is none
+  expect read_marks(first_label, riddle_for(:shoebox), pinned_marks) is none
 }
 
 test "a mark on a face, or a sixth cat, doesn't fit even if its check is right" {

@@ -1,16 +1,13 @@
 // Taps on a touch screen, where the page can move under the finger.
 import test_tabs { BrowserTab, css, wait }
-import ../player { board, note, open_on_phone, reach_hint, saved_work, tool_in_hand }
+import ../helpers/canvas { board, floor_of }
+import ../helpers/player { note, open_box, reach_hint, tool_in_hand }
+import ../helpers/saves { saved_work }
 import ../play/marks { Mark }
-import ../play/work { Work }
 
 with test_tabs
 
 const crate = "/?box=crate&number=7"
-
-fn work_in_crate(tab: BrowserTab) -> Work {
-  saved_work(tab, "crate-7") else panic("nothing is saved")
-}
 
 fn chosen_cat(tab: BrowserTab) -> Text { tab.texts(css(".chosen th")).join("") }
 
@@ -25,19 +22,15 @@ test "a tap with Suppose starts a trial, and presses no button that the page the
     (768, 1024, 6, 1, 0.1),
   )
 
-  tab = open_on_phone(crate, width, height)
+  tab = open_box(crate, touch_screen: (width, height))
   reach_hint(tab, 10)
   for target in ["Thanks", "Tofu", "Suppose"] { tab.click(target) }
-  before = work_in_crate(tab)
+  before = saved_work(tab, "crate-7") else panic("nothing is saved")
   expect before.marks.count(mark => mark != Mark {}) == 19
 
   scroll_to_top(tab)
-  size = tab.bounding_box(board()).width
-  tab.finger_down(
-    board(),
-    size * (0.11 + 0.13 * (F64(column - 1) + across)),
-    size * (0.11 + 0.13 * (F64(row) - 0.5)),
-  )
+  (x, y) = floor_of(tab, columns: 6, rows: 6).pixel(F64(column - 1) + across, F64(row) - 0.5)
+  tab.finger_down(board(), x, y)
   tab.finger_up()
   wait(200ms)
   expect note(tab) == "Supposing Tofu at row {row}, column {column}."
@@ -46,5 +39,5 @@ test "a tap with Suppose starts a trial, and presses no button that the page the
   tab.reload()
   wait(200ms)
   tab.click("Take it back")
-  expect work_in_crate(tab) == before
+  expect saved_work(tab, "crate-7") == before
 }

@@ -1,8 +1,10 @@
 import random
-import test_tabs { open_tab, role, wait }
-import ../player {
-  board, cursor, drawn, is_in_trial, note, open_first_box, open_hint, point_to, press_all, sweep,
+import test_tabs { role }
+import ../helpers/canvas { board, drawn }
+import ../helpers/player {
+  cursor, is_in_trial, note, open_box, open_first_box, open_hint, point_to, press_all, sweep,
 }
+import ../helpers/saves { game_key }
 import ../rules/box { Box, Side }
 
 with test_tabs
@@ -44,11 +46,9 @@ table arrow_toward(side: Side) -> Str {
 
 test "a drag with the keys saves just what the same drag with the mouse does, and undoes as one" {
   set_time_limit(180s)
-  (by_mouse, by_keys) = (open_first_box(), open_tab("/", browser: "keys"))
-  by_keys.set_frame_rate(5)
-  wait(200ms)
+  (by_mouse, by_keys) = (open_first_box(), open_box("/", browser: "keys"))
   by_keys.press_in(board(), "down")
-  (box, record) = (Box(4, 4), "too-many-cats/game-tissues-1")
+  (box, record) = (Box(4, 4), game_key("tissues-1"))
   var rng = random.new(1), at = 3
   for key in "x p x 2 x e p 4 x ctrl+z p x p ctrl+z e s s x".split(' ') {
     for tab in [by_mouse, by_keys] { tab.press(key) }

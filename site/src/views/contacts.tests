@@ -1,8 +1,9 @@
 import test_tabs { BrowserTab, TestColor, css, wait }
-import ../rules/cats { Cat }
-import ../player {
-  drawn, note, open_box, open_first_box, row_of, solve_first_box, sweep, table_shown,
+import ../helpers/canvas { drawn }
+import ../helpers/player {
+  note, open_box, open_first_box, row_of, solve_first_box, sweep, table_shown,
 }
+import ../rules/cats { Cat }
 import ../setter/known { first_box }
 import ../setter/levels { Level }
 

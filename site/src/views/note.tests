@@ -1,7 +1,9 @@
 import test_tabs { BoundingBox, BrowserTab, css, wait }
-import ../player {
-  board, color_at, dead_end, distance, reach_hint, use_tool, drawn, note, open_first_box, open_hint,
-  open_on_phone, point_to, spoken, sweep,
+import ../helpers/canvas { board, drawn, floor_of, shows }
+import ../helpers/pinned_link { pinned_link }
+import ../helpers/player {
+  dead_end, note, open_box, open_first_box, open_hint, point_to, reach_hint, read_square,
+  small_phone, spoken, sweep, use_tool,
 }
 
 with test_tabs
@@ -18,8 +20,7 @@ test "a hint gives its reason, marks its squares and its entry, and can be taken
   expect tab.texts(css(".note button")) == ["Do it for me", "Thanks"]
   expect tab.texts(css(".lit")).map(cell => cell.words().list().join(" ")) == ["1/4 3 owed"]
   wait(200ms)
-  expect [0.5, 1.5, 3.5].map(y => distance(color_at(tab, 3.03, y), "#ffe45c") < 20)
-    == [false, true, true]
+  expect [0.5, 1.5, 3.5].map(y => shows(tab, 3.03, y, "#ffe45c")) == [false, true, true]
   tab.click("Do it for me")
   tab.hover(css("h1"))
   expect drawn(tab) == ".e.m / s..m / .t.m / c..m" and note(tab) == "8 squares left to fill."
@@ -133,12 +134,7 @@ test "a what-if tells a screen reader what's supposed, and then each ringed cros
       + "Mango, Soot, Tofu and Earl would be ruled out of row 1, column 4."
 
   tab.click("Do it for me")
-  for key in ["up", "left"] {
-    for _ in 0..6 { tab.press_in(board(), key) }
-  }
-
-  for _ in 0..2 { tab.press_in(board(), "right") }
-  expect tab.texts(css("#cursor")) == ["Row 1, column 3: Soot."]
+  expect read_square(tab, 1, 3) == "Soot."
 }
 
 test "a what-if lights each entry that it cites, and no other" {
@@ -150,9 +146,10 @@ test "a what-if lights each entry that it cites, and no other" {
   expect tab.count(css(".lit")) == 3
 }
 
+// The canvas of a square box, without the flaps above and below its floor.
 fn squares_of(tab: BrowserTab) -> BoundingBox {
-  canvas = tab.bounding_box(board())
-  BoundingBox { ..canvas, y: canvas.y + 0.11 * canvas.height, height: 0.78 * canvas.height }
+  (canvas, flap) = (tab.bounding_box(board()), floor_of(tab).top)
+  BoundingBox { ..canvas, y: canvas.y + flap, height: canvas.height - 2.0 * flap }
 }
 
 // The squares, the table, the tools and the note are each wholly below the last, in the window.
@@ -172,7 +169,7 @@ fn expect_all_in_view(tab: BrowserTab) {
 test "a small phone shows a what-if, and then its trial, along with the box and the table" {
   set_time_limit(120s)
   (number, hint, is_scrolled) = each((7, 10, false), (693, 8, true))
-  tab = open_on_phone("/?box=crate&number={number}")
+  tab = open_box("/?box=crate&number={number}", touch_screen: small_phone)
   reach_hint(tab, hint)
   expect tab.texts(css(".note button")) == ["Do it for me", "Let me try it", "Thanks"]
   expect_all_in_view(tab)
@@ -180,7 +177,8 @@ test "a small phone shows a what-if, and then its trial, along with the box and 
 
   // The box doesn't move under a finger that puts the hint away.
   before = tab.bounding_box(board())
-  tab.finger_down(board(), before.width * 0.82, before.width * 0.82)
+  (x, y) = floor_of(tab, columns: 6, rows: 6).pixel(5.5, 5.5)
+  tab.finger_down(board(), x, y)
   expect not tab.is_visible("Thanks") and tab.bounding_box(board()) == before
   tab.cancel_touch()
 
@@ -190,7 +188,7 @@ test "a small phone shows a what-if, and then its trial, along with the box and 
 
 test "a small phone copies a link at a tap, and what it says of that covers none of a trial" {
   set_time_limit(120s)
-  tab = open_on_phone("/")
+  tab = open_box("/", touch_screen: small_phone)
   use_tool(tab, "Paint", :soot, 0)
   use_tool(tab, "Suppose", :earl, 5)
   tab.tap("Copy a link with my marks")
@@ -202,9 +200,9 @@ test "a small phone copies a link at a tap, and what it says of that covers none
 
 test "a phone on its side shows all that's said of a link, as it's opened and copied" {
   set_time_limit(120s)
-  tab = open_on_phone("/")
+  tab = open_box("/", touch_screen: small_phone)
   tab.resize(800, 380)
-  tab.visit("/?box=tissues&number=1&marks=40000000000000000c000000000000007b321962")
+  tab.visit(pinned_link)
   expect_in_window(tab, css(".link-news"), 380.0)
   use_tool(tab, "Suppose", :earl, 5)
   tab.tap("Copy a link with my marks")
@@ -220,7 +218,7 @@ fn expect_in_window(tab: BrowserTab, target: Str, height: F64) {
 
 test "a small phone shows a trial under the word that a link couldn't be read" {
   set_time_limit(120s)
-  tab = open_on_phone("/")
+  tab = open_box("/", touch_screen: small_phone)
   use_tool(tab, "Suppose", :earl, 5)
   tab.visit("/?box=tissues&number=1&marks=40")
   expect_all_in_view(tab)
@@ -229,7 +227,7 @@ test "a small phone shows a trial under the word that a link couldn't be read" {
 
 test "a small phone shows a dead end along with the box and the table, without scrolling" {
   set_time_limit(120s)
-  tab = open_on_phone("/")
+  tab = open_box("/", touch_screen: small_phone)
   before = tab.bounding_box(board())
   use_tool(tab, "Suppose", :tofu, 6)
   sweep(tab, [7])
@@ -242,10 +240,9 @@ test "a small phone shows a dead end along with the box and the table, without s
 test "a phone on its side shows what's said of a link, and the win" {
   set_time_limit(120s)
   (width, height) = each((667, 375), (640, 360), (568, 320), (844, 390))
-  link = "/?box=tissues&number=1&marks=40000000000000000c000000000000007b321962"
-  tab = open_on_phone(link[..link.size - 1], width, height)
+  tab = open_box(pinned_link[..pinned_link.size - 1], touch_screen: (width, height))
   expect_in_window(tab, css("p", text: "The link's marks couldn't be read."), F64(height))
-  tab.visit(link)
+  tab.visit(pinned_link)
   expect_in_window(tab, css("p", text: "These marks came from a link."), F64(height))
 
   // Soot already has the corner.
@@ -272,7 +269,7 @@ fn expect_side_by_side(tab: BrowserTab, width: Int, height: Int) {
 test "a phone on its side shows a what-if, its trial or a refusal, along with the box and the table" {
   set_time_limit(120s)
   (width, height) = each((667, 375), (844, 390))
-  tab = open_on_phone("/?box=crate&number=7", width, height)
+  tab = open_box("/?box=crate&number=7", touch_screen: (width, height))
   reach_hint(tab, 10)
   expect tab.texts(css(".note button")) == ["Do it for me", "Let me try it", "Thanks"]
   expect_side_by_side(tab, width, height)
@@ -290,7 +287,7 @@ test "a phone on its side shows a what-if, its trial or a refusal, along with th
 test "a tablet shows a what-if, and then its trial, along with the box and the table" {
   set_time_limit(120s)
   (width, height) = each((600, 900), (768, 1024), (1280, 800))
-  tab = open_on_phone("/?box=crate&number=7", width, height)
+  tab = open_box("/?box=crate&number=7", touch_screen: (width, height))
   reach_hint(tab, 10)
   expect tab.texts(css(".note button")) == ["Do it for me", "Let me try it", "Thanks"]
   expect_side_by_side(tab, width, height)

@@ -1,5 +1,5 @@
 import test_tabs { css, wait }
-import ../player { open_on_phone }
+import ../helpers/player { open_box, small_phone }
 import ../setter/levels { Level }
 
 with test_tabs
@@ -10,7 +10,7 @@ test "a phone doesn't scroll sideways once many boxes have been solved" {
     List.filled_by(120, at => "\{\"level\":\"{level.name}\",\"number\":{at + 1}}")
   })
 
-  tab = open_on_phone("/")
+  tab = open_box("/", touch_screen: small_phone)
   tab.store(:local, "too-many-cats", "\{\"solved\":[{ticks.join(",")}],\"games\":[]}")
   tab.visit("/?box=tissues&number=120")
   wait(200ms)

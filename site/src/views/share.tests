@@ -1,13 +1,14 @@
 // A link is copied in one browser, and opened in a new one.
-import test_tabs { BrowserTab, css, open_tab, role, wait }
-import ../player {
-  drawn, is_in_trial, link_news, note, open_box, open_first_box, open_label, open_hint, point_to,
+import random
+import test_tabs { BrowserTab, css, role, wait }
+import ../helpers/canvas { drawn }
+import ../helpers/player {
+  is_in_trial, link_news, note, open_box, open_first_box, open_hint, open_label, point_to,
   read_square, row_of, solve_first_box, spoken, sweep, use_tool,
 }
-import json
-import random
+import ../helpers/saves { game_key, saved_work, store_marks }
 import ../play/marks { Mark }
-import ../play/record { Record, SavedGame }
+import ../play/work { Work }
 import ../rules/cats { Cat, only }
 import ../setter/levels { Label, Level }
 import ../setter/setter { set_puzzle }
@@ -30,19 +31,9 @@ fn copy_link(tab: BrowserTab) -> Text {
   copied(tab)
 }
 
-fn open_as_friend(link: Str) -> BrowserTab {
-  tab = open_tab(link, browser: "friend")
-  tab.set_frame_rate(5)
-  wait(200ms)
-  tab
-}
-
-// Each square that has any mark, in a box that's saved with no trial.
-fn marks_saved(tab: BrowserTab, box: Str) -> List<(Int, Mark)> {
-  text = tab.stored(:unsent, "too-many-cats/game-{box}") else panic("nothing is saved")
-  some(:game(saved)) = json.try_decode<Record>(text) else panic("{text} is no game")
-  expect saved.trial is none
-  List.filled_by(saved.marks.size, at => (at, saved.marks[at])).filter(it => it.1 != Mark {})
+// A tissue box with no trial, and marks in just some squares.
+fn work_with(marked: [(Int, Mark)]) -> Work {
+  Work(List.filled_by(16, square => marked.first_where(it => it.0 == square)?.1 else Mark {}))
 }
 
 test "a friend gets the marks as they were copied, and can finish the box" {
@@ -55,10 +46,10 @@ test "a friend gets the marks as they were copied, and can finish the box" {
   use_tool(tab, "Paint", :mango, 7)
   expect told(tab) == ""
 
-  friend = open_as_friend(link)
+  friend = open_box(link, browser: "friend")
   expect link_news(friend) == "These marks came from a link."
-  expect marks_saved(friend, "tissues-1")
-    == [(0, Mark { cat: :soot }), (8, Mark { crossed: only(:tofu).plus(:earl) })]
+  expect saved_work(friend, "tissues-1")
+    == work_with([(0, Mark { cat: :soot }), (8, Mark { crossed: only(:tofu).plus(:earl) })])
   expect row_of(friend, :soot).ends_with("| 1/1 ✓ | 0 | ? | 2/3 1 owed")
 
   solve_first_box(friend)
@@ -76,7 +67,7 @@ test "wrong paint is sent, and so is a cross under it" {
   tab = open_first_box()
   use_tool(tab, "Rule out", :mango, 6)
   use_tool(tab, "Paint", :tofu, 6)
-  friend = open_as_friend(copy_link(tab))
+  friend = open_box(copy_link(tab), browser: "friend")
   expect drawn(friend) == ".e.m / s.t. / .t.. / c..."
   friend.click("Hint")
   expect note(friend) == "The marked square isn't Tofu's."
@@ -91,16 +82,17 @@ test "a trial is left out, and stays open as it was, with its steps to undo and 
   use_tool(tab, "Suppose", :earl, 5)
   for square in [6, 2] { sweep(tab, [square]) }
   tab.click("Undo")
-  before = tab.stored(:unsent, "too-many-cats/game-tissues-1")
-  friend = open_as_friend(copy_link(tab))
+  before = tab.stored(:unsent, game_key("tissues-1"))
+  friend = open_box(copy_link(tab), browser: "friend")
   expect told(tab) == "Link copied. Your trial was left out."
-  expect tab.stored(:unsent, "too-many-cats/game-tissues-1") == before
+  expect tab.stored(:unsent, game_key("tissues-1")) == before
   expect note(tab) == "Supposing Earl at row 2, column 2." and tab.is_enabled("Redo")
   expect read_square(tab, 2, 3) == "Earl, in this trial."
   tab.click("Undo")
   expect read_square(tab, 2, 3) == "bare." and read_square(tab, 2, 2) == "Earl, supposed."
 
-  expect marks_saved(friend, "tissues-1") == [(0, Mark { cat: :soot })] and not is_in_trial(friend)
+  expect saved_work(friend, "tissues-1") == work_with([(0, Mark { cat: :soot })])
+  expect not is_in_trial(friend)
 }
 
 test "a stroke that's under way is left out, and goes on" {
@@ -114,7 +106,8 @@ test "a stroke that's under way is left out, and goes on" {
   point_to(tab, 11)
   tab.pointer_up()
   expect drawn(tab) == "se.m / s..m / .t.m / c..."
-  expect marks_saved(open_as_friend(copied(tab)), "tissues-1") == [(0, Mark { cat: :soot })]
+  friend = open_box(copied(tab), browser: "friend")
+  expect saved_work(friend, "tissues-1") == work_with([(0, Mark { cat: :soot })])
 }
 
 test "the keyboard alone copies a half-done crate, and the friend's hint is the next one" {
@@ -125,7 +118,7 @@ test "the keyboard alone copies a half-done crate, and the friend's hint is the 
   }
 
   tab.press("enter")
-  friend = open_as_friend(copied(tab))
+  friend = open_box(copied(tab), browser: "friend")
   expect told(tab) == "Link copied." and tab.is_focused(button) and tab.is_visible("Let me try it")
   friend.click("Hint")
   expect spoken(friend).starts_with("Suppose that row 1, column 3 were Mango's.")
@@ -138,23 +131,22 @@ test "a link carries any marks in the last box of each size, and adds at most 12
 
   // These have marks under the faces too, as a damaged save can.
   var rng = random.new(1)
-  marks = List.filled_by(label.squares(), _ => Mark {
+  var marks = List.filled_by(label.squares(), _ => Mark {
     cat: Cat.all.get(rng.below(6)),
     crossed: u8(1 + rng.below(31)),
   })
 
   tab = open_first_box()
-  record = Record.game(SavedGame { marks, turn: 1 })
-  tab.store(:unsent, "too-many-cats/game-{box}", json.encode(record))
+  store_marks(tab, box, marks)
   tab.visit(plain)
   wait(200ms)
   link = copy_link(tab)
   added = link.strip_prefix(plain + "&marks=") else panic("{link} isn't for {plain}")
   expect link.size - plain.size <= 120 and added.bytes.all(it => it is '0'..='9' | 'a'..='z')
+  expect saved_work(tab, box) == Work(marks)
 
-  faces = set_puzzle(label).riddle.faces
-  expect marks_saved(open_as_friend(link), box)
-    == marks_saved(tab, box).filter(it => not faces.has(it.0))
+  for face in set_puzzle(label).riddle.faces { marks[face] = Mark {} }
+  expect saved_work(open_box(link, browser: "friend"), box) == Work(marks)
 }
 
 test "the button is unavailable with no marks to send, and in a solved box" {
@@ -168,7 +160,7 @@ test "the button is unavailable with no marks to send, and in a solved box" {
   solve_first_box(tab)
   expect note(tab) == "They fit!" and tab.is_disabled(button)
 
-  friend = open_as_friend(copy_plain_link(tab))
+  friend = open_box(copy_plain_link(tab), browser: "friend")
   expect drawn(friend) == ".e.m / s... / .t.. / c..." and link_news(friend) is none
 }
 

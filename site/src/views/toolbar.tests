@@ -1,6 +1,7 @@
 // The toolbar on a touch screen, where Stet's look makes words and buttons larger.
 import test_tabs { BrowserTab, css, wait }
-import ../player { drawn, open_on_phone, sweep }
+import ../helpers/canvas { drawn }
+import ../helpers/player { open_box, sweep }
 
 with test_tabs
 
@@ -21,7 +22,7 @@ fn expect_buttons_fit(tab: BrowserTab, width: Int) {
 test "Start over is on the slip of a tablet that's on its side, and can be tapped and undone" {
   set_time_limit(120s)
   (width, height) = each((1280, 800), (1366, 1024))
-  tab = open_on_phone("/", width, height)
+  tab = open_box("/", touch_screen: (width, height))
   sweep(tab, [7])
   expect_buttons_fit(tab, width)
   tab.tap("Start over")
@@ -33,12 +34,12 @@ test "Start over is on the slip of a tablet that's on its side, and can be tappe
 test "the eight buttons fit an upright tablet" {
   set_time_limit(120s)
   (width, height) = each((576, 864), (600, 900), (744, 1133), (768, 1024), (820, 1180))
-  expect_buttons_fit(open_on_phone("/", width, height), width)
+  expect_buttons_fit(open_box("/", touch_screen: (width, height)), width)
 }
 
 test "the eight buttons fit as a tablet is turned and turned back" {
   set_time_limit(120s)
-  tab = open_on_phone("/", 800, 1280)
+  tab = open_box("/", touch_screen: (800, 1280))
   for (width, height) in [(800, 1280), (1280, 800), (800, 1280)] {
     tab.resize(width, height)
     expect_buttons_fit(tab, width)

@@ -1,9 +1,7 @@
 // What a player does and sees, for the page tests.
-import json
-import test_tabs { BrowserTab, TestColor, css, open_blank_tab, open_tab, wait }
-import ./play/record { Record }
-import ./play/work { Work }
-import ./rules/cats { Cat }
+import test_tabs { BrowserTab, css, open_blank_tab, wait }
+import ../rules/cats { Cat }
+import ./canvas { board, middle }
 
 // The first tissue box, which the page opens with, has this answer:
 //
@@ -13,33 +11,27 @@ import ./rules/cats { Cat }
 //     C c t m
 pub fn open_first_box() -> BrowserTab { open_box("/") }
 
-pub fn open_box(address: Str) -> BrowserTab {
-  tab = open_tab(address)
-  tab.set_frame_rate(5)
-  wait(200ms)
-  tab
-}
+// The smallest upright phone that has to show everything at once.
+pub const small_phone = (375, 667)
 
-pub fn open_on_phone(address: Str, width: Int = 375, height: Int = 667) -> BrowserTab {
-  tab = open_blank_tab()
-  tab.add_touch_screen()
-  tab.resize(width, height)
+// Tabs share their storage unless they name different browsers. `old_save` is a single-text save.
+pub fn open_box(
+  address: Str,
+  touch_screen: (Int, Int)? = none,
+  browser: Str = "tab",
+  old_save: Str? = none,
+) -> BrowserTab {
+  tab = open_blank_tab(browser: browser)
+  if touch_screen is some((width, height)) {
+    tab.add_touch_screen()
+    tab.resize(width, height)
+  }
+
+  if old_save is some(text) { tab.store(:local, "too-many-cats", text) }
   tab.visit(address)
   tab.set_frame_rate(5)
   wait(200ms)
   tab
-}
-
-pub fn board() -> Text { css("#board") }
-
-// The pixel for a place in a 4 by 4 box, whose floor is the middle 78% of the canvas.
-pub fn pixel(tab: BrowserTab, x: F64, y: F64) -> (F64, F64) {
-  width = tab.bounding_box(board()).width
-  (width * (0.11 + 0.195 * x), width * (0.11 + 0.195 * y))
-}
-
-pub fn middle(tab: BrowserTab, square: Int) -> (F64, F64) {
-  pixel(tab, F64(square % 4) + 0.5, F64(square / 4) + 0.5)
 }
 
 pub fn point_to(tab: BrowserTab, square: Int) {
@@ -52,34 +44,6 @@ pub fn sweep(tab: BrowserTab, squares: [Int]) {
   tab.pointer_down()
   for square in squares[1..] { point_to(tab, square) }
   tab.pointer_up()
-}
-
-pub fn color_at(tab: BrowserTab, x: F64, y: F64) -> TestColor {
-  (across, down) = pixel(tab, x, y)
-  tab.color_at(board(), across, down)
-}
-
-// How far a color is from one such as "#cba36d".
-pub fn distance(color: TestColor, hex: Str) -> Int {
-  wanted = [1, 3, 5].map(at => hex[at..at + 2].parse_digits(16) else panic("{hex} isn't a color"))
-  (color.r - wanted[0]).abs() + (color.g - wanted[1]).abs() + (color.b - wanted[2]).abs()
-}
-
-// Reads a 4 by 4 box off the canvas, by the color high in each square, where a face has its brow.
-pub fn drawn(tab: BrowserTab) -> Text {
-  wait(200ms)
-  shades = [
-    (".", "#c59c65"), ("m", "#f5953a"), ("s", "#35323d"), ("t", "#fbf5ea"), ("e", "#8fa3bd"),
-    ("c", "#85503a"),
-  ]
-  var sketch = ""
-  for square in 0..16 {
-    if square > 0 and square % 4 == 0 { sketch.add(" / ") }
-    color = color_at(tab, F64(square % 4) + 0.65, F64(square / 4) + 0.3)
-    sketch.add(shades.min_by(shade => distance(color, shade.1))?.0 else "?")
-  }
-
-  sketch
 }
 
 // The cells of a cat's row in the table, for the five cats and then the four sides.
@@ -145,14 +109,21 @@ pub fn press_all(tab: BrowserTab, keys: Str) {
 
 pub fn cursor(tab: BrowserTab) -> Text { tab.texts(css("#cursor")).join("") }
 
-// What a screen reader is told of a square, once the keys have gone there.
-pub fn read_square(tab: BrowserTab, row: Int, column: Int) -> Text {
+// What a screen reader is told of each square in a row, as the keys go along it to some column.
+pub fn read_row(tab: BrowserTab, row: Int, last_column: Int) -> List<Text> {
   tab.press_in(board(), "up")
   while not cursor(tab).starts_with("Row 1,") { tab.press("up") }
   while not cursor(tab).contains("column 1:") { tab.press("left") }
   for _ in 1..row { tab.press("down") }
-  for _ in 1..column { tab.press("right") }
-  cursor(tab).strip_prefix("Row {row}, column {column}: ") else panic("it's at {cursor(tab)}")
+  List.filled_by(last_column, at => {
+    if at > 0 { tab.press("right") }
+    said = cursor(tab)
+    Text(said.strip_prefix("Row {row}, column {at + 1}: ") else panic("it's at {said}"))
+  })
+}
+
+pub fn read_square(tab: BrowserTab, row: Int, column: Int) -> Text {
+  read_row(tab, row, column)[column - 1]
 }
 
 // What the note says is wrong with a trial, if anything.
@@ -173,12 +144,6 @@ pub fn link_news(tab: BrowserTab) -> Text? {
   wait(200ms)
   news = tab.texts(css(".note[role=status] .link-news"))
   if news.is_empty() { none } else { news.join(" ") }
-}
-
-// The work that's saved for a box such as "crate-7". This is none if it has none, or is solved.
-pub fn saved_work(tab: BrowserTab, box: Str) -> Work? {
-  text = try tab.stored(:unsent, "too-many-cats/game-{box}")
-  if json.try_decode<Record>(text) is some(:game(saved)) { saved.work() } else { none }
 }
 
 pub fn open_label(tab: BrowserTab) -> Text {
