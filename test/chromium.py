@@ -22,6 +22,13 @@ NO_DRAWING = "requestAnimationFrame = () => 0"
 # The first tissue box, in which only the last square is bare.
 ALL_BUT_THE_LAST = "?box=tissues&number=1&marks=40008000008080204000602000a06000e0d68986"
 
+# Defines floor(), which gives the place in the window of a square box's floor. That's the middle 78%
+# of the canvas, which is said again here so that a slip in the drawing can't move the tests with it.
+FLOOR = """floor = () => {
+  const {x, y, width} = board.getBoundingClientRect();
+  return new DOMRect(x + 0.11 * width, y + 0.11 * width, 0.78 * width, 0.78 * width);
+}"""
+
 SETTLE = "new Promise(resolve => setTimeout(resolve))"
 
 PLAY = """(async () => {
@@ -56,6 +63,7 @@ class Tab:
         self.session = {}
         target = self.call("Target.createTarget", url="about:blank")
         self.session = self.call("Target.attachToTarget", flatten=True, **target)
+        self.run_in_each_page(FLOOR)
 
     def switch_to(self, session):
         self.session = session
@@ -117,12 +125,16 @@ class Tab:
         self.call("Emulation.setTouchEmulationEnabled", enabled=is_touch)
         self.call("Page.setFontSizes", fontSizes={"standard": font})
 
+    def middle_of(self, square, across=4):
+        """The middle of a square in the window, in a box that's as many squares down as across."""
+        floor = json.loads(self.evaluate("JSON.stringify(floor())"))
+        side = floor["width"] / across
+        return floor["x"] + side * (square % across + 0.5), floor["y"] + side * (square // across + 0.5)
+
     def use_mouse(self, step, square, button="left"):
         """Presses, moves or releases the mouse in the middle of a square of a 4 by 4 box."""
-        box = json.loads(self.evaluate("JSON.stringify(board.getBoundingClientRect())"))
-        x, y = (box["width"] * (0.11 + 0.195 * (at + 0.5)) for at in (square % 4, square // 4))
-        self.call("Input.dispatchMouseEvent", type=f"mouse{step}", button=button, clickCount=1,
-                  x=box["x"] + x, y=box["y"] + y)
+        x, y = self.middle_of(square)
+        self.call("Input.dispatchMouseEvent", type=f"mouse{step}", button=button, clickCount=1, x=x, y=y)
 
     def tap(self, square, button="left"):
         self.use_mouse("Pressed", square, button)

@@ -10,9 +10,7 @@ SMALL = [(320, 454, 16), (640, 360, 16), (568, 320, 16), (480, 320, 16),
 
 # Names the parts that aren't wholly in the window, or that have something over them.
 HIDDEN = """hidden = selector => [...document.querySelectorAll(selector)].filter(part => {
-  let {left, top, right, bottom, width} = part.getBoundingClientRect();
-  const margin = part == board ? 0.11 * width : 0;
-  [left, top, right, bottom] = [left + margin, top + margin, right - margin, bottom - margin];
+  const {left, top, right, bottom} = part == board ? floor() : part.getBoundingClientRect();
   const is_inside = left > -1 && top > -1 && right < innerWidth + 1 && bottom < innerHeight + 1;
   const is_clear = y => part.contains(document.elementFromPoint((left + right) / 2, y));
   return !is_inside || !is_clear(top + 2) || !is_clear(bottom - 2);

@@ -3,8 +3,6 @@
 
 A page test can't change the browser's font size, and takes too long over this many taps.
 """
-import json
-
 from chromium import ALL_BUT_THE_LAST, NO_DRAWING, SETTLE, browser, new_profile, open_afresh, run
 
 # Each has a width, a height and the browser's font size.
@@ -28,15 +26,9 @@ for (const name of ["mousedown", "click"]) {
 }"""
 
 
-def middle_of(tab, square, across=4):
-    box = json.loads(tab.evaluate("JSON.stringify(board.getBoundingClientRect())"))
-    x, y = (box["width"] * (0.11 + 0.78 * (at + 0.5) / across) for at in divmod(square, across)[::-1])
-    return box["x"] + x, box["y"] + y
-
-
 def touch(tab, square, across=4):
     """Taps a square with a finger, and returns False if it's covered or out of the window."""
-    x, y = middle_of(tab, square, across)
+    x, y = tab.middle_of(square, across)
     if not tab.evaluate(f"[-12, 12].every(by => document.elementFromPoint({x}, {y} + by) == board)"):
         return False
 
@@ -44,7 +36,7 @@ def touch(tab, square, across=4):
     tab.evaluate(SETTLE)
 
     # No finger is quite still, so this would make a drag of the tap.
-    assert middle_of(tab, square, across) == (x, y), f"Square {square} moved under the finger."
+    assert tab.middle_of(square, across) == (x, y), f"Square {square} moved under the finger."
     tab.call("Input.dispatchTouchEvent", type="touchEnd", touchPoints=[])
     tab.evaluate(SETTLE)
     return True
@@ -76,7 +68,7 @@ def tap_everywhere(tab, site, tap):
         # The page is scrolled as far as leaves the square in view.
         tool = ["Paint", "Rule out", "Erase"][square % 3]
         tab.press_buttons("Start over", "Tofu", tool, "Hint")
-        try_tap(tool, square, f"scrollY + {middle_of(tab, square)[1]} - 20")
+        try_tap(tool, square, f"scrollY + {tab.middle_of(square)[1]} - 20")
 
     open_afresh(tab, site, ALL_BUT_THE_LAST)
     tab.wait_for(".link-news")
