@@ -472,3 +472,16 @@ test "keeping a trial changes no mark, and is still saved and heard in the middl
     expect not is_in_trial(tab) and drawn(tab) == ".e.m / se.. / .t.. / c..."
   }
 }
+
+test "Next box passes over those that are solved" {
+  set_time_limit(120s)
+  tab = open_first_box()
+  tab.store(
+    :local,
+    "too-many-cats",
+    `{"solved":[{"level":"tissues","number":1},{"level":"tissues","number":2}]}`,
+  )
+  wait(200ms)
+  tab.click("Next box")
+  expect tab.address() == "/?box=tissues&number=3"
+}
