@@ -1,4 +1,4 @@
-// Links with marks, as they're opened on the page.
+// Addresses and links with marks, as they're opened. views/share.tests copies them.
 import test_tabs { BrowserTab, css, wait }
 import ./helpers/canvas { drawn }
 import ./helpers/pinned_link { pinned_link, pinned_marks }
@@ -49,19 +49,6 @@ test "a trial takes a link's marks for earlier ones" {
   expect read_square(tab, 1, 1) == "Soot, from before the trial."
   tab.click("Take it back")
   expect drawn(tab) == linked_box
-}
-
-test "the word about a link goes with a hint, another box or another tab's move" {
-  set_time_limit(120s)
-  tab = open_box(pinned_link)
-  expect link_news(tab) == came_from_a_link
-  match each("hint", "box", "tab") {
-    "hint" => tab.click("Hint")
-    "box" => tab.click("Next number")
-    else => sweep(open_first_box(), [5])
-  }
-
-  expect link_news(tab) is none
 }
 
 test "a link that's cut short gives a blank box, and says so" {
@@ -301,4 +288,9 @@ test "whatever becomes of a link's size or number, it opens that box, or says so
     expect link_news(tab) == news and not is_asking(tab) and tab.address() == plain
     expect (saved(tab), work_shown(tab)) == before
   }
+}
+
+test "an address that names no box opens the first" {
+  tab = open_box(each("/?box=bathtub", "/?box=crate&number=0", "/?box=crate&number=1e9"))
+  expect open_label(tab) == "Tissue box No. 1" and tab.address() == "/?box=tissues&number=1"
 }

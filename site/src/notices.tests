@@ -3,7 +3,7 @@ import test_tabs { BrowserTab, css, wait }
 import ./helpers/canvas { board }
 import ./helpers/pinned_link { pinned_link }
 import ./helpers/player {
-  lit_cells, note, open_box, open_first_box, solve_first_box, sweep, use_tool,
+  link_news, lit_cells, note, open_box, open_first_box, solve_first_box, sweep, use_tool,
 }
 
 with test_tabs
@@ -114,4 +114,17 @@ test "a link that can't be read is reported above a win, whose own link has no m
   tab.click("Copy a link to this box")
   expect (tab.copied() else "").ends_with("/?box=tissues&number=1")
   expect tab.is_visible("Copied. Whoever opens it gets the same box, unsolved.")
+}
+
+test "the word about a link goes with a hint, another box or another tab's move" {
+  set_time_limit(120s)
+  tab = open_box(pinned_link)
+  expect link_news(tab) == came_from_a_link
+  match each("hint", "box", "tab") {
+    "hint" => tab.click("Hint")
+    "box" => tab.click("Next number")
+    else => sweep(open_first_box(), [5])
+  }
+
+  expect link_news(tab) is none
 }
