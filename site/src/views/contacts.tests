@@ -114,6 +114,26 @@ test "a full box that's wrong says why" {
   expect note(tab) == "The box is full, but 2 entries are off."
 }
 
+test "README.md's example works just as it's shown" {
+  set_time_limit(120s)
+  tab = open_first_box()
+  expect drawn(tab) == ".e.m / s... / .t.. / c..."
+  expect row_of(tab, :mango).ends_with(" | 1/4 3 owed | ? | 0")
+  sweep(tab, [3, 15])
+  expect row_of(tab, :mango).ends_with(" | 4/4 ✓ | ? 1 made | 0")
+  expect note(tab) == "8 squares left to fill."
+
+  for square in [4, 0, 8] { sweep(tab, [square]) }
+  expect drawn(tab) == "se.m / s..m / st.m / c..m"
+  expect row_of(tab, :soot) == "0 |  | 1/1 ✓ | 1/2 1 owed | 1/1 ✓ | 1/1 ✓ | 0 | ? | 3/3 ✓"
+
+  for square in [1, 5, 2] { sweep(tab, [square]) }
+  sweep(tab, [12, 13])
+  sweep(tab, [9, 10, 14])
+  for square in [1, 6] { sweep(tab, [square]) }
+  expect note(tab) == "They fit!"
+}
+
 test "filling the box by the table wins" {
   set_time_limit(120s)
   tab = open_first_box()
